@@ -1,14 +1,24 @@
-// Logging in and out.
-import server/http { Anyone, NoLimit, Request, Response, SignedIn }
+// Presenters' accounts, and logging in. Nobody signs up by themselves, since an account shows what
+// the station is going to play.
+import error
+import json { Json }
+import server/account { Password }
+import server/http { Anyone, Created, NoLimit, Reply, Request, Response, SignedIn, Staff }
 import server/members
 import server/verbs { Verbs }
-import ./state { database }
+import ./state { database, director_role }
 
 pub fn add_routes(edit router: http.Router<Text>) {
   router.write("POST /logout", log_out)
+  router.read("GET /presenters", list_presenters)
+  router.write("DELETE /presenters/:id", remove_presenter)
 
   // These hash a password, so they get a longer time limit.
-  router.with(members.slow, group => { group.write("POST /login", log_in) })
+  router.with(members.slow, group => {
+    group.write("POST /login", log_in)
+    group.write("POST /password", change_password)
+    group.write("POST /presenters", add_presenter)
+  })
 }
 
 // server/members limits this itself.
@@ -18,4 +28,44 @@ fn log_in(_: Anyone<NoLimit>, request: Request) -> Response {
 
 fn log_out(caller: SignedIn<Text>, request: Request) -> Response {
   members.log_out(request, caller, database)
+}
+
+data PasswordChange is Json { old_password: Password, new_password: Password }
+
+fn change_password(caller: SignedIn<Text>, request: Request, change: PasswordChange) -> Response {
+  members.new_password(
+    request,
+    caller,
+    change.old_password,
+    change.new_password,
+    database,
+    (_, member) => member.to_response(),
+  )
+}
+
+data NewPresenter is Json { name: Text, password: Password }
+data Presenter is Json { id: Text, name: Text, is_director: Bool }
+data Presenters is Json { presenters: List<Presenter> }
+
+fn presenter_of(member: members.Member) -> Presenter {
+  Presenter { id: member.id, name: member.name, is_director: member.role >= director_role }
+}
+
+fn add_presenter(_: Staff<Text>, request: Request, new: NewPresenter) -> Response {
+  members.sign_up(request, members.Login(new.name, new.password), database, (_, member) => {
+    Created(presenter_of(member.to_member())).respond()
+  })
+}
+
+fn list_presenters(_: SignedIn<Text>) -> Presenters {
+  Presenters { presenters: database.members().list().items.map(presenter_of) }
+}
+
+fn remove_presenter(caller: Staff<Text>, request: Request, id: Str) -> Response {
+  database.write(request, caller, (_, tx) => {
+    member = error.found(tx.members.get(id))
+    if member.role >= director_role { fail error.conflict("a director can't be removed") }
+    members.remove_account(edit tx, id, members.as_staff(caller), database)
+    http.empty(204)
+  })
 }

@@ -11,6 +11,13 @@ fn log_in(name: Str) -> TestClient {
     .with_login(anonymous().post("/login", "name={name}&password={name}+password", :form))
 }
 
+// Returns a new presenter's client and id.
+fn add_presenter(director: TestClient, name: Str) -> (TestClient, Text) {
+  login = json.object().put("name", name).put("password", "{name} password").finish()
+  id = director.post("/presenters", login).text_at("id")
+  (log_in(name), id)
+}
+
 fn track(id: Str, artists: [Str], seconds: Int = 200, explicit: Bool = false) -> Text {
   json.object()
     .put("id", id)
@@ -52,5 +59,31 @@ test "a batch with a bad track saves nothing" with scenarios {
 
     for bad in bad_tracks { expect add_tracks(dee, [good, bad]).status() == 400 }
     expect add_tracks(dee, [good]).int_at("added") == 1
+  })
+}
+
+test "the director adds and removes presenters, who can't do the director's work" with scenarios {
+  with_server(() => {
+    dee = log_in("dee")
+    (ann, ann_id) = add_presenter(dee, "ann")
+    listed = ann.get("/presenters")
+    expect listed.text_at("presenters.1.name") == "ann"
+    expect ann.post("/presenters", `{"name":"bo","password":"bo password"}`).status() == 403
+    expect ann.delete("/presenters/{ann_id}").status() == 403
+    expect add_tracks(ann, [track("a", ["Kite"])]).status() == 403
+
+    expect dee.delete("/presenters/{listed.text_at("presenters.0.id")}").status() == 409
+    expect dee.delete("/presenters/{ann_id}").status() == 204
+    expect ann.get("/presenters").status() == 401
+  })
+}
+
+test "a presenter changes the password that they were given" with scenarios {
+  with_server(() => {
+    (ann, _) = add_presenter(log_in("dee"), "ann")
+    change = `{"old_password":"ann password","new_password":"only mine now"}`
+    expect ann.post("/password", change).status() == 200
+    expect anonymous().post("/login", `{"name":"ann","password":"ann password"}`).status() == 401
+    expect anonymous().post("/login", `{"name":"ann","password":"only mine now"}`).status() == 200
   })
 }
