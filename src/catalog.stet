@@ -1,12 +1,18 @@
 // The routes for the station's catalog.
 import error
 import json { Json }
-import server/http { Request, Response, Staff }
+import server/http { Request, Response, SignedIn, Staff, WithSlashes }
 import server/verbs { Verbs }
 import ./state { database }
-import ./tracks { Album, Credits, Name, Seconds, Track, TrackId }
+import ./tracks { Album, Credits, Name, Seconds, Track, TrackId, name_key }
 
 pub fn add_routes(edit router: http.Router<Text>) {
+  router.read("GET /tracks", list_tracks)
+  router.read("GET /tracks/:id", show_track)
+  router.write("DELETE /tracks/:id", delete_track)
+  router.read("GET /local-artists", list_local_artists)
+  router.write("PUT /local-artists/:name*", add_local_artist)
+  router.write("DELETE /local-artists/:name*", remove_local_artist)
   router.with(http.Options { max_body: 2_000_000, cpu: 2s }, group => {
     group.write("POST /tracks", save_tracks)
   })
@@ -29,6 +35,11 @@ fn Listing.track(self) -> Track {
   Track { title: @title, artists: @artists, album: @album, seconds: @seconds, explicit: @explicit }
 }
 
+pub fn listing_of(id: TrackId, track: Track) -> Listing {
+  Track { title, artists, album, seconds, explicit } = track
+  Listing { id, title, artists, album, seconds, explicit }
+}
+
 type Batch = List<Listing> where it.size <= 1_000, "can't have more than 1,000 tracks"
 data NewTracks is Json { tracks: Batch }
 data SavedTracks is Json { added: Int, replaced: Int }
@@ -41,5 +52,61 @@ fn save_tracks(caller: Staff<Text>, request: Request, new: NewTracks) -> Respons
     replaced = new.tracks.count(listing => state.tracks.has(listing.id))
     for listing in new.tracks { state.tracks.put(listing.id, listing.track()) }
     http.json_of(200, SavedTracks { added: new.tracks.size - replaced, replaced })
+  })
+}
+
+pub type PageSize = Int where 1 <= it <= 200
+data TrackSearch is http.Query { artist: Name?, cursor: Text = "", limit: PageSize = 50 }
+data Listings is Json { tracks: List<Listing>, next: Text? }
+
+fn list_tracks(_: SignedIn<Text>, request: Request, search: TrackSearch) -> Listings {
+  database.read(request, state => {
+    page = if search.artist is some(artist) {
+      credited = state.tracks.all_with_key(it => it.artist, name_key(artist))
+      credited.page(search.cursor, search.limit, (id, track) => listing_of(id, track))
+    } else {
+      state.tracks.all().page(search.cursor, search.limit, (id, track) => listing_of(id, track))
+    }
+
+    Listings { tracks: page.items, next: page.next }
+  })
+}
+
+fn show_track(_: SignedIn<Text>, id: TrackId) -> Listing {
+  listing_of(id, error.found(database.state().tracks.get(id)))
+}
+
+fn delete_track(caller: Staff<Text>, request: Request, id: TrackId) -> Response {
+  database.write(request, caller, (state, _) => {
+    if not state.tracks.has(id) { fail error.not_found() }
+    state.tracks.remove(id)
+    http.empty(204)
+  })
+}
+
+data LocalArtists is Json { artists: List<Name> }
+
+fn list_local_artists(_: SignedIn<Text>, request: Request) -> LocalArtists {
+  database.read(request, state => LocalArtists { artists: state.local_artists.all().values() })
+}
+
+fn artist_in(path: WithSlashes) -> Name {
+  Name.of(path.text) else fail error.bad_request("a name can't be blank or over 300 bytes")
+}
+
+fn add_local_artist(caller: Staff<Text>, request: Request, name: WithSlashes) -> Response {
+  artist = artist_in(name)
+  database.write(request, caller, (state, _) => {
+    state.local_artists.put(name_key(artist), artist)
+    http.empty(204)
+  })
+}
+
+fn remove_local_artist(caller: Staff<Text>, request: Request, name: WithSlashes) -> Response {
+  key = name_key(artist_in(name))
+  database.write(request, caller, (state, _) => {
+    if not state.local_artists.has(key) { fail error.not_found() }
+    state.local_artists.remove(key)
+    http.empty(204)
   })
 }

@@ -87,3 +87,34 @@ test "a presenter changes the password that they were given" with scenarios {
     expect anonymous().post("/login", `{"name":"ann","password":"only mine now"}`).status() == 200
   })
 }
+
+test "the catalog is listed in pages, or by any credited artist" with scenarios {
+  with_server(() => {
+    dee = log_in("dee")
+    tracks = [track("a", ["Kite", "kite"]), track("b", ["Moth"]), track("c", ["Moth", "KITE"])]
+    expect add_tracks(dee, tracks).status() == 200
+    expect dee.get("/tracks/b").body == tracks[1]
+
+    first_page = dee.get("/tracks?limit=2")
+    expect first_page.int_at("tracks.size") == 2
+    expect dee.get("/tracks?cursor={first_page.text_at("next")}").text_at("tracks.0.id") == "c"
+    expect dee.get("/tracks?artist=Kite").json_at("tracks") == "[{tracks[0]},{tracks[2]}]"
+
+    expect dee.delete("/tracks/b").status() == 204
+    expect dee.get("/tracks/b").status() == 404
+  })
+}
+
+test "the director keeps a list of local artists" with scenarios {
+  with_server(() => {
+    dee = log_in("dee")
+    for name in ["kite", "Kite", "AC%2FDC"] {
+      expect dee.put("/local-artists/{name}", "").status() == 204
+    }
+
+    expect dee.get("/local-artists").body == `{"artists":["AC/DC","Kite"]}`
+    expect dee.put("/local-artists/%20", "").status() == 400
+    expect dee.delete("/local-artists/KITE").status() == 204
+    expect dee.delete("/local-artists/KITE").status() == 404
+  })
+}

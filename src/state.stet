@@ -2,13 +2,25 @@
 // synced to a log on disk before its response is sent.
 import server/saved_state { Tx }
 import server/store
-import ./tracks { Track }
+import ./tracks { Name, Track, name_key }
 
 // Presenters have role 0.
 pub const director_role = 1
 
+pub data TrackIndexes { artist: store.Index<Text> }
+
+pub TrackIndexes is store.Indexes<Text, Track> {
+  fn add_keys(edit self, _id: Text, track: Track) {
+    for artist in track.artists { @artist.add(name_key(artist)) }
+  }
+}
+
 // Everyone at the station may read all of this.
-pub type State { pub tracks: store.Table<Text, Track> = store.Table() }
+pub type State {
+  pub tracks: store.Table<Text, Track, store.InMemory, TrackIndexes> = store.Table(),
+  pub local_artists: store.Table<Text, Name> = store.Table(),  // by `name_key`
+}
+
 pub State is store.Tables
 
 pub const database = saved_state.Database<State>.new()
@@ -19,10 +31,11 @@ pub State is saved_state.Stored {
   // This runs after every change, whichever route made it. If a rule is broken, nothing is saved.
   fn rules(before: State, after: State, edit tx: Tx) {
     // A new table won't compile until it's listed here.
-    State { tracks } = after
+    State { tracks, local_artists } = after
     is_director = tx.role >= director_role
 
     same_catalog = tracks.all_changes(before.tracks, (_, _, _) => false)
+      and local_artists.all_changes(before.local_artists, (_, _, _) => false)
     tx.guard_rule("only the director changes the catalog", is_director or same_catalog)
   }
 }

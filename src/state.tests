@@ -33,4 +33,5 @@ test "only the director changes the catalog" {
   expect is_only_for_director(state => state.tracks.insert("new", jingle))
   expect is_only_for_director(state => state.tracks.put("spare", Track { ..jingle, seconds: 8 }))
   expect is_only_for_director(state => state.tracks.remove("spare"))
+  expect is_only_for_director(state => state.local_artists.put("kite", "Kite"))
 }

@@ -22,3 +22,13 @@ pub type Seconds = Int where 1 <= it <= 7_200
 pub data Album is Json { title: Name, artist: Name }
 
 pub data Track { title: Name, artists: Credits, album: Album?, seconds: Seconds, explicit: Bool }
+
+// Two names are the same if their keys are. A stray space or a curly apostrophe would otherwise
+// make a second artist, with a limit of their own.
+pub fn name_key(name: Str) -> Text {
+  unicode.name_key(name).replace("’", "'").replace("\u{a0}", " ").words().list().join(" ")
+}
+
+expect name_key("  Guns  N’\u{a0}ROSES ") == name_key("Guns N' Roses")
+expect name_key("Bjo\u{308}rk") == name_key("BJÖRK")
+expect name_key("Low Tide") != name_key("Lowtide")
