@@ -11,11 +11,13 @@ import server/members
 import server/saved_state
 import ./accounts
 import ./catalog
+import ./rules
 import ./state { database, director_role }
 
 fn add_routes(edit router: http.Router<Text>) {
   accounts.add_routes(edit router)
   catalog.add_routes(edit router)
+  rules.add_routes(edit router)
   router.health("/healthz", () => true)
 }
 

@@ -32,6 +32,11 @@ fn add_tracks(client: TestClient, tracks: [Text]) -> Reply {
   client.post("/tracks", "\{\"tracks\":[{tracks.join(",")}]}")
 }
 
+// Two tracks by an artist in three hours, explicit lyrics by night, and a quarter local.
+const station_rules = `{"time_zone":"America/Chicago",`
+  + `"limits":[{"per":"artist","max_plays":2,"minutes":180,"in_a_row":false}],`
+  + `"explicit_hours":[{"from":"22:00","until":"06:00"}],"min_local_percent":25}`
+
 test "the director's tracks survive a crash" with scenarios {
   with_server(() => {
     dee = log_in("dee")
@@ -116,5 +121,28 @@ test "the director keeps a list of local artists" with scenarios {
     expect dee.put("/local-artists/%20", "").status() == 400
     expect dee.delete("/local-artists/KITE").status() == 204
     expect dee.delete("/local-artists/KITE").status() == 404
+  })
+}
+
+test "the director sets the rules, and a mistake in them is refused" with scenarios {
+  with_server(() => {
+    dee = log_in("dee")
+    expect dee.get("/rules").status() == 404
+    expect dee.put("/rules", station_rules).status() == 200
+
+    mistakes = [
+      ("Chicago", "Nowhere"),
+      ("06:00", "22:00"),
+      ("22:00", "10pm"),
+      ("180", "0"),
+      ("25", "101"),
+      (`,"min_local_percent":25`, ""),
+    ]
+
+    for (right, wrong) in mistakes {
+      expect dee.put("/rules", station_rules.replace(right, wrong)).status() == 400
+    }
+
+    expect dee.get("/rules").body == station_rules
   })
 }

@@ -2,6 +2,7 @@
 // synced to a log on disk before its response is sent.
 import server/saved_state { Tx }
 import server/store
+import ./policy { Policy }
 import ./tracks { Name, Track, name_key }
 
 // Presenters have role 0.
@@ -17,6 +18,7 @@ pub TrackIndexes is store.Indexes<Text, Track> {
 
 // Everyone at the station may read all of this.
 pub type State {
+  pub policy: Policy? = none,
   pub tracks: store.Table<Text, Track, store.InMemory, TrackIndexes> = store.Table(),
   pub local_artists: store.Table<Text, Name> = store.Table(),  // by `name_key`
 }
@@ -31,8 +33,9 @@ pub State is saved_state.Stored {
   // This runs after every change, whichever route made it. If a rule is broken, nothing is saved.
   fn rules(before: State, after: State, edit tx: Tx) {
     // A new table won't compile until it's listed here.
-    State { tracks, local_artists } = after
+    State { policy, tracks, local_artists } = after
     is_director = tx.role >= director_role
+    tx.guard_rule("only the director changes the rules", is_director or policy == before.policy)
 
     same_catalog = tracks.all_changes(before.tracks, (_, _, _) => false)
       and local_artists.all_changes(before.local_artists, (_, _, _) => false)

@@ -35,3 +35,8 @@ test "only the director changes the catalog" {
   expect is_only_for_director(state => state.tracks.remove("spare"))
   expect is_only_for_director(state => state.local_artists.put("kite", "Kite"))
 }
+
+test "only the director changes the rules" {
+  lax = Policy { time_zone: "UTC", limits: [], explicit_hours: [], min_local_percent: 0 }
+  expect is_only_for_director(state => state.policy = lax)
+}
