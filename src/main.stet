@@ -12,12 +12,14 @@ import server/saved_state
 import ./accounts
 import ./catalog
 import ./rules
+import ./schedule
 import ./state { database, director_role }
 
 fn add_routes(edit router: http.Router<Text>) {
   accounts.add_routes(edit router)
   catalog.add_routes(edit router)
   rules.add_routes(edit router)
+  schedule.add_routes(edit router)
   router.health("/healthz", () => true)
 }
 

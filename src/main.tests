@@ -1,5 +1,6 @@
 // These tests run the real server on a simulated network, disk and clock.
 import json
+import tasks
 import server/scenarios { Reply, TestClient, anonymous, as_user, kill, start }
 
 fn with_server(scenario: fn()) {
@@ -30,6 +31,16 @@ fn track(id: Str, artists: [Str], seconds: Int = 200, explicit: Bool = false) ->
 
 fn add_tracks(client: TestClient, tracks: [Text]) -> Reply {
   client.post("/tracks", "\{\"tracks\":[{tracks.join(",")}]}")
+}
+
+// The times are on 2 March in Chicago.
+fn show(presenter_id: Str, starts_at: Str, news_at: Str) -> Text {
+  json.object()
+    .put("name", "The {starts_at} show")
+    .put("presenter_id", presenter_id)
+    .put("starts_at", "2027-03-02T{starts_at}-06:00")
+    .put("news_at", "2027-03-02T{news_at}-06:00")
+    .finish()
 }
 
 // Two tracks by an artist in three hours, explicit lyrics by night, and a quarter local.
@@ -144,5 +155,36 @@ test "the director sets the rules, and a mistake in them is refused" with scenar
     }
 
     expect dee.get("/rules").body == station_rules
+  })
+}
+
+test "the director schedules, moves and cancels shows" with scenarios {
+  with_server(() => {
+    dee = log_in("dee")
+    (ann, ann_id) = add_presenter(dee, "ann")
+    noon = dee.post("/shows", show(ann_id, "12:00:00", "13:00:00")).text_at("id")
+    expect dee.post("/shows", show(ann_id, "11:00:00", "12:00:01")).status() == 409
+    expect dee.post("/shows", show(ann_id, "11:00:00", "11:00:00")).status() == 400
+    expect dee.post("/shows", show(ann_id, "11:00:00.5", "12:00:00")).status() == 400
+    expect dee.post("/shows", show("nobody", "11:00:00", "12:00:00")).status() == 400
+    expect dee.post("/shows", show(ann_id, "11:00:00", "12:00:00")).status() == 201
+    expect ann.get("/shows").text_at("shows.1.id") == noon
+    expect ann.get("/shows?from=2027-03-02T18:00:00Z").text_at("shows.0.id") == noon
+
+    expect dee.put("/shows/{noon}", show(ann_id, "11:30:00", "13:00:00")).status() == 409
+    expect dee.put("/shows/{noon}", show(ann_id, "12:03:00", "13:00:00")).status() == 200
+    expect ann.get("/shows/{noon}").text_at("starts_at") == "2027-03-02T18:03:00.000Z"
+    expect dee.delete("/shows/{noon}").status() == 204
+    expect ann.get("/shows/{noon}").status() == 404
+  })
+}
+
+test "when two shows are booked for one hour at once, only one gets it" with scenarios {
+  with_server(() => {
+    dee = log_in("dee")
+    booking = show(add_presenter(dee, "ann").1, "12:00:00", "13:00:00")
+    statuses =
+      simulate(only: [], () => tasks.map_index(2, _ => dee.post("/shows", booking).status()))
+    expect statuses.sorted() == [201, 409]
   })
 }

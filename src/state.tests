@@ -9,9 +9,14 @@ const jingle = Track {
   explicit: false,
 }
 
+fn show_at(start: slots.Instant, news: slots.Instant) -> Show {
+  Show { name: "Drive", presenter_id: "ann", slot: Slot { start, news } }
+}
+
 fn station() -> State {
   var state = State {}
   state.tracks.insert("spare", jingle)
+  state.shows.insert("drive", show_at(100, 200))
   state
 }
 
@@ -39,4 +44,18 @@ test "only the director changes the catalog" {
 test "only the director changes the rules" {
   lax = Policy { time_zone: "UTC", limits: [], explicit_hours: [], min_local_percent: 0 }
   expect is_only_for_director(state => state.policy = lax)
+}
+
+test "only the director changes the schedule" {
+  expect is_only_for_director(state => state.shows.insert("late", show_at(300, 400)))
+  expect is_only_for_director(state => state.shows.put("drive", show_at(100, 201)))
+  expect is_only_for_director(state => state.shows.remove("drive"))
+}
+
+test "shows may touch, but not overlap" {
+  (start, news) = (each(0, 99, 100, 199, 200), each(100, 101, 200, 201))
+  if start < news {
+    is_clear = news <= 100 or start >= 200
+    expect is_allowed("dee", state => state.shows.insert("new", show_at(start, news))) == is_clear
+  }
 }
