@@ -11,6 +11,7 @@ import server/members
 import server/saved_state
 import ./accounts
 import ./catalog
+import ./orders
 import ./rules
 import ./schedule
 import ./state { database, director_role }
@@ -20,6 +21,7 @@ fn add_routes(edit router: http.Router<Text>) {
   catalog.add_routes(edit router)
   rules.add_routes(edit router)
   schedule.add_routes(edit router)
+  orders.add_routes(edit router)
   router.health("/healthz", () => true)
 }
 

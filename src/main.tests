@@ -188,3 +188,71 @@ test "when two shows are booked for one hour at once, only one gets it" with sce
     expect statuses.sorted() == [201, 409]
   })
 }
+
+// Ann's show is from 21:00 to 21:30, and Bo's from 21:33 to 22:30.
+data Evening { dee: TestClient, ann: TestClient, bo: TestClient, anns: Text, bos: Text }
+
+fn set_up_evening() -> Evening {
+  dee = log_in("dee")
+  ((ann, ann_id), (bo, bo_id)) = (add_presenter(dee, "ann"), add_presenter(dee, "bo"))
+  tracks = [
+    track("kite1", ["Kite"]),
+    track("kite2", ["Kite"], seconds: 210),
+    track("duet", ["Moth", "kite"], seconds: 190),
+    track("moth", ["Moth"], seconds: 240),
+    track("rude", ["Wasp"], seconds: 195, explicit: true),
+    track("home1", ["Home Team"], seconds: 180),
+    track("home2", ["Home Team"], seconds: 300),
+  ]
+
+  expect add_tracks(dee, tracks).status() == 200
+  expect dee.put("/rules", station_rules).status() == 200
+  expect dee.put("/local-artists/Home%20Team", "").status() == 204
+  anns = dee.post("/shows", show(ann_id, "21:00:00", "21:30:00")).text_at("id")
+  bos = dee.post("/shows", show(bo_id, "21:33:00", "22:30:00")).text_at("id")
+  Evening { dee, ann, bo, anns: "/shows/{anns}", bos: "/shows/{bos}" }
+}
+
+// Each word of `order` is a track's id, or a number of seconds of talk.
+fn submit(client: TestClient, show_path: Str, order: Str) -> Reply {
+  items = order.words().map(word => match word.to_int() {
+    some(seconds) => json.object().put("talk", seconds).finish()
+    none => json.object().put("track", word).finish()
+  })
+
+  client.put("{show_path}/order", "\{\"items\":[{items.join(",")}]}")
+}
+
+// Lists a report's violations, as in "past_news at 3".
+fn violations_in(report: Reply) -> List<Text> {
+  json.parse(report.body).at("violations").items().map(violation => {
+    rule = violation.at("rule").text()
+    if violation.at("position").opt_int() is some(position) { "{rule} at {position}" } else { rule }
+  })
+}
+
+test "an order is timed to the second, and what runs past the news is flagged" with scenarios {
+  with_server(() => {
+    Evening { ann, anns, .. } = set_up_evening()
+    exact = submit(ann, anns, "kite1 1420 home1")
+    expect exact.text_at("items.2.starts_at") == "2027-03-03T03:27:00.000Z"
+    expect exact.int_at("seconds_left") == 0 and violations_in(exact).is_empty()
+
+    late = submit(ann, anns, "kite1 1421 home1 10")
+    expect violations_in(late) == ["past_news at 3", "past_news at 4"]
+    expect late.text_at("violations.0.message") == "This ends 1 second after the news begins."
+    expect ann.get("{anns}/order").body == late.body
+  })
+}
+
+test "an order is for the presenter's own show, and its tracks stay in the catalog" with scenarios {
+  with_server(() => {
+    Evening { dee, ann, bo, anns, .. } = set_up_evening()
+    expect submit(bo, anns, "home1").status() == 403
+    expect submit(ann, anns, "home1 unheard").text_at("field") == "items[1].track"
+    expect submit(dee, anns, "home1 home1").status() == 200
+    expect dee.delete("/tracks/home1").status() == 409
+    expect dee.delete(anns).status() == 204
+    expect dee.delete("/tracks/home1").status() == 204
+  })
+}

@@ -68,6 +68,7 @@ fn delete_show(caller: Staff<Text>, request: Request, id: Str) -> Response {
   database.write(request, caller, (state, _) => {
     if not state.shows.has(id) { fail error.not_found() }
     state.shows.remove(id)
+    state.orders.remove(id)
     http.empty(204)
   })
 }

@@ -1,10 +1,11 @@
 // The stored data, and the rules that it follows. Rows are kept in memory, and each change is
 // synced to a log on disk before its response is sent.
+import json { Json }
 import server/saved_state { Tx }
 import server/store
 import ./policy { Policy }
 import ./slots { Slot, longest_show }
-import ./tracks { Name, Track, name_key }
+import ./tracks { Name, Seconds, Track, TrackId, name_key }
 
 // Presenters have role 0.
 pub const director_role = 1
@@ -27,12 +28,28 @@ pub ShowIndexes is store.Indexes<Text, Show> {
   fn add_keys(edit self, _id: Text, show: Show) { @start.add(show.slot.start) }
 }
 
+pub type Entry = track(TrackId) | talk(Seconds)
+pub Entry is Json
+pub type Entries = List<Entry> where it.size <= 500, "can't have more than 500 items"
+
+pub data Order { entries: Entries }
+pub data OrderIndexes { track: store.Index<Text> }
+
+pub OrderIndexes is store.Indexes<Text, Order> {
+  fn add_keys(edit self, _show_id: Text, order: Order) {
+    for entry in order.entries {
+      if entry is :track(id) { @track.add(id) }
+    }
+  }
+}
+
 // Everyone at the station may read all of this.
 pub type State {
   pub policy: Policy? = none,
   pub tracks: store.Table<Text, Track, store.InMemory, TrackIndexes> = store.Table(),
   pub local_artists: store.Table<Text, Name> = store.Table(),  // by `name_key`
   pub shows: store.Table<Text, Show, store.InMemory, ShowIndexes> = store.Table(),
+  pub orders: store.Table<Text, Order, store.InMemory, OrderIndexes> = store.Table(),  // by show
 }
 
 pub State is store.Tables
@@ -51,7 +68,7 @@ pub State is saved_state.Stored {
   // This runs after every change, whichever route made it. If a rule is broken, nothing is saved.
   fn rules(before: State, after: State, edit tx: Tx) {
     // A new table won't compile until it's listed here.
-    State { policy, tracks, local_artists, shows } = after
+    State { policy, tracks, local_artists, shows, orders } = after
     is_director = tx.role >= director_role
     tx.guard_rule("only the director changes the rules", is_director or policy == before.policy)
 
@@ -69,5 +86,30 @@ pub State is saved_state.Stored {
       slot => after.shows_during(slot.start, slot.news).size == 1,
     )
     tx.guard_rule("shows don't overlap", is_alone, message: "Another show is on at that time.")
+
+    only_own_order = orders.all_changes(before.orders, (show_id, _, _) => {
+      before.shows.get(show_id) is some(show) and show.presenter_id == tx.user_id
+    })
+
+    tx.guard_rule("a presenter changes only their own order", is_director or only_own_order)
+
+    tracks_exist = orders.all_new_values(
+      before.orders,
+      order => order.entries,
+      entries => {
+        entries.all(entry => entry is not :track(id) or tracks.has(id))
+      },
+    )
+    tx.guard_rule("an order's tracks are in the catalog", tracks_exist)
+
+    tracks_stay = tracks.all_changes(before.tracks, (id, _, _) => {
+      tracks.has(id) or orders.count_by(it => it.track, id) == 0
+    })
+
+    tx.guard_rule(
+      "a track in an order stays in the catalog",
+      tracks_stay,
+      message: "A running order has that track.",
+    )
   }
 }

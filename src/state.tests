@@ -17,6 +17,8 @@ fn station() -> State {
   var state = State {}
   state.tracks.insert("spare", jingle)
   state.shows.insert("drive", show_at(100, 200))
+  state.tracks.insert("opener", jingle)
+  state.orders.insert("drive", Order { entries: [:track("opener")] })
   state
 }
 
@@ -58,4 +60,16 @@ test "shows may touch, but not overlap" {
     is_clear = news <= 100 or start >= 200
     expect is_allowed("dee", state => state.shows.insert("new", show_at(start, news))) == is_clear
   }
+}
+
+test "a presenter changes only their own order" {
+  order = Order { entries: [:talk(5)] }
+  expect is_allowed(each("ann", "dee"), state => state.orders.put("drive", order))
+  expect not is_allowed("bo", state => state.orders.put("drive", order))
+  expect not is_allowed("bo", state => state.orders.remove("drive"))
+}
+
+test "an order's tracks are in the catalog, and stay there" {
+  expect not is_allowed("dee", state => state.orders.put("drive", Order { entries: [:track("x")] }))
+  expect not is_allowed("dee", state => state.tracks.remove("opener"))
 }

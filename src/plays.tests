@@ -1,0 +1,25 @@
+const duet = Track {
+  title: "Duet",
+  artists: ["Kite", "Moth"],
+  album: Album { title: "Greatest Hits", artist: "Kite" },
+  seconds: 200,
+  explicit: false,
+}
+
+test "a collaboration is local if any of its artists is" {
+  expect song_of("a", duet, Set.of([each("kite", "moth")])).is_local
+  expect not song_of("a", duet, Set.of(["greatest hits"])).is_local
+}
+
+test "albums with one title are told apart by their artist" {
+  subjects = song_of("a", duet, Set()).subjects
+  expect subjects.has(album_subject(Album { title: "greatest hits", artist: "KITE" }))
+  expect not subjects.has(album_subject(Album { title: "Greatest Hits", artist: "Moth" }))
+}
+
+test "an item may end on the second that the news begins" {
+  slot = Slot { start: 100, news: 160 }
+  items: List<Item> = [:talk(20), :talk(40), :talk(1)]
+  expect not runs_past_news(slot, items, 1) and runs_past_news(slot, items, 2)
+  expect seconds_left(slot, items) == -1
+}
