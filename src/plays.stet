@@ -1,5 +1,5 @@
 // A running order as the checks see it, and when each of its items is on the air.
-import ./slots { Slot }
+import ./slots { Instant, Slot }
 import ./tracks { Album, Seconds, Track, TrackId, name_key }
 
 // What a repetition limit counts. The texts are keys from `name_key`.
@@ -42,6 +42,10 @@ pub fn Item.seconds(self) -> Seconds {
   }
 }
 
+pub fn Item.counts_for(self, subject: Subject) -> Bool {
+  self is :song(song) and song.subjects.has(subject)
+}
+
 // When the item at `index` starts, if those before it are played in full. With `items.size`, it's
 // when the last one ends.
 pub fn start_of(slot: Slot, items: [Item], index: Size) -> Int {
@@ -60,3 +64,26 @@ pub fn runs_past_news(slot: Slot, items: [Item], index: Size) -> Bool {
 
   start_of(slot, items, index + 1) > slot.news
 }
+
+// An item on the air. `index` is its place in its own show's order.
+pub data Play { item: Item, show_id: Frozen<Text>, index: Size, start: Instant, end: Instant }
+
+// Gives each item its time. The news starts on time, so whatever would run past it is cut there,
+// but it still counts as played.
+pub fn lay_out(show_id: Frozen<Text>, slot: Slot, items: [Item]) -> List<Play> {
+  claim result.size == items.size
+  claim every index in 0..items.size { identical(result[index].item, items[index]) }
+
+  var plays = List<Play>(), start: Instant = slot.start
+  for index, item in items {
+    end = min(start + item.seconds(), slot.news)
+    plays.push(Play { item, show_id, index, start, end })
+    start = end
+  }
+
+  plays
+}
+
+// The plays of several shows, in the order that a listener hears them.
+pub data Timeline { plays: List<Play> }
+  where every i in 1..plays.size { plays[i - 1].start <= plays[i].start }

@@ -23,3 +23,9 @@ test "an item may end on the second that the news begins" {
   expect not runs_past_news(slot, items, 1) and runs_past_news(slot, items, 2)
   expect seconds_left(slot, items) == -1
 }
+
+test "what runs past the news is cut there" {
+  plays =
+    lay_out(Frozen.of("drive"), Slot { start: 100, news: 160 }, [:talk(20), :talk(50), :talk(9)])
+  expect plays.map(play => (play.start, play.end)) == [(100, 120), (120, 160), (160, 160)]
+}

@@ -10,6 +10,8 @@ pub type Minutes = Int where 1 <= it <= 7 * 24 * 60
 // With `in_a_row`, they only count together if no other track comes between them.
 pub data Limit is Json { per: Per, max_plays: PlayCount, minutes: Minutes, in_a_row: Bool = false }
 
+pub fn Limit.seconds(self) -> Int { @minutes * 60 }
+
 pub type MinuteOfDay = Int where 0 <= it <= 24 * 60
 
 // A time on the station's clock, from 00:00 to 24:00.

@@ -1,0 +1,24 @@
+// Helpers that the tests of several modules share.
+import ./plays { Item, Song, song_of }
+import ./tracks { Album, Name, Seconds, Track, TrackId }
+
+// Makes a track from an id such as "ab1". Each lower-case letter credits an artist, and "h" is the
+// local one. An "X" makes it explicit, and a "V" puts it on a compilation.
+pub fn song(id: TrackId, seconds: Seconds = 60) -> Song {
+  artists: List<Name> = id.char_list().filter(c => c is 'a'..='z').map(c => "{c}")
+  album = if id.has('V') { some(Album { title: "Hits", artist: "Various" }) } else { none }
+  song_of(id, Track { title: id, artists, album, seconds, explicit: id.has('X') }, Set.of(["h"]))
+}
+
+// Each word is a track's id, as in "a1" or with its length "a1:200", or some seconds of talk.
+pub fn order(words: Str) -> List<Item> {
+  words.words().map(word => match word.to_int() {
+    some(seconds) => Item.talk(seconds)
+    none => Item.song(Frozen.of(song_in(word)))
+  })
+}
+
+pub fn song_in(word: Str) -> Song {
+  (id, seconds) = word.cut(':')
+  song(id, (seconds else "60").to_int() else panic("a length is a number"))
+}
