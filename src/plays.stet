@@ -46,6 +46,20 @@ pub fn Item.counts_for(self, subject: Subject) -> Bool {
   self is :song(song) and song.subjects.has(subject)
 }
 
+// Every artist and album in the items, with repeats.
+pub fn subjects_in(items: [Item]) -> List<Subject> {
+  claim every item in items, subject: Subject {
+    if item.counts_for(subject) { result.has(subject) }
+  }
+
+  var subjects = List<Subject>()
+  for item in items {
+    if item is :song(song) { subjects.extend(song.subjects) }
+  }
+
+  subjects
+}
+
 // When the item at `index` starts, if those before it are played in full. With `items.size`, it's
 // when the last one ends.
 pub fn start_of(slot: Slot, items: [Item], index: Size) -> Int {

@@ -1,5 +1,8 @@
 // Helpers that the tests of several modules share.
-import ./plays { Item, Song, song_of }
+import ./context { Context }
+import ./plays { Item, Song, lay_out, song_of }
+import ./policy { Limits, Policy }
+import ./slots { Slot }
 import ./tracks { Album, Name, Seconds, Track, TrackId }
 
 // Makes a track from an id such as "ab1". Each lower-case letter credits an artist, and "h" is the
@@ -21,4 +24,15 @@ pub fn order(words: Str) -> List<Item> {
 pub fn song_in(word: Str) -> Song {
   (id, seconds) = word.cut(':')
   song(id, (seconds else "60").to_int() else panic("a length is a number"))
+}
+
+// The middle one of three ten-minute shows, which are on from midnight UTC.
+pub fn between(earlier: Str, later: Str, limits: Limits) -> Context {
+  Context {
+    policy: Policy { time_zone: "UTC", limits, explicit_hours: [], min_local_percent: 0 },
+    show_id: Frozen.of("own"),
+    slot: Slot { start: 600, news: 1_200 },
+    earlier: lay_out(Frozen.of("earlier"), Slot { start: 0, news: 600 }, order(earlier)),
+    later: lay_out(Frozen.of("later"), Slot { start: 1_200, news: 1_800 }, order(later)),
+  }
 }
