@@ -203,11 +203,15 @@ fn set_up_evening() -> Evening {
     track("rude", ["Wasp"], seconds: 195, explicit: true),
     track("home1", ["Home Team"], seconds: 180),
     track("home2", ["Home Team"], seconds: 300),
+    track("harbor", ["Harbor"], seconds: 220),
   ]
 
   expect add_tracks(dee, tracks).status() == 200
   expect dee.put("/rules", station_rules).status() == 200
-  expect dee.put("/local-artists/Home%20Team", "").status() == 204
+  for name in ["Home%20Team", "Harbor"] {
+    expect dee.put("/local-artists/{name}", "").status() == 204
+  }
+
   anns = dee.post("/shows", show(ann_id, "21:00:00", "21:30:00")).text_at("id")
   bos = dee.post("/shows", show(bo_id, "21:33:00", "22:30:00")).text_at("id")
   Evening { dee, ann, bo, anns: "/shows/{anns}", bos: "/shows/{bos}" }
@@ -254,5 +258,48 @@ test "an order is for the presenter's own show, and its tracks stay in the catal
     expect dee.delete("/tracks/home1").status() == 409
     expect dee.delete(anns).status() == 204
     expect dee.delete("/tracks/home1").status() == 204
+  })
+}
+
+test "a limit carries across shows, and counts a collaboration for each artist" with scenarios {
+  with_server(() => {
+    Evening { ann, bo, anns, bos, .. } = set_up_evening()
+    expect violations_in(submit(ann, anns, "kite1 home1 kite2")).is_empty()
+
+    report = submit(bo, bos, "moth duet home2")
+    expect violations_in(report) == ["artist_limit at 2"]
+    expect report.text_at("violations.0.message")
+      == "Too many tracks by kite. The limit is 2 in 180 minutes."
+    expect "/shows/{report.text_at("violations.0.clash.first_play.show_id")}" == anns
+
+    // Ann is told too, and either of them can clear it.
+    expect violations_in(ann.get("{anns}/order")) == ["artist_limit at 3"]
+    expect violations_in(submit(ann, anns, "kite1 home1")).is_empty()
+    expect violations_in(bo.get("{bos}/order")).is_empty()
+  })
+}
+
+test "a limit reaches past the nearest show, for exactly its period" with scenarios {
+  with_server(() => {
+    Evening { dee, ann, bo, anns, bos } = set_up_evening()
+    ann_id = ann.get(anns).text_at("presenter_id")
+    early = "/shows/{dee.post("/shows", show(ann_id, "18:00:00", "18:40:00")).text_at("id")}"
+    _ = submit(ann, anns, "kite2 home1")
+    _ = submit(bo, bos, "duet harbor")
+
+    // The first track ends at 18:33:00, three hours before the third begins.
+    expect violations_in(submit(ann, early, "1780 kite1 home1")).is_empty()
+    expect violations_in(bo.get("{bos}/order")).is_empty()
+    expect violations_in(submit(ann, early, "1781 kite1 home1")) == ["artist_limit at 2"]
+    expect violations_in(bo.get("{bos}/order")) == ["artist_limit at 1"]
+  })
+}
+
+test "an order can't be checked until there are rules" with scenarios {
+  with_server(() => {
+    dee = log_in("dee")
+    (ann, ann_id) = add_presenter(dee, "ann")
+    id = dee.post("/shows", show(ann_id, "12:00:00", "13:00:00")).text_at("id")
+    expect submit(ann, "/shows/{id}", "60").text_at("error") == "no_rules"
   })
 }
