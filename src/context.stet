@@ -1,11 +1,14 @@
 // Everything that a running order is checked against.
-import ./plays { Item, Play, Timeline, lay_out }
+import zone { Zone }
+import ./explicit { allows_explicit }
+import ./plays { Item, Play, Timeline, lay_out, start_of }
 import ./policy { Policy }
 import ./slots { Slot }
 
 // `earlier` and `later` are the plays of the shows on either side, as far as any limit reaches.
 pub data Context {
   policy: Policy,
+  zone: Zone,  // the one that the policy names
   show_id: Frozen<Text>,
   slot: Slot,
   earlier: List<Play>,
@@ -19,3 +22,13 @@ pub fn Context.timeline(self, items: [Item]) -> Timeline {
 
 // Where the show's item at `index` is in its timeline.
 pub fn Context.place_of(self, index: Size) -> Size { @earlier.size + index }
+
+// Whether the item at `index` has explicit lyrics outside the hours for them.
+pub fn Context.is_out_of_hours(self, items: [Item], index: Size) -> Bool {
+  require index < items.size
+
+  :song(song) = items[index] else return false
+  if not song.is_explicit { return false }
+  start = start_of(@slot, items, index)
+  not allows_explicit(@policy.explicit_hours, @zone, start, start + song.seconds)
+}

@@ -1,5 +1,6 @@
 // Gathers what the checks need from the stored data.
 import error
+import tzdata
 import ./context { Context }
 import ./plays { Item, Play, Song, lay_out, song_of }
 import ./state { State }
@@ -50,6 +51,7 @@ pub fn order_in_context(state: State, show_id: Str) -> (Context, List<Item>) {
   var songs = Songs { local_artists: local_keys(state) }
   context = Context {
     policy,
+    zone: tzdata.load(policy.time_zone) else panic("the zone was known when it was saved"),
     show_id: Frozen.of(copy show_id),
     slot,
     earlier: songs.plays_during(state, slot.start - reach, slot.start),

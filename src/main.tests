@@ -303,3 +303,11 @@ test "an order can't be checked until there are rules" with scenarios {
     expect submit(ann, "/shows/{id}", "60").text_at("error") == "no_rules"
   })
 }
+
+test "an explicit track is flagged until the station's clock says 22:00" with scenarios {
+  with_server(() => {
+    Evening { bo, bos, .. } = set_up_evening()
+    expect violations_in(submit(bo, bos, "home1 1439 rude")) == ["explicit_hours at 3"]
+    expect violations_in(submit(bo, bos, "home1 1440 rude")).is_empty()
+  })
+}

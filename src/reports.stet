@@ -23,7 +23,7 @@ pub Report is Json
 // Talk has no `track`.
 pub data ItemView { position: Int, starts_at: Moment, seconds: Int, track: Listing? }
 
-pub type Rule = past_news | artist_limit | album_limit
+pub type Rule = past_news | artist_limit | album_limit | explicit_hours
 
 pub data Violation {
   rule: Rule,
@@ -45,6 +45,10 @@ pub fn report_on(state: State, show_id: Str) -> Report {
     starts_at = Moment.from_seconds(start_of(slot, items, index))
     views.push(ItemView { position: index + 1, starts_at, seconds: item.seconds(), track })
     if runs_past_news(slot, items, index) { violations.push(overrun(slot, items, index)) }
+    if context.is_out_of_hours(items, index) {
+      message = "This has explicit lyrics outside the hours for them."
+      violations.push(Violation { rule: :explicit_hours, position: index + 1, message })
+    }
   }
 
   for offender in offenders(context, items) {

@@ -1,4 +1,5 @@
 // Helpers that the tests of several modules share.
+import zone
 import ./context { Context }
 import ./plays { Item, Song, lay_out, song_of }
 import ./policy { Limits, Policy }
@@ -30,6 +31,7 @@ pub fn song_in(word: Str) -> Song {
 pub fn between(earlier: Str, later: Str, limits: Limits) -> Context {
   Context {
     policy: Policy { time_zone: "UTC", limits, explicit_hours: [], min_local_percent: 0 },
+    zone: zone.Zone.new_utc(),
     show_id: Frozen.of("own"),
     slot: Slot { start: 600, news: 1_200 },
     earlier: lay_out(Frozen.of("earlier"), Slot { start: 0, news: 600 }, order(earlier)),
