@@ -311,3 +311,15 @@ test "an explicit track is flagged until the station's clock says 22:00" with sc
     expect violations_in(submit(bo, bos, "home1 1440 rude")).is_empty()
   })
 }
+
+test "a show needs its share of local tracks, by the list as it is now" with scenarios {
+  with_server(() => {
+    Evening { dee, ann, anns, .. } = set_up_evening()
+    expect violations_in(submit(ann, anns, "kite1 moth 60 kite2 home1")).is_empty()
+
+    expect dee.delete("/local-artists/home%20team").status() == 204
+    report = ann.get("{anns}/order")
+    expect violations_in(report) == ["local_share"]
+    expect report.json_at("share") == `{"local":0,"tracks":4}`
+  })
+}

@@ -4,7 +4,8 @@ import json { Json }
 import ./catalog { Listing, listing_of }
 import ./lookup
 import ./offenders { Offender, offenders }
-import ./policy { Limit }
+import ./policy { Limit, Percent }
+import ./quota { Share, share_of }
 import ./tracks { name_key }
 import ./plays { Item, Play, Subject, runs_past_news, seconds_left, start_of }
 import ./schedule { ShowView, view_of }
@@ -15,6 +16,7 @@ pub data Report {
   show: ShowView,
   items: List<ItemView>,
   seconds_left: Int,
+  share: Share,
   violations: List<Violation>,
 }
 
@@ -23,11 +25,11 @@ pub Report is Json
 // Talk has no `track`.
 pub data ItemView { position: Int, starts_at: Moment, seconds: Int, track: Listing? }
 
-pub type Rule = past_news | artist_limit | album_limit | explicit_hours
+pub type Rule = past_news | artist_limit | album_limit | explicit_hours | local_share
 
 pub data Violation {
   rule: Rule,
-  position: Int,
+  position: Int?,  // none if it's about the whole show
   message: Text,
   clash: Clash? = none,  // for a repetition limit
 }
@@ -56,11 +58,16 @@ pub fn report_on(state: State, show_id: Str) -> Report {
     violations.push(repetition(offender, track))
   }
 
+  violations.sort_by(violation => violation.position else panic("it's about an item"))
+  (share, percent) = (share_of(items), context.policy.min_local_percent)
+  if share.tracks_short(percent) > 0 { violations.push(too_few_local(share, percent)) }
+
   Report {
     show: view_of(show_id, error.found(state.shows.get(show_id))),
     items: views,
     seconds_left: seconds_left(slot, items),
-    violations: violations.sorted_by(violation => violation.position),
+    share,
+    violations,
   }
 }
 
@@ -73,6 +80,12 @@ fn overrun(slot: Slot, items: [Item], index: Size) -> Violation {
   late = -seconds_left(slot, items[..index + 1])
   message = "This ends {late.with_noun("second", "seconds")} after the news begins."
   Violation { rule: :past_news, position: index + 1, message }
+}
+
+fn too_few_local(share: Share, percent: Percent) -> Violation {
+  message = "Local tracks are {share.local} of {share.tracks}, which is under {percent}%. "
+    + "Swap {share.tracks_short(percent)} of the others for local ones."
+  Violation { rule: :local_share, position: none, message }
 }
 
 fn repetition(offender: Offender, track: Listing) -> Violation {

@@ -1,0 +1,32 @@
+// The minimum share of local tracks in a show.
+import ./plays { Item }
+import ./policy { Percent }
+
+pub data Share { local: Size, tracks: Size }
+
+pub fn share_of(items: [Item]) -> Share {
+  Share {
+    local: items.count(item => item is :song(song) and song.is_local),
+    tracks: items.count(item => item is :song(_)),
+  }
+}
+
+// How far the share is below the minimum, in hundredths of a track. Nothing is rounded, so 1 of 3
+// doesn't pass for 34%.
+pub fn Share.deficit(self, percent: Percent) -> Int {
+  claim (result == 0) == (100 * @local >= percent * @tracks)
+
+  max(percent * @tracks - 100 * @local, 0)
+}
+
+// How many tracks would have to be swapped for local ones.
+pub fn Share.tracks_short(self, percent: Percent) -> Int {
+  claim result >= 0 and 100 * (@local + result) >= percent * @tracks
+  claim result == 0 or 100 * (@local + result - 1) < percent * @tracks
+
+  @deficit(percent).ceil_div(100)
+}
+
+expect Share { local: 1, tracks: 3 }.tracks_short(33) == 0
+expect Share { local: 1, tracks: 3 }.tracks_short(34) == 1
+expect Share { local: 0, tracks: 0 }.tracks_short(100) == 0
