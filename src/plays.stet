@@ -87,6 +87,12 @@ pub data Play { item: Item, show_id: Frozen<Text>, index: Size, start: Instant, 
 pub fn lay_out(show_id: Frozen<Text>, slot: Slot, items: [Item]) -> List<Play> {
   claim result.size == items.size
   claim every index in 0..items.size { identical(result[index].item, items[index]) }
+  claim every index, play in result {
+    play.index == index
+      and identical(play.show_id, show_id)
+      and play.start == min(slot.start + items[..index].sum(item => item.seconds()), slot.news)
+      and play.end == min(slot.start + items[..index + 1].sum(item => item.seconds()), slot.news)
+  }
 
   var plays = List<Play>(), start: Instant = slot.start
   for index, item in items {

@@ -22,6 +22,10 @@ pub fn order(words: Str) -> List<Item> {
   })
 }
 
+pub fn songs(words: Str) -> List<Frozen<Song>> {
+  words.words().map(word => Frozen.of(song_in(word)))
+}
+
 pub fn song_in(word: Str) -> Song {
   (id, seconds) = word.cut(':')
   song(id, (seconds else "60").to_int() else panic("a length is a number"))
