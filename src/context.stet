@@ -1,7 +1,7 @@
 // Everything that a running order is checked against.
 import zone { Zone }
 import ./explicit { allows_explicit }
-import ./plays { Item, Play, Timeline, lay_out, start_of }
+import ./plays { Item, Play, Song, Timeline, lay_out, start_of }
 import ./policy { Policy }
 import ./slots { Slot }
 
@@ -27,8 +27,11 @@ pub fn Context.place_of(self, index: Size) -> Size { @earlier.size + index }
 pub fn Context.is_out_of_hours(self, items: [Item], index: Size) -> Bool {
   require index < items.size
 
-  :song(song) = items[index] else return false
-  if not song.is_explicit { return false }
-  start = start_of(@slot, items, index)
-  not allows_explicit(@policy.explicit_hours, @zone, start, start + song.seconds)
+  items[index] is :song(song) and @is_out_of_hours_at(song, start_of(@slot, items, index))
+}
+
+// The same for a song that would begin at `start`.
+pub fn Context.is_out_of_hours_at(self, song: Song, start: Int) -> Bool {
+  song.is_explicit
+    and not allows_explicit(@policy.explicit_hours, @zone, start, start + song.seconds)
 }

@@ -27,6 +27,12 @@ pub fn Share.tracks_short(self, percent: Percent) -> Int {
   @deficit(percent).ceil_div(100)
 }
 
+// How many of `added` more tracks have to be local, so that the share is no worse for them.
+pub fn locals_needed(share: Share, added: Size, percent: Percent) -> Int {
+  spare = max(100 * share.local - percent * share.tracks, 0)
+  max(percent * added - spare, 0).ceil_div(100)
+}
+
 expect Share { local: 1, tracks: 3 }.tracks_short(33) == 0
 expect Share { local: 1, tracks: 3 }.tracks_short(34) == 1
 expect Share { local: 0, tracks: 0 }.tracks_short(100) == 0
