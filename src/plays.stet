@@ -113,4 +113,6 @@ pub fn lay_out(show_id: Frozen<Text>, slot: Slot, items: [Item]) -> List<Play> {
 
 // The plays of several shows, in the order that a listener hears them.
 pub data Timeline { plays: List<Play> }
-  where every i in 1..plays.size { plays[i - 1].start <= plays[i].start }
+  where every i in 1..plays.size {
+    plays[i - 1].start <= plays[i].start and plays[i - 1].end <= plays[i].end
+  }

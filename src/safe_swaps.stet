@@ -1,0 +1,205 @@
+// Decides whether one track may be suggested in place of another. Unless they're the same length,
+// that moves everything after them, so the rest of the show has to be checked again too.
+import ./airings { airings_of }
+import ./context { Context }
+import ./plays { Item, Play, Song, Subject, Timeline, runs_past_news, seconds_left, subjects_in }
+import ./policy { Limit }
+import ./repeats { applies_to, breaches, is_breach, share_a_period }
+import ./safety { is_clear, is_in_breach, keeps_local_share }
+import ./slots { Slot }
+
+pub fn with_swap(items: [Item], index: Size, song: Frozen<Song>) -> List<Item> {
+  require index < items.size
+
+  var after = copy items
+  after[index] = :song(song)
+  after
+}
+
+// If a song is `:wrong_length`, then so is any other of that length.
+pub type Verdict = safe | wrong_song | wrong_length
+
+pub fn judge_swap(context: Context, items: [Item], index: Size, song: Frozen<Song>) -> Verdict {
+  require index < items.size and items[index] is :song(_)
+
+  // The new track takes part in no violation, and the local share is no worse.
+  claim if result is :safe {
+    is_clear(context, with_swap(items, index, song), index)
+      and keeps_local_share(context, items, with_swap(items, index, song))
+  }
+
+  // No item is pushed past the news, or out of the explicit hours.
+  claim if result is :safe {
+    every i in 0..items.size {
+      if runs_past_news(context.slot, with_swap(items, index, song), i) {
+        runs_past_news(context.slot, items, i)
+      }
+    }
+  }
+
+  claim if result is :safe {
+    every i in 0..items.size {
+      if context.is_out_of_hours(with_swap(items, index, song), i) {
+        context.is_out_of_hours(items, i)
+      }
+    }
+  }
+
+  // Any breach, in any show, is one that the same plays made before.
+  claim if result is :safe {
+    same_breaches(
+      context.timeline(items).plays,
+      context.timeline(with_swap(items, index, song)).plays,
+      context.policy.limits,
+    )
+  }
+
+  after = with_swap(items, index, song)
+  if not keeps_local_share(context, items, after) or not is_clear(context, after, index) {
+    return :wrong_song
+  }
+
+  if seconds_left(context.slot, after) < min(seconds_left(context.slot, items), 0) {
+    return :wrong_length
+  }
+
+  for i in 0..items.size {
+    invariant every done in 0..i {
+      if context.is_out_of_hours(after, done) { context.is_out_of_hours(items, done) }
+    }
+
+    if context.is_out_of_hours(after, i) and not context.is_out_of_hours(items, i) {
+      return :wrong_length
+    }
+  }
+
+  (old_timeline, new_timeline) = (context.timeline(items), context.timeline(after))
+  (limits, subjects) = (context.policy.limits, subjects_in(after))
+  if brings_plays_together(old_timeline, new_timeline, limits, subjects) { return :wrong_length }
+
+  proof swap_keeps_the_news(context.slot, items, after, index)
+  proof swap_adds_no_breach(
+    old_timeline.plays, new_timeline.plays, limits, subjects, context.earlier.size, items.size,
+    index,
+  )
+  :safe
+}
+
+// Whether one of these subjects has a breach in `after` whose plays were too far apart in `before`.
+fn brings_plays_together(
+  before: Timeline,
+  after: Timeline,
+  limits: [Limit],
+  subjects: [Subject],
+) -> Bool {
+  require before.plays.size == after.plays.size
+
+  claim if not result {
+    every subject in subjects, limit in limits {
+      if applies_to(limit, subject) { were_close(before.plays, after.plays, subject, limit) }
+    }
+  }
+
+  all_airings = airings_of(after.plays, subjects)
+  for subject, airings in all_airings {
+    invariant every checked, _ in all_airings, limit in limits {
+      if not _rest.has(checked) and applies_to(limit, checked) {
+        were_close(before.plays, after.plays, checked, limit)
+      }
+    }
+
+    for tried, limit in limits {
+      invariant every checked in limits[..tried] {
+        if applies_to(checked, subject) { were_close(before.plays, after.plays, subject, checked) }
+      }
+
+      if not applies_to(limit, subject) { continue }
+      found = breaches(after, subject, airings, limit)
+      if found.any(
+        breach => not share_a_period(limit, before.plays[breach.first], before.plays[breach.last])
+      ) {
+        return true
+      }
+    }
+  }
+
+  false
+}
+
+spec fn were_close(before: [Play], after: [Play], subject: Subject, limit: Limit) -> Bool {
+  every first: Int, last: Int {
+    if is_breach(after, subject, limit, first, last) {
+      last < before.size and before[last].start - before[first].end < limit.minutes * 60
+    }
+  }
+}
+
+pub spec fn same_breaches(before: [Play], after: [Play], limits: [Limit]) -> Bool {
+  every limit in limits, subject: Subject, first: Int, last: Int {
+    if applies_to(limit, subject) and is_breach(after, subject, limit, first, last) {
+      is_breach(before, subject, limit, first, last)
+    }
+  }
+}
+
+proof fn swap_keeps_the_news(slot: Slot, items: [Item], after: [Item], index: Size) {
+  require index < items.size and after.size == items.size
+  require every i in 0..items.size { i == index or after[i] == items[i] }
+  require seconds_left(slot, after) >= min(seconds_left(slot, items), 0)
+
+  claim every i in 0..items.size {
+    if runs_past_news(slot, after, i) { runs_past_news(slot, items, i) }
+  }
+}
+
+// The show's `size` plays begin at `from`, and the one at `from + index` was swapped.
+proof fn swap_adds_no_breach(
+  before: [Play],
+  after: [Play],
+  limits: [Limit],
+  subjects: [Subject],
+  from: Int,
+  size: Int,
+  index: Int,
+) {
+  require after.size == before.size
+    and 0 <= from
+    and 0 <= index < size
+    and from + size <= after.size
+  require every i in 0..after.size { from <= i < from + size or after[i] == before[i] }
+  require every i in 0..after.size { i == from + index or after[i].item == before[i].item }
+  require after[from + index].item is :song(_) and not is_in_breach(after, limits, from + index)
+  require every i in from..from + size, subject: Subject {
+    if after[i].item.counts_for(subject) { subjects.has(subject) }
+  }
+
+  require every subject in subjects, limit in limits {
+    if applies_to(limit, subject) { were_close(before, after, subject, limit) }
+  }
+
+  claim same_breaches(before, after, limits)
+
+  prove every limit in limits, subject: Subject, first: Int, last: Int {
+    if applies_to(limit, subject) and is_breach(after, subject, limit, first, last) {
+      is_breach(before, subject, limit, first, last)
+    }
+  } by {
+    if applies_to(limit, subject) and is_breach(after, subject, limit, first, last) {
+      prove not (first <= from + index <= last and after[from + index].item.counts_for(subject))
+      prove before[last].start - before[first].end < limit.minutes * 60
+      no_more_plays(before, after, subject, first, last + 1)
+    }
+  }
+}
+
+proof fn no_more_plays(before: [Play], after: [Play], subject: Subject, from: Int, until: Int) {
+  require 0 <= from <= until <= after.size and after.size == before.size
+  require every i in from..until {
+    if after[i].item.counts_for(subject) { before[i].item.counts_for(subject) }
+  }
+
+  claim after[from..until].count(play => play.item.counts_for(subject))
+    <= before[from..until].count(play => play.item.counts_for(subject))
+
+  if from < until { no_more_plays(before, after, subject, from, until - 1) }
+}
