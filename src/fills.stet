@@ -1,7 +1,7 @@
 // Searches for short sets that fill the gap between the end of a running order and the news.
 import ./context { Context }
 import ./effort { Effort, cost_of_check }
-import ./plays { Item, Song, not_yet_played, seconds_left }
+import ./plays { Item, Song, not_yet_played, seconds_left, stand_in }
 import ./quota { locals_needed, share_of }
 import ./safe_sets { is_safe_set, with_set }
 import ./safety { is_clear }
@@ -132,8 +132,6 @@ fn Problem.ends_clear(self, chosen: [Frozen<Song>], rest: Lack) -> Bool {
   if rest.tracks > 0 { after.push(:song(Frozen.of(stand_in))) }
   is_clear(@context, after, index)
 }
-
-const stand_in = Song { id: "next", subjects: [], seconds: 1, is_explicit: false, is_local: false }
 
 pub fn length_of(set: [Frozen<Song>]) -> Int { set.sum(song => song.seconds) }
 

@@ -33,6 +33,15 @@ pub fn song_of(id: TrackId, track: Track, local_artists: Set<Text>) -> Song {
   Song { id, subjects, seconds: track.seconds, is_explicit: track.explicit, is_local }
 }
 
+// Takes the place of a track that a search has yet to choose.
+pub const stand_in = Song {
+  id: "next",
+  subjects: [],
+  seconds: 1,
+  is_explicit: false,
+  is_local: false,
+}
+
 pub type Item = song(Frozen<Song>) | talk(Seconds)
 
 pub fn Item.seconds(self) -> Seconds {
