@@ -12,6 +12,16 @@ pub fn ordered_track(state: State, id: TrackId) -> Track {
 
 fn local_keys(state: State) -> Set<Text> { Set.of(state.local_artists.all().keys()) }
 
+pub fn all_songs(state: State) -> List<Frozen<Song>> {
+  local_artists = local_keys(state)
+  var songs = List<Frozen<Song>>()
+  for row in state.tracks.all() {
+    songs.push(Frozen.of(song_of(row.key(), row.value(), local_artists)))
+  }
+
+  songs
+}
+
 // Makes each song once, however often it's played.
 type Songs { local_artists: Set<Text>, made: Map<Text, Frozen<Song>> = Map() }
 

@@ -15,6 +15,7 @@ import ./orders
 import ./rules
 import ./schedule
 import ./state { database, director_role }
+import ./suggestions
 
 fn add_routes(edit router: http.Router<Text>) {
   accounts.add_routes(edit router)
@@ -22,6 +23,7 @@ fn add_routes(edit router: http.Router<Text>) {
   rules.add_routes(edit router)
   schedule.add_routes(edit router)
   orders.add_routes(edit router)
+  suggestions.add_routes(edit router)
   router.health("/healthz", () => true)
 }
 

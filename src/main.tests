@@ -323,3 +323,46 @@ test "a show needs its share of local tracks, by the list as it is now" with sce
     expect report.json_at("share") == `{"local":0,"tracks":4}`
   })
 }
+
+fn ids_in(reply: Reply, list: Str, id_path: Str) -> List<Text> {
+  List.filled_by(reply.int_at("{list}.size"), i => reply.text_at("{list}.{i}.{id_path}"))
+}
+
+test "a presenter takes a replacement and a set, and both shows end up clean" with scenarios {
+  with_server(() => {
+    Evening { ann, bo, anns, bos, .. } = set_up_evening()
+    _ = submit(bo, bos, "duet harbor")
+    expect violations_in(submit(ann, anns, "kite1 kite2 home1 600")) == ["artist_limit at 2"]
+
+    // The duet credits Kite, and it's too early for the explicit track.
+    offered = ann.get("{anns}/order/2/replacements")
+    expect ids_in(offered, "replacements", "track.id") == ["harbor", "moth", "home2"]
+    expect offered.int_at("replacements.1.seconds_left") == 580
+    expect violations_in(submit(ann, anns, "kite1 moth home1 600")).is_empty()
+
+    sets = ann.get("{anns}/fills")
+    expect sets.int_at("gap_seconds") == 580 and sets.int_at("sets.0.seconds_left") == 60
+    expect ids_in(sets, "sets.0.tracks", "id") == ["home2", "harbor"]
+    filled = submit(ann, anns, "kite1 moth home1 600 home2 harbor")
+    expect violations_in(filled).is_empty() and filled.int_at("seconds_left") == 60
+    expect violations_in(bo.get("{bos}/order")).is_empty()
+  })
+}
+
+test "only a track in the order can be replaced, and a full order gets no sets" with scenarios {
+  with_server(() => {
+    Evening { ann, anns, .. } = set_up_evening()
+    _ = submit(ann, anns, "home1 60")
+    for position in [0, 3] {
+      expect ann.get("{anns}/order/{position}/replacements").status() == 404
+    }
+
+    expect ann.get("{anns}/order/2/replacements").text_at("error") == "not_a_track"
+
+    expect submit(ann, anns, "1 ".repeat(501)).status() == 400
+    expect submit(ann, anns, "1 ".repeat(499)).status() == 200
+    expect ann.get("{anns}/fills").int_at("sets.0.tracks.size") == 1
+    expect submit(ann, anns, "1 ".repeat(500)).status() == 200
+    expect ann.get("{anns}/fills").int_at("sets.size") == 0
+  })
+}

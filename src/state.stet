@@ -30,7 +30,9 @@ pub ShowIndexes is store.Indexes<Text, Show> {
 
 pub type Entry = track(TrackId) | talk(Seconds)
 pub Entry is Json
-pub type Entries = List<Entry> where it.size <= 500, "can't have more than 500 items"
+
+pub const max_entries = 500
+pub type Entries = List<Entry> where it.size <= max_entries, "can't have more than 500 items"
 
 pub data Order { entries: Entries }
 pub data OrderIndexes { track: store.Index<Text> }
