@@ -1,0 +1,126 @@
+// A slow, plain version of the rules, which shares no logic with the real one. It listens to the
+// whole schedule, as a licensor would, and writes down what's wrong. Its stations keep UTC, and
+// spell names in ASCII.
+import ./policy { Policy }
+import ./state { Entry, Order, State }
+import ./tracks { Track }
+
+// A rule, and the plays that break it together. A play is named by its show, position and entry.
+pub data Fault { rule: Text, limit: Int = 0, about: Text = "", plays: List<Text> }
+
+data Heard { name: Text, track: Track, start: Int, end: Int }
+
+pub fn play_name(show_id: Str, position: Int, entry: Entry) -> Text {
+  "{show_id} {position} {entry}"
+}
+
+pub fn entries_of(state: State, show_id: Str) -> List<Entry> {
+  state.orders.get(show_id)?.entries else []
+}
+
+fn policy_of(state: State) -> Policy { state.policy else panic("there are no rules") }
+
+fn track_of(state: State, entry: Entry) -> Track? {
+  if entry is :track(id) { state.tracks.get(id) } else { none }
+}
+
+pub fn length_of(state: State, entry: Entry) -> Int {
+  if entry is :talk(seconds) {
+    seconds
+  } else {
+    track_of(state, entry)?.seconds else panic("no track")
+  }
+}
+
+pub fn seconds_left(state: State, show_id: Str) -> Int {
+  slot = state.shows.get(show_id)?.slot else panic("no show")
+  slot.news - slot.start - entries_of(state, show_id).sum(entry => length_of(state, entry))
+}
+
+// The local tracks that a show lacks, in hundredths.
+pub fn local_debt(state: State, show_id: Str) -> Int {
+  var debt = 0
+  for track in entries_of(state, show_id).filter_map(entry => track_of(state, entry)) {
+    debt += policy_of(state).min_local_percent
+    if track.artists.any(name => state.local_artists.has(name.lower_ascii())) { debt -= 100 }
+  }
+
+  max(debt, 0)
+}
+
+pub fn faults(state: State) -> List<Fault> {
+  policy = policy_of(state)
+  var found = List<Fault>(), log = List<Heard>()
+  for (id, show) in state.shows.all().to_list().sorted_by(((_, show)) => show.slot.start) {
+    var now: Int = show.slot.start
+    for index, entry in entries_of(state, id) {
+      (name, end) = (play_name(id, index + 1, entry), now + length_of(state, entry))
+      if end > show.slot.news { found.push(Fault { rule: "past_news", plays: [name] }) }
+      if track_of(state, entry) is some(track) {
+        log.push(Heard {
+          name,
+          track,
+          start: min(now, show.slot.news),
+          end: min(end, show.slot.news),
+        })
+
+        if track.explicit and any second in now..end { not is_explicit_time(policy, second) } {
+          found.push(Fault { rule: "explicit_hours", plays: [name] })
+        }
+      }
+
+      now = end
+    }
+  }
+
+  for number, limit in policy.limits {
+    // The fullest periods begin a moment before some track ends.
+    for opener in log {
+      period =
+        log.filter(play => play.end >= opener.end and play.start < opener.end + limit.minutes * 60)
+      for about in Set.of(period.flat_map(play => credits(play.track, limit.per is :album))) {
+        var plays = List<Text>()
+        for play in period {
+          if credits(play.track, limit.per is :album).has(about) {
+            plays.push(play.name)
+            if plays.size > limit.max_plays {
+              found.push(Fault { rule: "{limit.per.name}_limit", limit: number, about, plays })
+            }
+          } else if limit.in_a_row {
+            plays.clear()
+          }
+        }
+      }
+    }
+  }
+
+  found
+}
+
+fn credits(track: Track, of_album: Bool) -> List<Text> {
+  if not of_album { return track.artists.map(name => name.lower_ascii()) }
+  album = track.album else return []
+  ["{album.artist}: {album.title}".lower_ascii()]
+}
+
+fn is_explicit_time(policy: Policy, second: Int) -> Bool {
+  policy.explicit_hours.any(hours => {
+    (second / 60 - hours.from.minute).floor_mod(1_440)
+      < (hours.until.minute - hours.from.minute).floor_mod(1_440)
+  })
+}
+
+// Whether the show's order can become `entries` with no new violation. A fault is new unless the
+// same plays broke the same rule before.
+pub fn is_harmless(state: State, show_id: Str, entries: [Entry]) -> Bool {
+  var after = copy state
+  after.orders.put(show_id, Order { entries: copy entries })
+  if seconds_left(after, show_id) < min(seconds_left(state, show_id), 0) { return false }
+  if local_debt(after, show_id) > local_debt(state, show_id) { return false }
+
+  old_faults = faults(state)
+  faults(after).all(fault => old_faults.any(known => {
+    (known.rule, known.limit, known.about) == (fault.rule, fault.limit, fault.about)
+      and fault.plays.all(play => known.plays.has(play))
+  }))
+}

@@ -1,0 +1,159 @@
+// Compares the reports and the suggestions with model.tests, on small, crowded stations.
+import random { Rng }
+import ./model
+import ./policy { ClockTime, Hours, Limit, Policy }
+import ./reports { report_on }
+import ./slots { Slot }
+import ./state { Entry, Order, Show }
+import ./tracks { Album, Name, Track }
+
+const names: List<Name> = ["Ash", "ASH", "Birch", "Cedar", "Elm", "Fir", "Home", "Oak"]
+const own = "show2"
+
+fn pick<T: Copy>(edit rng: Rng, choices: [T]) -> T { copy choices[rng.below(choices.size)] }
+
+// Lengths are near to half minutes, so that things often meet or miss by a second.
+fn some_length(edit rng: Rng) -> Int { 30 * (1 + rng.below(3)) + pick(edit rng, [0, 0, 1, -1]) }
+
+fn some_track(edit rng: Rng) -> Track {
+  var artists: List<Name> = [pick(edit rng, names)]
+  if rng.below(4) == 0 { artists.push(pick(edit rng, names)) }
+  album = Album { title: "Hits", artist: pick(edit rng, names[..3]) }
+  Track {
+    title: "Song",
+    artists,
+    album: if rng.below(2) == 0 { some(album) } else { none },
+    seconds: some_length(edit rng),
+    explicit: rng.below(5) == 0,
+  }
+}
+
+fn some_policy(edit rng: Rng) -> Policy {
+  var limits = List<Limit>()
+  for _ in 0..rng.below(4) {
+    limits.push(Limit {
+      per: if rng.below(3) == 0 { :album } else { :artist },
+      max_plays: 1 + rng.below(3),
+      minutes: 1 + rng.below(8),
+      in_a_row: rng.below(3) == 0,
+    })
+  }
+
+  from = 5 + rng.below(12)
+  hours = Hours {
+    from: ClockTime { minute: from },
+    until: ClockTime { minute: from + 1 + rng.below(6) },
+  }
+
+  Policy {
+    time_zone: "UTC",
+    limits,
+    explicit_hours: [hours],
+    min_local_percent: pick(edit rng, [0, 0, 20, 50]),
+  }
+}
+
+// Five shows, some of which are empty or overrun.
+fn some_station(seed: u64) -> State {
+  var rng = random.new(seed), state = State {}, start = 0
+  state.policy = some_policy(edit rng)
+  state.local_artists.put("home", "Home")
+  state.local_artists.put("oak", "Oak")
+  for i in 0..9 { state.tracks.put("t{i}", some_track(edit rng)) }
+  for i in 0..5 {
+    news = start + 60 * (2 + rng.below(4))
+    state.shows.put("show{i}", Show {
+      name: "Show",
+      presenter_id: "ann",
+      slot: Slot { start, news },
+    })
+
+    var entries = List<Entry>()
+    for _ in 0..rng.below(5) {
+      entries.push(
+        if rng.below(6) == 0 { :talk(some_length(edit rng)) } else { :track("t{rng.below(9)}") }
+      )
+    }
+
+    state.orders.put("show{i}", Order { entries })
+    start = news + 60 * rng.below(2)
+  }
+
+  state
+}
+
+fn unplayed(state: State) -> List<Entry> {
+  entries = model.entries_of(state, own)
+  state.tracks.all().keys().map(id => Entry.track(id)).filter(entry => not entries.has(entry))
+}
+
+test "a report blames only tracks that are at fault, and enough to clear the show" (seed: u64) {
+  state = some_station(seed)
+  (report, faults, entries) =
+    (report_on(state, own), model.faults(state), model.entries_of(state, own))
+  expect report.seconds_left == model.seconds_left(state, own)
+  expect report.violations.any(found => found.rule is :local_share)
+    == (model.local_debt(state, own) > 0)
+
+  plays = List.filled_by(entries.size, i => model.play_name(own, i + 1, entries[i]))
+  blamed = report.violations.filter_map(found => (found.rule.name, plays[(try found.position) - 1]))
+  for (rule, play) in blamed {
+    expect faults.any(fault => fault.rule == rule and fault.plays.has(play))
+  }
+
+  for fault in faults {
+    kept = fault.plays.filter(play => not blamed.has((fault.rule, play)))
+    allowed = if fault.about.is_empty() { 0 } else { max_plays(state, fault.limit) }
+    expect kept.size <= allowed or not kept.any(play => plays.has(play))
+  }
+}
+
+fn max_plays(state: State, limit: Int) -> Int {
+  (state.policy else panic("no rules")).limits[limit].max_plays
+}
+
+test "the replacements are just the tracks that do no harm" (seed: u64) {
+  state = some_station(seed)
+  (context, items) = lookup.order_in_context(state, own)
+  for index, item in items {
+    if item is :talk(_) { continue }
+    expected = unplayed(state).filter(entry => {
+      var entries = model.entries_of(state, own)
+      entries[index] = entry
+      model.is_harmless(state, own, entries)
+    })
+
+    found = replacements(context, items, index, lookup.all_songs(state), 20, usual_effort)
+    expect found.songs.sorted_by(song => song.id[..]).map(song => Entry.track(song.id)) == expected
+  }
+}
+
+test "each set does no harm, and no harmless one ends closer to the news" (seed: u64) {
+  state = some_station(seed)
+  (context, items) = lookup.order_in_context(state, own)
+  found = fills(context, items, lookup.all_songs(state), 3, usual_effort)
+  var pool = unplayed(state)
+  for songs in found.sets {
+    set = songs.map(song => Entry.track(song.id))
+    expect model.is_harmless(state, own, model.entries_of(state, own) + set)
+    expect set.all(entry => pool.has(entry) and set.count(other => other == entry) == 1)
+    expect not can_beat(state, pool, [], set.sum(entry => model.length_of(state, entry)))
+    pool.retain(entry => not set.has(entry))
+  }
+
+  expect found.sets.size == 3 or not can_beat(state, pool, [], 0)
+}
+
+// Whether a harmless set of up to three tracks begins with `chosen`, and lasts over `seconds`.
+fn can_beat(state: State, pool: [Entry], chosen: [Entry], seconds: Int) -> Bool {
+  length = chosen.sum(entry => model.length_of(state, entry))
+  if length > model.seconds_left(state, own) { return false }
+  if length > seconds and model.is_harmless(state, own, model.entries_of(state, own) + chosen) {
+    return true
+  }
+
+  chosen.size < 3
+    and pool.any(
+      entry => not chosen.has(entry) and can_beat(state, pool, chosen + [entry], seconds)
+    )
+}
