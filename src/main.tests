@@ -1,6 +1,8 @@
 // These tests run the real server on a simulated network, disk and clock.
 import json
 import tasks
+import server/access_test { Customer }
+import server/request_search
 import server/scenarios { Reply, TestClient, anonymous, as_user, kill, start }
 
 fn with_server(scenario: fn()) {
@@ -365,4 +367,93 @@ test "only a track in the order can be replaced, and a full order gets no sets" 
     expect submit(ann, anns, "1 ".repeat(500)).status() == 200
     expect ann.get("{anns}/fills").int_at("sets.size") == 0
   })
+}
+
+test "when two presenters submit clashing orders at once, the second is told" with scenarios {
+  with_server(() => {
+    Evening { ann, bo, anns, bos, .. } = set_up_evening()
+    reports = simulate(only: [], () => tasks.map_index(2, i => {
+      if i == 0 { submit(ann, anns, "kite1 kite2 home1") } else { submit(bo, bos, "duet harbor") }
+    }))
+
+    expect reports.map(report => violations_in(report).size).sorted() == [0, 1]
+    expect violations_in(ann.get("{anns}/order")) == ["artist_limit at 2"]
+    expect violations_in(bo.get("{bos}/order")) == ["artist_limit at 1"]
+  })
+}
+
+test "a track can't be deleted and put in an order at once" with scenarios {
+  with_server(() => {
+    Evening { dee, ann, anns, .. } = set_up_evening()
+    statuses = simulate(only: [], () => tasks.map_index(2, i => {
+      if i == 0 {
+        submit(ann, anns, "home1").status()
+      } else {
+        dee.delete("/tracks/home1").status()
+      }
+    }))
+
+    expect statuses == [200, 409] or statuses == [400, 204]
+    expect ann.get("{anns}/order").status() == 200
+  })
+}
+
+// This runs many times, each with a different fault: a crash, a power loss, a full disk or a failed
+// sync.
+test "whatever fails, an order is saved whole or not at all, and kept once acknowledged"
+    with scenarios {
+  with_server(() => {
+    Evening { ann, anns, .. } = set_up_evening()
+    first = submit(ann, anns, "home1").body
+    reply = simulate(() => submit(ann, anns, "kite1 60 home2"))
+
+    saved = ann.get("{anns}/order")
+    if reply.end is :status(200) { expect saved.body == reply.body }
+    expect saved.body == first or saved.body == submit(ann, anns, "kite1 60 home2").body
+  })
+}
+
+test "a removed presenter's tracks still count against the next show" with scenarios {
+  with_server(() => {
+    Evening { dee, ann, bo, anns, bos } = set_up_evening()
+    ann_id = submit(ann, anns, "kite1 kite2 home1").text_at("show.presenter_id")
+    expect dee.delete("/presenters/{ann_id}").status() == 204
+    expect violations_in(submit(bo, bos, "duet harbor")) == ["artist_limit at 1"]
+  })
+}
+
+// A presenter with a show of their own. The next two tests find each route by themselves.
+fn set_up_presenter(name: Str) -> Customer {
+  dee = log_in("dee")
+  (presenter, id) = add_presenter(dee, name)
+  (spare, _) = add_presenter(dee, "spare{name}")
+  hour = 10 + dee.get("/shows").int_at("shows.size")
+  tracks = [track("{name}1", [name]), track("{name}2", [name]), track("{name}3", ["Kite"])]
+  expect add_tracks(dee, tracks).status() == 200
+  expect dee.put("/rules", station_rules.replace("artist", "album")).status() == 200
+  expect dee.put("/rules", station_rules).status() == 200
+  expect dee.put("/local-artists/{name}", "").status() == 204
+  path = "/shows/{dee.post("/shows", show(id, "{hour}:00:00", "{hour}:10:00")).text_at("id")}"
+  expect dee.put(path, show(id, "{hour}:00:00", "{hour}:12:00")).status() == 200
+  expect submit(presenter, path, "{name}1 60").status() == 200
+  expect presenter.get("{path}/order/1/replacements").status() == 200
+  Customer {
+    people: [presenter],
+    staff: [dee],
+    refused: [
+      (presenter, "POST PUT DELETE /* except /login /logout /password /shows/:id/order"),
+      (spare, "PUT /shows/:id/order"),
+    ],
+  }
+}
+
+// Everyone at the station may read everything, so this is about strangers and roles.
+test "each route refuses those who may not use it" with scenarios {
+  set_time_limit(5m)
+  access_test.run(with_server, set_up_presenter, [:shared("/*")])
+}
+
+// This fails if a generated request breaks a rule in state.stet, causes a panic or gets a 500.
+test "no sequence of requests breaks a rule" (seed: request_search.Seed) with scenarios {
+  request_search.run(with_server, seed, set_up_presenter)
 }
