@@ -3,8 +3,13 @@ import error
 import tzdata
 import ./context { Context }
 import ./plays { Item, Play, Song, lay_out, song_of }
+import ./policy { Policy }
 import ./state { State }
 import ./tracks { Track, TrackId }
+
+pub fn policy_of(state: State) -> Policy {
+  state.policy else fail error.conflict("the director hasn't set the rules yet", code: "no_rules")
+}
 
 pub fn ordered_track(state: State, id: TrackId) -> Track {
   state.tracks.get(id) else panic("a track in a running order stays in the catalog")
@@ -55,8 +60,7 @@ fn Songs.plays_during(edit self, state: State, from: Int, until: Int) -> List<Pl
 // so this takes in every show within the longest limit's period.
 pub fn order_in_context(state: State, show_id: Str) -> (Context, List<Item>) {
   slot = error.found(state.shows.get(show_id)).slot
-  policy =
-    state.policy else fail error.conflict("the director hasn't set the rules yet", code: "no_rules")
+  policy = policy_of(state)
   reach = policy.limits.map(limit => limit.seconds()).max() else 0
   var songs = Songs { local_artists: local_keys(state) }
   context = Context {

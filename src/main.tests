@@ -303,6 +303,8 @@ test "an order can't be checked until there are rules" with scenarios {
     (ann, ann_id) = add_presenter(dee, "ann")
     id = dee.post("/shows", show(ann_id, "12:00:00", "13:00:00")).text_at("id")
     expect submit(ann, "/shows/{id}", "60").text_at("error") == "no_rules"
+    expect dee.put("/rules", station_rules).status() == 200
+    expect ann.get("/shows/{id}/order").int_at("items.size") == 0
   })
 }
 
