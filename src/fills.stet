@@ -1,10 +1,11 @@
 // Searches for short sets that fill the gap between the end of a running order and the news.
 import ./context { Context }
 import ./effort { Effort, cost_of_check }
-import ./plays { Item, Song, not_yet_played, seconds_left, stand_in }
+import ./plays { Item, Song, seconds_left, stand_in }
 import ./quota { locals_needed, share_of }
 import ./safe_sets { is_safe_set, with_set }
 import ./safety { is_clear }
+import ./shortlist { shortlist }
 
 pub const set_count = 3
 
@@ -24,7 +25,8 @@ pub fn fills(
   claim every set in result.sets { is_safe_set(context, items, set) }
 
   gap = seconds_left(context.slot, items)
-  var pool = not_yet_played(catalog, items).filter(song => song.seconds <= gap)
+  var pool = shortlist(context, items, items.size, context.slot.news - 1, catalog)
+  pool.retain(song => song.seconds <= gap)
   pool.sort_by_int(song => -song.seconds)
 
   var sets = List<List<Frozen<Song>>>(), is_exhaustive = true

@@ -69,13 +69,6 @@ pub fn subjects_in(items: [Item]) -> List<Subject> {
   subjects
 }
 
-// The songs that aren't among the items. Only these are suggested.
-pub fn not_yet_played(songs: [Frozen<Song>], items: [Item]) -> List<Frozen<Song>> {
-  played =
-    Set.of(items.filter_map(item => if item is :song(song) { some(copy song.id) } else { none }))
-  songs.filter(song => not played.has(song.id))
-}
-
 // When the item at `index` starts, if those before it are played in full. With `items.size`, it's
 // when the last one ends.
 pub fn start_of(slot: Slot, items: [Item], index: Size) -> Int {

@@ -1,10 +1,11 @@
 // Searches for tracks to play in place of one in a running order.
 import ./context { Context }
 import ./effort { Effort, cost_of_check }
-import ./plays { Item, Song, not_yet_played, seconds_left, stand_in, start_of }
+import ./plays { Item, Song, seconds_left, stand_in, start_of }
 import ./quota { share_of }
 import ./safe_swaps { judge_swap, with_swap }
 import ./safety { keeps_local_share }
+import ./shortlist { shortlist }
 
 // `is_exhaustive` is false if the search ran out of effort before it had found enough.
 pub data Replacements { songs: List<Frozen<Song>>, is_exhaustive: Bool }
@@ -59,7 +60,7 @@ fn candidates(
   must_be_local =
     not keeps_local_share(context, items, with_swap(items, index, Frozen.of(stand_in)))
 
-  var songs = not_yet_played(catalog, items).filter(song => {
+  var songs = shortlist(context, items, index, start, catalog).filter(song => {
     song.seconds <= longest
       and (song.is_local or not must_be_local)
       and not context.is_out_of_hours_at(song, start)
