@@ -1,0 +1,133 @@
+#!/usr/bin/env python3
+"""Runs the built server on a large catalog and the largest orders, and kills it once.
+
+The server's path is in PROGRAM, and the address that it will listen on is in URL.
+"""
+import json
+import os
+import random
+import subprocess
+import time
+import urllib.request
+from datetime import datetime, timedelta, timezone
+
+WEEK = 7 * 24 * 60
+token = ""
+
+
+def start():
+    settings = {"DIRECTOR_NAME": "dee", "DIRECTOR_PASSWORD": "a long password"}
+    server = subprocess.Popen([os.environ["PROGRAM"]], env=os.environ | settings, stdout=subprocess.PIPE)
+    assert server.stdout.readline(), "the server didn't start"
+    return server
+
+
+def call(method, path, body=None, label=None):
+    headers = {"content-type": "application/json"} | ({"authorization": f"Bearer {token}"} if token else {})
+    data = None if body is None else json.dumps(body).encode()
+    began = time.monotonic()
+    with urllib.request.urlopen(urllib.request.Request(os.environ["URL"] + path, data, headers, method=method)) as reply:
+        text = reply.read()
+    if label:
+        print(f"{label}: {time.monotonic() - began:.2f} s, {len(text)} bytes")
+    return json.loads(text) if text else None
+
+
+def add_tracks(tracks):
+    for at in range(0, len(tracks), 1000):
+        call("POST", "/tracks", {"tracks": tracks[at:at + 1000]})
+
+
+def set_rules(limits, min_local_percent):
+    hours = [{"from": "22:00", "until": "06:00"}]
+    rules = {"time_zone": "America/Chicago", "limits": limits, "explicit_hours": hours}
+    call("PUT", "/rules", rules | {"min_local_percent": min_local_percent})
+
+
+def add_shows(year, hours, orders):
+    """Schedules the orders one after another, and returns the middle show's path and its order."""
+    presenter = call("GET", "/presenters")["presenters"][0]["id"]
+    paths = []
+    for number, order in enumerate(orders):
+        starts = datetime(year, 3, 1, 18, tzinfo=timezone.utc) + timedelta(hours=number * hours)
+        times = {"starts_at": starts.isoformat(), "news_at": (starts + timedelta(hours=hours)).isoformat()}
+        paths.append("/shows/" + call("POST", "/shows", {"name": "Show", "presenter_id": presenter} | times)["id"])
+        submit(paths[-1], order)
+    return paths[len(orders) // 2], orders[len(orders) // 2]
+
+
+def submit(path, order, label=None):
+    return call("PUT", f"{path}/order", {"items": [{"track": id} for id in order]}, label)
+
+
+def faults(report):
+    return {(found["rule"], found.get("position")) for found in report["violations"]}
+
+
+def take_suggestions(name, path, order):
+    """Takes the first suggestion of each kind, and checks that it adds no violation."""
+    before = faults(submit(path, order, f"{name}, check"))
+    swaps = call("GET", f"{path}/order/1/replacements?limit=20", label=f"{name}, replacements")
+    sets = call("GET", f"{path}/fills?max_tracks=8", label=f"{name}, sets")["sets"]
+    swapped = [swaps["replacements"][0]["track"]["id"]] + order[1:]
+    assert faults(submit(path, swapped)) <= before
+    filled = submit(path, order + [track["id"] for track in sets[0]["tracks"]])
+    assert faults(filled) <= before and filled["seconds_left"] == sets[0]["seconds_left"] >= 0
+    return filled
+
+
+def busy_station():
+    """100,000 tracks, and two weeks of hourly shows under the license and then a weekly limit."""
+    rng = random.Random(1)
+    tracks = []
+    for number in range(100_000):
+        artists = [f"Artist {rng.randrange(4000)}" for _ in range(rng.choice([1, 1, 1, 2]))]
+        album = {"title": f"Album {rng.randrange(3)}", "artist": artists[0]}
+        facts = {"seconds": rng.randrange(100, 420), "explicit": rng.random() < 0.2}
+        tracks.append({"id": f"t{number}", "title": "Song", "artists": artists, "album": album} | facts)
+    add_tracks(tracks)
+    for number in range(100):
+        call("PUT", f"/local-artists/Artist%20{number}")
+
+    limits = [
+        {"per": "artist", "max_plays": 4, "minutes": 180},
+        {"per": "artist", "max_plays": 3, "minutes": 180, "in_a_row": True},
+        {"per": "album", "max_plays": 3, "minutes": 180},
+        {"per": "album", "max_plays": 2, "minutes": 180, "in_a_row": True},
+    ]
+    set_rules(limits, 20)
+    path, order = add_shows(2027, 1, [[track["id"] for track in rng.sample(tracks, 14)] for _ in range(337)])
+    assert take_suggestions("license", path, order[:10])["seconds_left"] == 0
+    set_rules(limits + [{"per": "artist", "max_plays": 1, "minutes": WEEK}], 20)
+    assert take_suggestions("weekly limit", path, order[:10])["seconds_left"] == 0
+
+
+def crowded_station():
+    """Two weeks of the largest orders, under the most limits, with the most artists on each track."""
+    def track(id, artists):
+        album = {"title": "Hits", "artist": "Various"}
+        return {"id": id, "title": "Song", "artists": artists, "album": album, "seconds": 150, "explicit": True}
+
+    add_tracks([track(f"same{n}", [f"Same {k}" for k in range(20)]) for n in range(499)])
+    add_tracks([track(f"own{n}", [f"Own {n} {k}" for k in range(20)]) for n in range(499)])
+    set_rules([{"per": "artist", "max_plays": 1 + n // 2, "minutes": WEEK, "in_a_row": n % 2 == 1} for n in range(16)], 0)
+    for year, kind in [(2028, "same"), (2029, "own")]:
+        path, order = add_shows(year, 24, [[f"{kind}{n}" for n in range(499)]] * 15)
+        report = take_suggestions(f"{kind} artists", path, order)
+    return path, report
+
+
+server = start()
+try:
+    token = call("POST", "/login", {"name": "dee", "password": "a long password"})["token"]
+    busy_station()
+    last_path, last_report = crowded_station()
+
+    server.kill()
+    server.wait()
+    server = start()
+    assert call("GET", f"{last_path}/order") == last_report
+    server.terminate()
+    assert server.wait(30) == 0
+finally:
+    server.kill()
