@@ -1,5 +1,5 @@
-// The stored data, and the rules that it follows. Rows are kept in memory, and each change is
-// synced to a log on disk before its response is sent.
+// The stored data, and the rules that it follows. Rows are kept_policy in memory, and each change
+// is synced to a log on disk before its response is sent.
 import json { Json }
 import server/saved_state { Tx }
 import server/store
@@ -68,18 +68,25 @@ pub State is saved_state.Stored {
   keeps_members = true
 
   // This runs after every change, whichever route made it. If a rule is broken, nothing is saved.
+  // Those with a `proved require` are also proved never to be broken by any route.
   fn rules(before: State, after: State, edit tx: Tx) {
     // A new table won't compile until it's listed here.
     State { policy, tracks, local_artists, shows, orders } = after
     is_director = tx.role >= director_role
-    tx.guard_rule("only the director changes the rules", is_director or policy == before.policy)
+    kept_policy =
+      tx.keeps_rule("only the director changes the rules", is_director or policy == before.policy)
+    proved require kept_policy
 
     same_catalog = tracks.all_changes(before.tracks, (_, _, _) => false)
       and local_artists.all_changes(before.local_artists, (_, _, _) => false)
-    tx.guard_rule("only the director changes the catalog", is_director or same_catalog)
+    kept_catalog =
+      tx.keeps_rule("only the director changes the catalog", is_director or same_catalog)
+    proved require kept_catalog
 
     same_schedule = shows.all_changes(before.shows, (_, _, _) => false)
-    tx.guard_rule("only the director changes the schedule", is_director or same_schedule)
+    kept_schedule =
+      tx.keeps_rule("only the director changes the schedule", is_director or same_schedule)
+    proved require kept_schedule
 
     // The routes leave this test to the rule, whose message makes it a 409.
     is_alone = shows.all_new_values(
@@ -93,16 +100,17 @@ pub State is saved_state.Stored {
       before.shows.get(show_id) is some(show) and show.presenter_id == tx.user_id
     })
 
-    tx.guard_rule("a presenter changes only their own order", is_director or only_own_order)
+    kept_own_order =
+      tx.keeps_rule("a presenter changes only their own order", is_director or only_own_order)
+    proved require kept_own_order
 
     tracks_exist = orders.all_new_values(
       before.orders,
       order => order.entries,
-      entries => {
-        entries.all(entry => entry is not :track(id) or tracks.has(id))
-      },
+      entries => entries.all(entry => entry is not :track(id) or tracks.has(id)),
     )
-    tx.guard_rule("an order's tracks are in the catalog", tracks_exist)
+    kept_tracks_exist = tx.keeps_rule("an order's tracks are in the catalog", tracks_exist)
+    proved require kept_tracks_exist
 
     tracks_stay = tracks.all_changes(before.tracks, (id, _, _) => {
       tracks.has(id) or orders.count_by(it => it.track, id) == 0
