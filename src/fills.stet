@@ -93,6 +93,9 @@ fn Problem.extend(
   edit best: Best,
   edit effort: Effort,
 ) {
+  require lack.tracks >= 0
+  decreases lack.tracks
+
   filled = length_of(chosen)
   if lack.tracks == 0 {
     best = Best { set: chosen, seconds: filled }
@@ -119,6 +122,7 @@ fn Problem.extend(
 
     chosen.push(song)
     if effort.spend(@check_cost) and @ends_clear(chosen, rest) {
+      // allow(deep-input): there's one level for each track of a short set
       @extend(edit chosen, rest, edit best, edit effort)
     }
 

@@ -4,13 +4,13 @@ import json { Json }
 import ./catalog { Listing, listing_of }
 import ./lookup
 import ./offenders { Offender, offenders }
+import ./plays { Item, Play, Subject, runs_past_news, seconds_left, start_of }
 import ./policy { Limit, Percent }
 import ./quota { Share, share_of }
-import ./tracks { name_key }
-import ./plays { Item, Play, Subject, runs_past_news, seconds_left, start_of }
 import ./schedule { ShowView, view_of }
 import ./slots { Slot }
 import ./state { State }
+import ./tracks { name_key }
 
 pub data Report {
   show: ShowView,

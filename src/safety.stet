@@ -73,6 +73,15 @@ pub fn is_clear(context: Context, items: [Item], index: Size) -> Bool {
 
 // A show that meets the local share still does, and one that's short gets no shorter.
 pub fn keeps_local_share(context: Context, before: [Item], after: [Item]) -> Bool {
+  claim if result and meets_share(before, context.policy.min_local_percent) {
+    meets_share(after, context.policy.min_local_percent)
+  }
+
   percent = context.policy.min_local_percent
   share_of(after).deficit(percent) <= share_of(before).deficit(percent)
+}
+
+spec fn meets_share(items: [Item], percent: Int) -> Bool {
+  100 * items.count(item => item is :song(song) and song.is_local)
+    >= percent * items.count(item => item is :song(_))
 }
