@@ -35,12 +35,8 @@ pub fn airings_of(plays: [Play], subjects: [Subject]) -> Map<Subject, List<Size>
   var found = Map<Subject, List<Size>>()
   for subject in subjects { found[subject] = [] }
   for at, play in plays {
-    invariant every subject in subjects { found.has(subject) }
-    invariant every subject, airings in found { are_airings_before(airings, plays, subject, at) }
-
     :song(song) = play.item else continue
     for done, credited in song.subjects {
-      invariant every subject in subjects { found.has(subject) }
       invariant every subject, airings in found {
         if song.subjects[..done].has(subject) {
           are_airings_before(airings, plays, subject, at + 1)

@@ -31,8 +31,6 @@ pub fn fills(
 
   var sets = List<List<Frozen<Song>>>(), is_exhaustive = true
   for _ in 0..set_count {
-    invariant every set in sets { is_safe_set(context, items, set) }
-
     locals = pool.filter(song => song.is_local)
     problem = Problem {
       context,

@@ -64,18 +64,13 @@ pub fn breaches(
   plays = timeline.plays
   var found = List<Breach>(), oldest: Size = 0
   for newest, last in airings {
-    invariant oldest <= newest and (newest == 0 or oldest < newest)
-    invariant if limit.in_a_row and newest > 0 {
-      every i in airings[oldest]..airings[newest - 1] { not ends_run(plays[i].item, subject) }
-    }
-
+    // No breach that's still to be found begins before the airing `oldest`.
     invariant every i: Int, j: Int {
       if is_breach(plays, subject, limit, i, j) and tally(plays, subject, j) >= newest {
         oldest <= tally(plays, subject, i)
       }
     }
 
-    invariant every each in found { is_breach(plays, subject, limit, each.first, each.last) }
     invariant every i: Int, j: Int {
       if is_breach(plays, subject, limit, i, j) and tally(plays, subject, j) < newest {
         any each in found { each.last == j and each.first <= i }
@@ -87,7 +82,6 @@ pub fn breaches(
     }
 
     while oldest < newest and not share_a_period(limit, plays[airings[oldest]], plays[last]) {
-      invariant oldest <= newest
       invariant if limit.in_a_row {
         every i in airings[oldest]..last { not ends_run(plays[i].item, subject) }
       }
@@ -128,6 +122,7 @@ pub proof fn no_period_hides_a_breach(
   plays = timeline.plays
   if plays.find_where(play => is_heard(play, subject, limit, from)) is some(first)
       and plays.find_last_where(play => is_heard(play, subject, limit, from)) is some(last) {
+    // Everything that's heard is between those two, so if it's too much, they make a breach.
     prove plays[..first].count(play => is_heard(play, subject, limit, from)) == 0
     prove plays[last + 1..].count(play => is_heard(play, subject, limit, from)) == 0
     prove plays.count(play => is_heard(play, subject, limit, from))

@@ -26,8 +26,6 @@ pub fn replacements(
   check_cost = cost_of_check(context, items)
   var songs = List<Frozen<Song>>(), wrong_lengths = Set<Int>(), allowance = Effort(effort)
   for song in candidates(context, items, index, catalog) {
-    invariant every found in songs { judge_swap(context, items, index, found) is :safe }
-
     if songs.size == wanted { break }
     if wrong_lengths.has(song.seconds) { continue }
     if not allowance.spend(check_cost) { return Replacements { songs, is_exhaustive: false } }

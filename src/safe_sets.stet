@@ -41,8 +41,6 @@ pub fn is_safe_set(context: Context, items: [Item], set: [Frozen<Song>]) -> Bool
   if seconds_left(context.slot, after) < 0 { return false }
   if not keeps_local_share(context, items, after) { return false }
   for index in items.size..after.size {
-    invariant every done in items.size..index { is_clear(context, after, done) }
-
     if not is_clear(context, after, index) { return false }
   }
 
@@ -123,12 +121,6 @@ proof fn insertion_adds_no_breach(
     }
   } by {
     if applies_to(limit, subject) and is_breach(after, subject, limit, first, last) {
-      prove every place in at..at + added {
-        if first <= place <= last { not after[place].item.counts_for(subject) }
-      } by {
-        prove not is_in_breach(after, limits, place)
-      }
-
       breach_without_insertion(before, after, subject, limit, first, last, at, added)
     }
   }
@@ -151,11 +143,8 @@ proof fn breach_without_insertion(
 
   claim is_breach(before, subject, limit, old_place(first, at, added), old_place(last, at, added))
 
-  if last < at {
-    prove after[first..last + 1] == before[first..last + 1]
-  } else if first >= at {
-    prove after[first..last + 1] == before[first - added..last + 1 - added]
-  } else {
+  // A breach that spans the new plays counts none of them, and has the same plays on each side.
+  if first < at <= last {
     prove after[at..at + added].count(play => play.item.counts_for(subject)) == 0
     prove after[first..at] == before[first..at]
     prove after[at + added..last + 1] == before[at..last + 1 - added]

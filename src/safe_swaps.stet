@@ -178,28 +178,4 @@ proof fn swap_adds_no_breach(
   }
 
   claim same_breaches(before, after, limits)
-
-  prove every limit in limits, subject: Subject, first: Int, last: Int {
-    if applies_to(limit, subject) and is_breach(after, subject, limit, first, last) {
-      is_breach(before, subject, limit, first, last)
-    }
-  } by {
-    if applies_to(limit, subject) and is_breach(after, subject, limit, first, last) {
-      prove not (first <= from + index <= last and after[from + index].item.counts_for(subject))
-      prove before[last].start - before[first].end < limit.minutes * 60
-      no_more_plays(before, after, subject, first, last + 1)
-    }
-  }
-}
-
-proof fn no_more_plays(before: [Play], after: [Play], subject: Subject, from: Int, until: Int) {
-  require 0 <= from <= until <= after.size and after.size == before.size
-  require every i in from..until {
-    if after[i].item.counts_for(subject) { before[i].item.counts_for(subject) }
-  }
-
-  claim after[from..until].count(play => play.item.counts_for(subject))
-    <= before[from..until].count(play => play.item.counts_for(subject))
-
-  if from < until { no_more_plays(before, after, subject, from, until - 1) }
 }
