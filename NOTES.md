@@ -23,3 +23,33 @@ SPEC.md leaves these open. Each has the answer that the program gives today.
 6. Only the music director changes the catalog, the rules and the schedule. Only they and I change my
    running order.
 7. What the service said it saved is still there after a crash.
+
+## Other rules
+- Two plays share a period if less than its length passes from the end of one to the start of the
+  other. Every show within that reach counts, and not just the nearest.
+- Names match without regard to case, extra spaces or the style of apostrophe. Other spellings, such
+  as "The Kites" and "Kites", are different artists, and "A feat. B" has to be entered as two.
+- An album is its title and its own `artist` together. A track needn't have one.
+- A track is local if any of its credited artists is.
+- Explicit hours are the same each day, and may run over midnight. An empty list means never, and
+  00:00 to 24:00 means always.
+- A breach is blamed on the last of the show's tracks in it, and on as many as it's over the limit.
+- The news starts on time. A track that would run past it is flagged, and still counts toward limits
+  and the local share, as if it were cut off there.
+- A violation is new unless the same plays already broke the same rule. A suggestion also never makes
+  an overrun longer, or a show that's short of local tracks any shorter of them.
+- Each suggestion is for the order as it's stored, and is meant to be taken alone. Nothing is held
+  for the presenter, so the report on their next submission has the last word.
+- A track that's already in the show isn't suggested, and the sets in one reply share no tracks.
+- Replacements that end an overrun come first, then local ones if the show is short of them, and then
+  the nearest in length. A track that would start after the news gets none, and talk can't be
+  replaced.
+- An order is refused until the director has set the rules.
+- An order can still be changed after its show, to record what was really played. Past shows are
+  checked against today's rules and catalog.
+- Canceling a show deletes its order. Moving it, or removing its presenter, doesn't.
+- Nobody signs up by themselves, and a director's account can't be removed.
+- Sizes: a show is up to 24 hours and 500 items, a track or a talk up to 2 hours, a track has up to 20
+  artists, and a name up to 300 bytes. There are up to 16 limits, each of up to a week and 1,000
+  plays, and 24 ranges of explicit hours. A set has up to 8 tracks, and a reply up to 20
+  replacements. A request is up to 64 KiB, or 2 MB for tracks.
