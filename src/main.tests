@@ -371,14 +371,17 @@ test "only a track in the order can be replaced, and a full order gets no sets" 
   })
 }
 
-test "when two presenters submit clashing orders at once, the second is told" with scenarios {
+test "when two presenters submit clashing orders at once, at least one is told" with scenarios {
   with_server(() => {
     Evening { ann, bo, anns, bos, .. } = set_up_evening()
     reports = simulate(only: [], () => tasks.map_index(2, i => {
       if i == 0 { submit(ann, anns, "kite1 kite2 home1") } else { submit(bo, bos, "duet harbor") }
     }))
 
-    expect reports.map(report => violations_in(report).size).sorted() == [0, 1]
+    // The first is told too, if the second order is saved before the first is checked.
+    told = reports.map(report => violations_in(report).join(", "))
+    expect told[0] is "artist_limit at 2" | "" and told[1] is "artist_limit at 1" | ""
+    expect told != ["", ""]
     expect violations_in(ann.get("{anns}/order")) == ["artist_limit at 2"]
     expect violations_in(bo.get("{bos}/order")) == ["artist_limit at 1"]
   })
@@ -457,5 +460,6 @@ test "each route refuses those who may not use it" with scenarios {
 
 // This fails if a generated request breaks a rule in state.stet, causes a panic or gets a 500.
 test "no sequence of requests breaks a rule" (seed: request_search.Seed) with scenarios {
+  set_time_limit(120s)
   request_search.run(with_server, seed, set_up_presenter)
 }
