@@ -20,12 +20,30 @@ pub data Song {
   is_local: Bool,
 }
 
-// `local_artists` has the key of each local artist's name.
+// The song says what the catalog does. `local_artists` has the key of each local artist's name.
+pub spec fn is_song_of(song: Song, id: Str, track: Track, local_artists: Set<Text>) -> Bool {
+  song.id == id
+    and song.seconds == track.seconds
+    and song.is_explicit == track.explicit
+    and song.is_local == (any artist in track.artists { local_artists.has(name_key(artist)) })
+    and (every subject: Subject { song.subjects.has(subject) == credits(track, subject) })
+}
+
+// A track counts for every artist who's credited on it and for its album, and for nothing else.
+spec fn credits(track: Track, subject: Subject) -> Bool {
+  match subject {
+    :artist(key) => any artist in track.artists { name_key(artist) == key }
+    :album(title, artist) => track.album is some(album)
+      and name_key(album.title) == title
+      and name_key(album.artist) == artist
+  }
+}
+
 pub fn song_of(id: TrackId, track: Track, local_artists: Set<Text>) -> Song {
   // A collaboration counts for every credited artist.
   claim every artist in track.artists { result.subjects.has(artist_subject(artist)) }
   claim if track.album is some(album) { result.subjects.has(album_subject(album)) }
-  claim result.seconds == track.seconds and result.is_explicit == track.explicit
+  claim is_song_of(result, id, track, local_artists)
 
   var subjects = track.artists.map(artist => artist_subject(artist))
   is_local = subjects.any(subject => subject is :artist(key) and local_artists.has(key))
