@@ -97,11 +97,17 @@ pub fn start_of(slot: Slot, items: [Item], index: Size) -> Int {
 
 // This is negative if the items run past the news.
 pub fn seconds_left(slot: Slot, items: [Item]) -> Int {
+  claim slot.start + items.sum(item => item.seconds()) + result == slot.news
+
   slot.news - start_of(slot, items, items.size)
 }
 
 pub fn runs_past_news(slot: Slot, items: [Item], index: Size) -> Bool {
   require index < items.size
+
+  claim result
+    == (slot.start + items[..index].sum(item => item.seconds()) + items[index].seconds()
+      > slot.news)
 
   start_of(slot, items, index + 1) > slot.news
 }

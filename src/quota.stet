@@ -4,6 +4,18 @@ import ./policy { Percent }
 
 pub data Share { local: Size, tracks: Size }
 
+// How many local tracks the items have over the minimum, in hundredths. It's negative if they have
+// too few.
+pub spec fn local_margin(items: [Item], percent: Int) -> Int {
+  100 * items.count(item => item is :song(song) and song.is_local)
+    - percent * items.count(item => item is :song(_))
+}
+
+// A show that meets the local share still does, and one that's short gets no shorter.
+pub spec fn share_is_no_worse(before: [Item], after: [Item], percent: Int) -> Bool {
+  local_margin(after, percent) >= min(local_margin(before, percent), 0)
+}
+
 pub fn share_of(items: [Item]) -> Share {
   Share {
     local: items.count(item => item is :song(song) and song.is_local),

@@ -2,10 +2,14 @@
 import ./context { Context }
 import ./plays { Item, Play, Song, Subject, seconds_left }
 import ./policy { Limit }
+import ./quota { share_is_no_worse }
 import ./repeats { applies_to, is_breach }
 import ./safety { is_clear, is_in_breach, keeps_local_share }
 
 pub fn with_set(items: [Item], set: [Frozen<Song>]) -> List<Item> {
+  claim result.size == items.size + set.size and result[..items.size] == items
+  claim every i, song in set { result[items.size + i] == :song(song) }
+
   items + set.map(song => Item.song(song))
 }
 
@@ -24,7 +28,9 @@ pub fn is_safe_set(context: Context, items: [Item], set: [Frozen<Song>]) -> Bool
     }
   }
 
-  claim if result { keeps_local_share(context, items, with_set(items, set)) }
+  claim if result {
+    share_is_no_worse(items, with_set(items, set), context.policy.min_local_percent)
+  }
 
   // Any breach, in any show, is one that was there without the set.
   claim if result {

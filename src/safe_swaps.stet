@@ -4,12 +4,16 @@ import ./airings { airings_of }
 import ./context { Context }
 import ./plays { Item, Play, Song, Subject, Timeline, runs_past_news, seconds_left, subjects_in }
 import ./policy { Limit }
+import ./quota { share_is_no_worse }
 import ./repeats { applies_to, breaches, is_breach, share_a_period }
 import ./safety { is_clear, is_in_breach, keeps_local_share }
 import ./slots { Slot }
 
 pub fn with_swap(items: [Item], index: Size, song: Frozen<Song>) -> List<Item> {
   require index < items.size
+
+  claim result.size == items.size and result[index] == :song(song)
+  claim every i in 0..items.size { i == index or result[i] == items[i] }
 
   var after = copy items
   after[index] = :song(song)
@@ -25,7 +29,17 @@ pub fn judge_swap(context: Context, items: [Item], index: Size, song: Frozen<Son
   // The new track takes part in no violation, and the local share is no worse.
   claim if result is :safe {
     is_clear(context, with_swap(items, index, song), index)
-      and keeps_local_share(context, items, with_swap(items, index, song))
+      and share_is_no_worse(items, with_swap(items, index, song), context.policy.min_local_percent)
+  }
+
+  // The show ends by the news, or else no later than it did.
+  claim if result is :safe {
+    song.seconds <= items[index].seconds()
+      or context.slot.start
+          + items.sum(item => item.seconds())
+          - items[index].seconds()
+          + song.seconds
+        <= context.slot.news
   }
 
   // No item is pushed past the news, or out of the explicit hours.

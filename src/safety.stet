@@ -3,7 +3,7 @@ import ./airings { airings_of }
 import ./context { Context }
 import ./plays { Item, Play, Subject, Timeline, runs_past_news }
 import ./policy { Limit }
-import ./quota { share_of }
+import ./quota { share_is_no_worse, share_of }
 import ./repeats { applies_to, breaches, is_breach }
 
 // The play at `place` is one of the plays of a breach, whichever show the others are in.
@@ -71,17 +71,9 @@ pub fn is_clear(context: Context, items: [Item], index: Size) -> Bool {
     )
 }
 
-// A show that meets the local share still does, and one that's short gets no shorter.
 pub fn keeps_local_share(context: Context, before: [Item], after: [Item]) -> Bool {
-  claim if result and meets_share(before, context.policy.min_local_percent) {
-    meets_share(after, context.policy.min_local_percent)
-  }
+  claim result == share_is_no_worse(before, after, context.policy.min_local_percent)
 
   percent = context.policy.min_local_percent
   share_of(after).deficit(percent) <= share_of(before).deficit(percent)
-}
-
-spec fn meets_share(items: [Item], percent: Int) -> Bool {
-  100 * items.count(item => item is :song(song) and song.is_local)
-    >= percent * items.count(item => item is :song(_))
 }
