@@ -1,7 +1,7 @@
 // Everything that a running order is checked against.
 import zone { Zone }
 import ./explicit { allows_explicit }
-import ./plays { Item, Play, Song, Timeline, lay_out, start_of }
+import ./plays { Item, Play, Song, Timeline, is_in_time_order, is_laid_out, lay_out, start_of }
 import ./policy { Policy }
 import ./slots { Slot }
 
@@ -14,9 +14,19 @@ pub data Context {
   earlier: List<Play>,
   later: List<Play>,
 }
+  where is_in_time_order(earlier) and earlier.all(play => play.start <= play.end <= slot.start),
+    is_in_time_order(later) and later.all(play => slot.news <= play.start <= play.end)
 
 // What a listener hears if the show plays `items`.
 pub fn Context.timeline(self, items: [Item]) -> Timeline {
+  claim result.plays.size == @earlier.size + items.size + @later.size
+  claim result.plays[..@earlier.size] == @earlier
+  claim is_laid_out(result.plays[@earlier.size..@earlier.size + items.size], @show_id, @slot, items)
+  claim result.plays[@earlier.size + items.size..] == @later
+
+  // So the claims about a timeline hold for every Context.
+  claim never panics
+
   Timeline { plays: @earlier + lay_out(@show_id, @slot, items) + @later }
 }
 

@@ -115,17 +115,23 @@ pub fn runs_past_news(slot: Slot, items: [Item], index: Size) -> Bool {
 // An item on the air. `index` is its place in its own show's order.
 pub data Play { item: Item, show_id: Frozen<Text>, index: Size, start: Instant, end: Instant }
 
-// Gives each item its time. The news starts on time, so whatever would run past it is cut there,
-// but it still counts as played.
+// Each item has its time. The news starts on time, so whatever would run past it is cut there, but
+// it still counts as played.
+pub spec fn is_laid_out(plays: [Play], show_id: Frozen<Text>, slot: Slot, items: [Item]) -> Bool {
+  plays.size == items.size
+    and (every index in 0..items.size { identical(plays[index].item, items[index]) })
+    and (every index, play in plays {
+      play.index == index
+        and identical(play.show_id, show_id)
+        and play.start == min(slot.start + items[..index].sum(item => item.seconds()), slot.news)
+        and play.end == min(slot.start + items[..index + 1].sum(item => item.seconds()), slot.news)
+    })
+}
+
 pub fn lay_out(show_id: Frozen<Text>, slot: Slot, items: [Item]) -> List<Play> {
-  claim result.size == items.size
-  claim every index in 0..items.size { identical(result[index].item, items[index]) }
-  claim every index, play in result {
-    play.index == index
-      and identical(play.show_id, show_id)
-      and play.start == min(slot.start + items[..index].sum(item => item.seconds()), slot.news)
-      and play.end == min(slot.start + items[..index + 1].sum(item => item.seconds()), slot.news)
-  }
+  claim is_laid_out(result, show_id, slot, items)
+  claim every play in result { slot.start <= play.start <= play.end <= slot.news }
+  claim every i in 1..result.size { result[i - 1].end == result[i].start }
 
   var plays = List<Play>(), start: Instant = slot.start
   for index, item in items {
@@ -137,8 +143,11 @@ pub fn lay_out(show_id: Frozen<Text>, slot: Slot, items: [Item]) -> List<Play> {
   plays
 }
 
-// The plays of several shows, in the order that a listener hears them.
-pub data Timeline { plays: List<Play> }
-  where every i in 1..plays.size {
+pub fn is_in_time_order(plays: [Play]) -> Bool {
+  every i in 1..plays.size {
     plays[i - 1].start <= plays[i].start and plays[i - 1].end <= plays[i].end
   }
+}
+
+// The plays of several shows, in the order that a listener hears them.
+pub data Timeline { plays: List<Play> } where is_in_time_order(plays)
