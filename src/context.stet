@@ -26,6 +26,7 @@ pub fn Context.timeline(self, items: [Item]) -> Timeline {
 
   // So the claims about a timeline hold for every Context.
   claim never panics
+  claim terminates
 
   Timeline { plays: @earlier + lay_out(@show_id, @slot, items) + @later }
 }

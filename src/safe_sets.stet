@@ -33,10 +33,12 @@ pub fn is_safe_set(context: Context, items: [Item], set: [Frozen<Song>]) -> Bool
   }
 
   // Any breach, in any show, is one that was there without the set.
-  claim if result {
+  claim if result
+      and context.timeline(items) returns old_timeline
+      and context.timeline(with_set(items, set)) returns new_timeline {
     only_old_breaches(
-      context.timeline(items).plays,
-      context.timeline(with_set(items, set)).plays,
+      old_timeline.plays,
+      new_timeline.plays,
       context.policy.limits,
       context.place_of(items.size),
       set.size,

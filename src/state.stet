@@ -22,6 +22,10 @@ pub TrackIndexes is store.Indexes<Text, Track> {
 // shows around it.
 pub data Show { name: Name, presenter_id: Text, slot: Slot }
 
+pub spec fn Show.is_on_during(self, from: Int, until: Int) -> Bool {
+  @slot.start < until and from < @slot.news
+}
+
 pub data ShowIndexes { start: store.Index<Int> }
 
 pub ShowIndexes is store.Indexes<Text, Show> {
@@ -60,6 +64,11 @@ pub const database = saved_state.Database<State>.new()
 
 // The shows that are on for any of the time between `from` and `until`, in order, with their ids.
 pub fn State.shows_during(self, from: Int, until: Int) -> List<(Text, Show)> {
+  claim every (id, show) in result { @shows.row(id) == show and show.is_on_during(from, until) }
+  claim every id: Text {
+    if @shows.row(id) is some(show) and show.is_on_during(from, until) { result.has((id, show)) }
+  }
+
   nearby = @shows.all_by(it => it.start).from(from - longest_show).before(until)
   nearby.to_list().filter(((_, show)) => show.slot.news > from)
 }
