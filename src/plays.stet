@@ -20,12 +20,9 @@ pub data Song {
   is_local: Bool,
 }
 
-// The song says what the catalog does. `local_artists` has the key of each local artist's name.
-pub spec fn is_song_of(song: Song, id: Str, track: Track, local_artists: Set<Text>) -> Bool {
-  song.id == id
-    and song.seconds == track.seconds
+pub spec fn is_song_of(song: Song, track: Track) -> Bool {
+  song.seconds == track.seconds
     and song.is_explicit == track.explicit
-    and song.is_local == (any artist in track.artists { local_artists.has(name_key(artist)) })
     and (every subject: Subject { song.subjects.has(subject) == credits(track, subject) })
 }
 
@@ -39,11 +36,13 @@ spec fn credits(track: Track, subject: Subject) -> Bool {
   }
 }
 
+// `local_artists` has the key of each local artist's name.
 pub fn song_of(id: TrackId, track: Track, local_artists: Set<Text>) -> Song {
   // A collaboration counts for every credited artist.
   claim every artist in track.artists { result.subjects.has(artist_subject(artist)) }
   claim if track.album is some(album) { result.subjects.has(album_subject(album)) }
-  claim is_song_of(result, id, track, local_artists)
+  claim result.id == id and is_song_of(result, track)
+  claim result.is_local == any artist in track.artists { local_artists.has(name_key(artist)) }
 
   var subjects = track.artists.map(artist => artist_subject(artist))
   is_local = subjects.any(subject => subject is :artist(key) and local_artists.has(key))
