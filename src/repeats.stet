@@ -32,6 +32,21 @@ pub spec fn is_breach(
     and (not limit.in_a_row or every i in first..last { not ends_run(plays[i].item, subject) })
 }
 
+// The play at `place` is one of the plays of that breach.
+pub spec fn is_part_of_breach(
+  plays: [Play],
+  subject: Subject,
+  limit: Limit,
+  first: Int,
+  last: Int,
+  place: Int,
+) -> Bool {
+  applies_to(limit, subject)
+    and is_breach(plays, subject, limit, first, last)
+    and first <= place <= last
+    and plays[place].item.counts_for(subject)
+}
+
 // Only another track ends a run. Talk doesn't, and nor does the news between two shows.
 pub spec fn ends_run(item: Item, subject: Subject) -> Bool {
   item is :song(_) and not item.counts_for(subject)
@@ -54,6 +69,8 @@ pub fn breaches(
   claim every found in result {
     is_breach(timeline.plays, subject, limit, found.first, found.last)
   }
+
+  claim every found in result { found.count > limit.max_plays }
 
   claim every first: Int, last: Int {
     if is_breach(timeline.plays, subject, limit, first, last) {
