@@ -19,7 +19,7 @@ pub spec fn is_at_fault(plays: [Play], limit: Limit, subjects: [Subject], place:
   subjects.size > 0 and every subject in subjects { is_in_breach_for(plays, subject, limit, place) }
 }
 
-spec fn is_in_breach_for(plays: [Play], subject: Subject, limit: Limit, place: Int) -> Bool {
+pub spec fn is_in_breach_for(plays: [Play], subject: Subject, limit: Limit, place: Int) -> Bool {
   any first: Int, last: Int { is_part_of_breach(plays, subject, limit, first, last, place) }
 }
 

@@ -2,6 +2,8 @@
 import error
 import json { Json }
 import ./catalog { Listing, listing_of }
+import ./context { Context }
+import ./flags { flags_breaches, flags_share, flags_timing, is_about, is_flagged }
 import ./lookup
 import ./offenders { Offender, offenders }
 import ./plays { Item, Play, Subject, runs_past_news, seconds_left, start_of }
@@ -39,36 +41,93 @@ pub data Clash { limit: Limit, names: List<Text>, first_play: PlayView, last_pla
 pub data PlayView { show_id: Text, position: Int, starts_at: Moment }
 
 pub fn report_on(state: State, show_id: Str) -> Report {
+  claim succeeds == (state.shows.row(show_id) is not none and state.policy is not none)
+  claim if succeeds and lookup.order_in_context(state, show_id) returns (context, items) {
+    result.seconds_left == seconds_left(context.slot, items)
+      and flags_timing(result.violations, context, items)
+      and flags_share(result.violations, items, context.policy.min_local_percent)
+  }
+
+  claim if succeeds
+      and lookup.order_in_context(state, show_id) returns (context, items)
+      and context.timeline(items) returns timeline {
+    flags_breaches(
+      result.violations, timeline.plays, context.policy.limits, context.earlier.size, items.size,
+    )
+  }
+
   (context, items) = lookup.order_in_context(state, show_id)
-  slot = context.slot
-  var views = List<ItemView>(), violations = List<Violation>()
-  for index, item in items {
-    track = track_of(state, item)
-    starts_at = Moment.from_seconds(start_of(slot, items, index))
-    views.push(ItemView { position: index + 1, starts_at, seconds: item.seconds(), track })
-    if runs_past_news(slot, items, index) { violations.push(overrun(slot, items, index)) }
+  views = List.filled_by(items.size, index => ItemView {
+    position: index + 1,
+    starts_at: Moment.from_seconds(start_of(context.slot, items, index)),
+    seconds: items[index].seconds(),
+    track: track_of(state, items[index]),
+  })
+
+  Report {
+    show: view_of(show_id, error.found(state.shows.get(show_id))),
+    violations: violations_of(context, items, views),
+    items: views,
+    seconds_left: seconds_left(context.slot, items),
+    share: share_of(items),
+  }
+}
+
+// They're in the order of the items, and one about the whole show comes last.
+fn violations_of(context: Context, items: [Item], views: [ItemView]) -> List<Violation> {
+  claim flags_timing(result, context, items)
+  claim flags_share(result, items, context.policy.min_local_percent)
+  claim if context.timeline(items) returns timeline {
+    flags_breaches(result, timeline.plays, context.policy.limits, context.earlier.size, items.size)
+  }
+
+  var violations = timing_violations(context, items) + repetitions(context, items, views)
+  violations.sort_by(violation => violation.position else panic("it's about an item"))
+  (share, percent) = (share_of(items), context.policy.min_local_percent)
+  if share.tracks_short(percent) > 0 { violations.push(too_few_local(share, percent)) }
+  violations
+}
+
+fn timing_violations(context: Context, items: [Item]) -> List<Violation> {
+  claim flags_timing(result, context, items)
+  claim every violation in result { violation.rule is :past_news | :explicit_hours }
+
+  var violations = List<Violation>()
+  for index in 0..items.size {
+    invariant every violation in violations {
+      violation.rule is :past_news | :explicit_hours
+        and violation.position is some(position)
+        and position <= index
+    }
+
+    invariant every done in 0..index {
+      is_flagged(violations, :past_news, done) == runs_past_news(context.slot, items, done)
+        and is_flagged(violations, :explicit_hours, done) == context.is_out_of_hours(items, done)
+    }
+
+    if runs_past_news(context.slot, items, index) {
+      violations.push(overrun(context.slot, items, index))
+    }
+
     if context.is_out_of_hours(items, index) {
       message = "This has explicit lyrics outside the hours for them."
       violations.push(Violation { rule: :explicit_hours, position: index + 1, message })
     }
   }
 
-  for offender in offenders(context, items) {
-    track = views[offender.index].track else panic("talk breaks no limit")
-    violations.push(repetition(offender, track))
+  violations
+}
+
+fn repetitions(context: Context, items: [Item], views: [ItemView]) -> List<Violation> {
+  claim if context.timeline(items) returns timeline {
+    flags_breaches(result, timeline.plays, context.policy.limits, context.earlier.size, items.size)
   }
 
-  violations.sort_by(violation => violation.position else panic("it's about an item"))
-  (share, percent) = (share_of(items), context.policy.min_local_percent)
-  if share.tracks_short(percent) > 0 { violations.push(too_few_local(share, percent)) }
+  claim every violation in result { violation.rule is :artist_limit | :album_limit }
 
-  Report {
-    show: view_of(show_id, error.found(state.shows.get(show_id))),
-    items: views,
-    seconds_left: seconds_left(slot, items),
-    share,
-    violations,
-  }
+  offenders(context, items).map(offender => {
+    repetition(offender, views[offender.index].track else panic("talk breaks no limit"))
+  })
 }
 
 fn track_of(state: State, item: Item) -> Listing? {
@@ -89,6 +148,8 @@ fn too_few_local(share: Share, percent: Percent) -> Violation {
 }
 
 fn repetition(offender: Offender, track: Listing) -> Violation {
+  claim is_about(result, offender.limit) and result.position == offender.index + 1
+
   limit = offender.limit
   names = offender.subjects.map(subject => name_of(subject, track))
   (rule, source) = match limit.per {
