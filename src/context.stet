@@ -1,9 +1,9 @@
 // Everything that a running order is checked against.
 import zone { Zone }
-import ./explicit { allows_explicit }
+import ./explicit { allows_explicit, announces_changes, is_all_explicit_time }
 import ./plays { Item, Play, Song, Timeline, is_in_time_order, is_laid_out, lay_out, start_of }
 import ./policy { Policy }
-import ./slots { Slot }
+import ./slots { Slot, last_instant }
 
 // `earlier` and `later` are the plays of the shows on either side, as far as any limit reaches.
 pub data Context {
@@ -37,6 +37,15 @@ pub fn Context.place_of(self, index: Size) -> Size { @earlier.size + index }
 // Whether the item at `index` has explicit lyrics outside the hours for them.
 pub fn Context.is_out_of_hours(self, items: [Item], index: Size) -> Bool {
   require index < items.size
+
+  spec start = @slot.start + items[..index].sum(item => item.seconds())
+  spec end = start + items[index].seconds()
+  claim if announces_changes(@zone) and end <= last_instant {
+    result
+      == (items[index] is :song(song)
+        and song.is_explicit
+        and not is_all_explicit_time(@policy.explicit_hours, @zone, start, end))
+  }
 
   items[index] is :song(song) and @is_out_of_hours_at(song, start_of(@slot, items, index))
 }

@@ -75,3 +75,24 @@ test "it agrees with looking at the clock each minute" (
 
   expect allows_explicit(all_hours, station, start, start + minutes * 60) == expected
 }
+
+// The proof of `allows_explicit` takes `announces_changes` for granted. This tries it each week,
+// and on the last second before each change, in a year that's listed and in years that follow a
+// rule.
+test "every zone's clocks change only when it says that they will" {
+  set_time_limit(120s)
+  for name in tzdata.names() {
+    station = tzdata.load(name) else panic("it was listed")
+    for year in [2027, 2050, 9891] {
+      var now = seconds_at("{year}-01-01T00:00:00Z")
+      end = now + 366 * day
+      while now < end {
+        moment = Moment.from_seconds(now)
+        next = min(station.next_change(moment)?.seconds() else end, now + 7 * day)
+        expect next > now
+        expect station.offset_at(Moment.from_seconds(next - 1)) == station.offset_at(moment)
+        now = next
+      }
+    }
+  }
+}

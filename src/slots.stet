@@ -4,6 +4,7 @@
 // doesn't affect them.
 pub type Instant = Int where 0 <= it <= 250_000_000_000
 
+pub const last_instant: Instant = 250_000_000_000  // in the year 9892
 pub const longest_show = 24 * 60 * 60
 
 // A show is on from `start` until the news begins.
