@@ -1,6 +1,6 @@
 // A slow, plain version of the rules, which shares no logic with the real one. It listens to the
-// whole schedule, as a licensor would, and writes down what's wrong. Its stations keep UTC, and
-// spell names in ASCII.
+// whole schedule, as a licensor would, and writes down what's wrong. Its stations spell names in
+// ASCII.
 import ./policy { Policy }
 import ./state { Entry, Order, State }
 import ./tracks { Track }
@@ -103,10 +103,26 @@ fn credits(track: Track, of_album: Bool) -> List<Text> {
   ["{album.artist}: {album.title}".lower_ascii()]
 }
 
+pub const chicago_spring = 1_805_011_200  // 14 March 2027, 08:00 UTC
+pub const chicago_fall = 1_825_570_800    // 7 November 2027, 07:00 UTC
+
+// What a station's clock says in 2027. It's written out, so as not to share the zone library.
+pub fn minute_of_day(time_zone: Str, second: Int) -> Int {
+  ahead = match time_zone {
+    "UTC" => 0
+    "Asia/Kathmandu" => 345
+    "America/Chicago" => if chicago_spring <= second < chicago_fall { -300 } else { -360 }
+    else => panic("the model doesn't know that zone")
+  }
+
+  (second / 60 + ahead) % 1_440
+}
+
 fn is_explicit_time(policy: Policy, second: Int) -> Bool {
+  minute = minute_of_day(policy.time_zone, second)
   policy.explicit_hours.any(hours => {
-    (second / 60 - hours.from.minute).floor_mod(1_440)
-      < (hours.until.minute - hours.from.minute).floor_mod(1_440)
+    length = hours.until.minute - hours.from.minute
+    (minute - hours.from.minute).floor_mod(1_440) < if length > 0 { length } else { length + 1_440 }
   })
 }
 

@@ -1,86 +1,8 @@
-// Compares the reports and the suggestions with model.tests, on small, crowded stations.
-import random { Rng }
+// Compares the reports and the suggestions with model.tests, on the stations of stations.tests.
 import ./model
-import ./policy { ClockTime, Hours, Limit, Policy }
 import ./reports { report_on }
-import ./slots { Slot }
-import ./state { Entry, Order, Show }
-import ./tracks { Album, Name, Track }
-
-const names: List<Name> = ["Ash", "ASH", "Birch", "Cedar", "Elm", "Fir", "Home", "Oak"]
-const own = "show2"
-
-fn pick<T: Copy>(edit rng: Rng, choices: [T]) -> T { copy choices[rng.below(choices.size)] }
-
-// Lengths are near to half minutes, so that things often meet or miss by a second.
-fn some_length(edit rng: Rng) -> Int { 30 * (1 + rng.below(3)) + pick(edit rng, [0, 0, 1, -1]) }
-
-fn some_track(edit rng: Rng) -> Track {
-  var artists: List<Name> = [pick(edit rng, names)]
-  if rng.below(4) == 0 { artists.push(pick(edit rng, names)) }
-  album = Album { title: "Hits", artist: pick(edit rng, names[..3]) }
-  Track {
-    title: "Song",
-    artists,
-    album: if rng.below(2) == 0 { some(album) } else { none },
-    seconds: some_length(edit rng),
-    explicit: rng.below(5) == 0,
-  }
-}
-
-fn some_policy(edit rng: Rng) -> Policy {
-  var limits = List<Limit>()
-  for _ in 0..rng.below(4) {
-    limits.push(Limit {
-      per: if rng.below(3) == 0 { :album } else { :artist },
-      max_plays: 1 + rng.below(3),
-      minutes: 1 + rng.below(8),
-      in_a_row: rng.below(3) == 0,
-    })
-  }
-
-  from = 5 + rng.below(12)
-  hours = Hours {
-    from: ClockTime { minute: from },
-    until: ClockTime { minute: from + 1 + rng.below(6) },
-  }
-
-  Policy {
-    time_zone: "UTC",
-    limits,
-    explicit_hours: [hours],
-    min_local_percent: pick(edit rng, [0, 0, 20, 50]),
-  }
-}
-
-// Five shows, some of which are empty or overrun.
-fn some_station(seed: u64) -> State {
-  var rng = random.new(seed), state = State {}, start = 0
-  state.policy = some_policy(edit rng)
-  state.local_artists.put("home", "Home")
-  state.local_artists.put("oak", "Oak")
-  for i in 0..9 { state.tracks.put("t{i}", some_track(edit rng)) }
-  for i in 0..5 {
-    news = start + 60 * (2 + rng.below(4))
-    state.shows.put("show{i}", Show {
-      name: "Show",
-      presenter_id: "ann",
-      slot: Slot { start, news },
-    })
-
-    var entries = List<Entry>()
-    for _ in 0..rng.below(5) {
-      entries.push(
-        if rng.below(6) == 0 { :talk(some_length(edit rng)) } else { :track("t{rng.below(9)}") }
-      )
-    }
-
-    state.orders.put("show{i}", Order { entries })
-    start = news + 60 * rng.below(2)
-  }
-
-  state
-}
+import ./state { Entry }
+import ./stations { own, some_station }
 
 fn unplayed(state: State) -> List<Entry> {
   entries = model.entries_of(state, own)
