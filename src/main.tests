@@ -4,6 +4,11 @@ import tasks
 import server/access_test { Customer }
 import server/request_search
 import server/scenarios { Reply, TestClient, anonymous, as_user, kill, start }
+import ./catalog { listing_of }
+import ./model
+import ./replies
+import ./state { Order, State }
+import ./stations
 
 fn with_server(scenario: fn()) {
   scenarios.run(main, settings: ["DIRECTOR_NAME=dee", "DIRECTOR_PASSWORD=dee password"], scenario)
@@ -424,6 +429,87 @@ test "a removed presenter's tracks still count against the next show" with scena
     ann_id = submit(ann, anns, "kite1 kite2 home1").text_at("show.presenter_id")
     expect dee.delete("/presenters/{ann_id}").status() == 204
     expect violations_in(submit(bo, bos, "duet harbor")) == ["artist_limit at 1"]
+  })
+}
+
+// Stores a station through the routes. Returns it with the ids that the server gave its shows, and
+// those ids in the order of the schedule.
+fn store_station(director: TestClient, station: State) -> (State, List<Text>) {
+  expect director.put("/rules", json.encode(station.policy else panic("no rules"))).status() == 200
+  tracks = station.tracks.all().to_list().map(((id, facts)) => json.encode(listing_of(id, facts)))
+  expect add_tracks(director, tracks).status() == 200
+  for name in station.local_artists.all().values() {
+    expect director.put("/local-artists/{name}", "").status() == 204
+  }
+
+  presenter_id = director.get("/presenters").text_at("presenters.0.id")
+  var stored = copy station, ids = List<Text>()
+  for (name, booked) in station.shows.all().to_list() {
+    booking = json.object()
+      .put("name", name)
+      .put("presenter_id", presenter_id)
+      .put("starts_at", Moment.from_seconds(booked.slot.start))
+      .put("news_at", Moment.from_seconds(booked.slot.news))
+    id = director.post("/shows", booking.finish()).text_at("id")
+    entries = model.entries_of(station, name)
+    expect director.put("/shows/{id}/order", json.object().put("items", entries).finish()).status()
+      == 200
+
+    stored.shows.remove(name)
+    stored.orders.remove(name)
+    stored.shows.put(id, booked)
+    stored.orders.put(id, Order { entries })
+    ids.push(id)
+  }
+
+  (stored, ids)
+}
+
+type Few = Int where 1 <= it <= 3
+
+fn check_suggestions(client: TestClient, state: State, id: Str, limit: Few, max_tracks: Few) {
+  for index, entry in model.entries_of(state, id) {
+    if entry is :talk(_) { continue }
+    reply = client.get("/shows/{id}/order/{index + 1}/replacements?limit={limit}")
+    replies.check_replacements(state, id, index + 1, limit, reply.body)
+  }
+
+  replies.check_fills(
+    state,
+    id,
+    max_tracks,
+    client.get("/shows/{id}/fills?max_tracks={max_tracks}").body,
+  )
+}
+
+test "every show's report and suggestions are sent as the model says" (
+  seed: u64,
+  limit: Few,
+  max_tracks: Few,
+) with scenarios {
+  set_time_limit(120s)
+  with_server(() => {
+    dee = log_in("dee")
+    (state, ids) = store_station(dee, stations.some_station(seed))
+    for id in ids {
+      replies.check_report(state, id, dee.get("/shows/{id}/order").body)
+      check_suggestions(dee, state, id, limit, max_tracks)
+    }
+  })
+}
+
+type Room = Int where 0 <= it <= 2
+
+test "the sets for an order that's nearly full are the best that it has room for" (
+  seed: u64,
+  room: Room,
+) with scenarios {
+  set_time_limit(120s)
+  with_server(() => {
+    dee = log_in("dee")
+    (state, ids) =
+      store_station(dee, stations.with_long_order(stations.some_station(seed), 500 - room))
+    replies.check_fills(state, ids[0], room, dee.get("/shows/{ids[0]}/fills").body)
   })
 }
 

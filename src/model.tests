@@ -37,6 +37,16 @@ pub fn seconds_left(state: State, show_id: Str) -> Int {
   slot.news - slot.start - entries_of(state, show_id).sum(entry => length_of(state, entry))
 }
 
+pub fn start_of(state: State, show_id: Str, position: Int) -> Int {
+  slot = state.shows.get(show_id)?.slot else panic("no show")
+  slot.start + entries_of(state, show_id)[..position - 1].sum(entry => length_of(state, entry))
+}
+
+pub fn is_local(state: State, entry: Entry) -> Bool {
+  track_of(state, entry) is some(track)
+    and track.artists.any(name => state.local_artists.has(name.lower_ascii()))
+}
+
 // The local tracks that a show lacks, in hundredths.
 pub fn local_debt(state: State, show_id: Str) -> Int {
   var debt = 0
@@ -139,4 +149,30 @@ pub fn is_harmless(state: State, show_id: Str, entries: [Entry]) -> Bool {
     (known.rule, known.limit, known.about) == (fault.rule, fault.limit, fault.about)
       and fault.plays.all(play => known.plays.has(play))
   }))
+}
+
+// The tracks that aren't in the show.
+pub fn unplayed(state: State, show_id: Str) -> List<Entry> {
+  entries = entries_of(state, show_id)
+  state.tracks.all().keys().map(id => Entry.track(id)).filter(entry => not entries.has(entry))
+}
+
+// Whether a harmless set of up to `max_tracks` begins with `chosen`, and lasts over `seconds`.
+pub fn can_beat(
+  state: State,
+  show_id: Str,
+  pool: [Entry],
+  max_tracks: Int,
+  chosen: [Entry],
+  seconds: Int,
+) -> Bool {
+  length = chosen.sum(entry => length_of(state, entry))
+  if length > seconds_left(state, show_id) { return false }
+  if length > seconds and is_harmless(state, show_id, entries_of(state, show_id) + chosen) {
+    return true
+  }
+
+  chosen.size < max_tracks and pool.any(entry => {
+    not chosen.has(entry) and can_beat(state, show_id, pool, max_tracks, chosen + [entry], seconds)
+  })
 }

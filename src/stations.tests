@@ -108,3 +108,17 @@ pub fn some_station(seed: u64) -> State {
 
   state
 }
+
+// Gives the first show an order of that many seconds of talk, each an item, and starts it earlier
+// by as much.
+pub fn with_long_order(take station: State, items: Size) -> State {
+  var state = station
+  show = state.shows.get("show0") else panic("no show")
+  state.shows.put("show0", Show {
+    ..show,
+    slot: Slot { ..show.slot, start: show.slot.start - items },
+  })
+
+  state.orders.put("show0", Order { entries: List.filled(items, Entry.talk(1)) })
+  state
+}

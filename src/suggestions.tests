@@ -4,11 +4,6 @@ import ./reports { report_on }
 import ./state { Entry }
 import ./stations { own, some_station }
 
-fn unplayed(state: State) -> List<Entry> {
-  entries = model.entries_of(state, own)
-  state.tracks.all().keys().map(id => Entry.track(id)).filter(entry => not entries.has(entry))
-}
-
 test "a report blames only tracks that are at fault, and enough to clear the show" (seed: u64) {
   state = some_station(seed)
   (report, faults, entries) =
@@ -39,7 +34,7 @@ test "the replacements are just the tracks that do no harm" (seed: u64) {
   (context, items) = lookup.order_in_context(state, own)
   for index, item in items {
     if item is :talk(_) { continue }
-    expected = unplayed(state).filter(entry => {
+    expected = model.unplayed(state, own).filter(entry => {
       var entries = model.entries_of(state, own)
       entries[index] = entry
       model.is_harmless(state, own, entries)
@@ -54,28 +49,21 @@ test "each set does no harm, and no harmless one ends closer to the news" (seed:
   state = some_station(seed)
   (context, items) = lookup.order_in_context(state, own)
   found = fills(context, items, lookup.all_songs(state), 3, usual_effort)
-  var pool = unplayed(state)
+  var pool = model.unplayed(state, own)
   for songs in found.sets {
     set = songs.map(song => Entry.track(song.id))
     expect model.is_harmless(state, own, model.entries_of(state, own) + set)
     expect set.all(entry => pool.has(entry) and set.count(other => other == entry) == 1)
-    expect not can_beat(state, pool, [], set.sum(entry => model.length_of(state, entry)))
+    expect not model.can_beat(
+      state,
+      own,
+      pool,
+      3,
+      [],
+      set.sum(entry => model.length_of(state, entry)),
+    )
     pool.retain(entry => not set.has(entry))
   }
 
-  expect found.sets.size == 3 or not can_beat(state, pool, [], 0)
-}
-
-// Whether a harmless set of up to three tracks begins with `chosen`, and lasts over `seconds`.
-fn can_beat(state: State, pool: [Entry], chosen: [Entry], seconds: Int) -> Bool {
-  length = chosen.sum(entry => model.length_of(state, entry))
-  if length > model.seconds_left(state, own) { return false }
-  if length > seconds and model.is_harmless(state, own, model.entries_of(state, own) + chosen) {
-    return true
-  }
-
-  chosen.size < 3
-    and pool.any(
-      entry => not chosen.has(entry) and can_beat(state, pool, chosen + [entry], seconds)
-    )
+  expect found.sets.size == 3 or not model.can_beat(state, own, pool, 3, [], 0)
 }
