@@ -43,9 +43,11 @@ fn some_track(edit rng: Rng) -> Track {
   }
 }
 
-// What the station's clock says at some time during its shows.
+// What the station's clock says at some time during its shows, or else half an hour from that,
+// which may be a time that a change of the clocks skips.
 fn some_minute(edit rng: Rng, day: Day) -> Int {
-  model.minute_of_day(day.time_zone, day.start() + 60 * (4 + rng.below(14)))
+  minute = model.minute_of_day(day.time_zone, day.start() + 60 * (4 + rng.below(14)))
+  (minute + pick(edit rng, [0, 0, 30, -30])).floor_mod(1_440)
 }
 
 fn some_policy(edit rng: Rng, day: Day) -> Policy {

@@ -1,5 +1,6 @@
 // Compares the reports and the suggestions with model.tests, on the stations of stations.tests.
 import ./model
+import ./replies
 import ./reports { report_on }
 import ./state { Entry }
 import ./stations { own, some_station }
@@ -22,6 +23,17 @@ test "a report blames only tracks that are at fault, and enough to clear the sho
     kept = fault.plays.filter(play => not blamed.has((fault.rule, play)))
     allowed = if fault.about.is_empty() { 0 } else { max_plays(state, fault.limit) }
     expect kept.size <= allowed or not kept.any(play => plays.has(play))
+  }
+}
+
+// main.tests does this through the server. Without one, there's time for the rarer cases.
+test "each show's report blames just the tracks that the model does" {
+  set_time_limit(120s)
+  for seed in 0..1_000 {
+    state = some_station(u64(seed))
+    for id in state.shows.all().keys() {
+      replies.check_report(state, id, json.encode(report_on(state, id)))
+    }
   }
 }
 
