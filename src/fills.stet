@@ -23,6 +23,7 @@ pub fn fills(
   effort: Size,
 ) -> Fills {
   claim every set in result.sets { is_safe_set(context, items, set) }
+  claim every set in result.sets { set.size <= max_tracks and are_from(set, catalog) }
 
   gap = seconds_left(context.slot, items)
   var pool = shortlist(context, items, items.size, context.slot.news - 1, catalog)
@@ -31,6 +32,9 @@ pub fn fills(
 
   var sets = List<List<Frozen<Song>>>(), is_exhaustive = true
   for _ in 0..set_count {
+    invariant are_from(pool, catalog)
+    invariant every set in sets { set.size <= max_tracks and are_from(set, catalog) }
+
     locals = pool.filter(song => song.is_local)
     problem = Problem {
       context,
@@ -43,6 +47,8 @@ pub fn fills(
 
     var best = Best {}
     for size in 1..=min(max_tracks, pool.size) {
+      invariant best.set.size <= max_tracks and are_from(best.set, pool)
+
       // Each size has its own share, so that a hopeless one can't use up the others'.
       var share = Effort(effort / (set_count * max_tracks))
       problem.search(size, edit best, edit share)
@@ -57,6 +63,10 @@ pub fn fills(
 
   // A search that was cut short may have been beaten by a later one.
   Fills { sets: sets.sorted_by(set => -length_of(set)), is_exhaustive }
+}
+
+spec fn are_from(songs: [Frozen<Song>], catalog: [Frozen<Song>]) -> Bool {
+  every song in songs { catalog.has(song) }
 }
 
 // `pool` has the longest tracks first, and `locals` is the local ones among them.
@@ -75,6 +85,9 @@ data Best { set: List<Frozen<Song>> = [], seconds: Int = 0 }
 data Lack { tracks: Int, locals: Int }
 
 fn Problem.search(self, size: Size, edit best: Best, edit effort: Effort) {
+  proved require are_from(@locals, @pool)
+  claim best == old best or (best.set.size == size and are_from(best.set, @pool))
+
   locals = locals_needed(share_of(@items), size, @context.policy.min_local_percent)
   var chosen = List<Frozen<Song>>()
   if locals <= @locals.size {
@@ -92,7 +105,12 @@ fn Problem.extend(
   edit effort: Effort,
 ) {
   require lack.tracks >= 0
+  proved require are_from(@locals, @pool) and are_from(chosen, @pool)
   decreases lack.tracks
+
+  claim chosen == old chosen
+  claim best == old best
+    or (best.set.size == chosen.size + lack.tracks and are_from(best.set, @pool))
 
   filled = length_of(chosen)
   if lack.tracks == 0 {

@@ -94,7 +94,7 @@ fn Songs.plays_of(edit self, state: State, show_id: Str, show: Show) -> List<Pla
   lay_out(Frozen.of(copy show_id), show.slot, items)
 }
 
-proof fn lengths_agree(state: State, items: [Item], entries: [Entry]) {
+pub proof fn lengths_agree(state: State, items: [Item], entries: [Entry]) {
   require items.size == entries.size
   require every index, item in items { is_item_for(state, item, entries[index]) }
 

@@ -22,6 +22,7 @@ pub fn replacements(
   require index < items.size and items[index] is :song(_)
 
   claim every song in result.songs { judge_swap(context, items, index, song) is :safe }
+  claim result.songs.size <= wanted and every song in result.songs { catalog.has(song) }
 
   check_cost = cost_of_check(context, items)
   var songs = List<Frozen<Song>>(), wrong_lengths = Set<Int>(), allowance = Effort(effort)
@@ -51,6 +52,8 @@ fn candidates(
   index: Size,
   catalog: [Frozen<Song>],
 ) -> List<Frozen<Song>> {
+  claim every song in result { catalog.has(song) }
+
   (start, length) = (start_of(context.slot, items, index), items[index].seconds())
   left = seconds_left(context.slot, items)
   longest = min(length + max(left, 0), context.slot.news - start)

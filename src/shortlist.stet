@@ -16,6 +16,8 @@ pub fn shortlist(
 ) -> List<Frozen<Song>> {
   require kept <= items.size
 
+  claim every song in result { catalog.has(song) }
+
   timeline = context.timeline(items)
   before = timeline.plays[..context.place_of(kept)]
   earliest_end = start_of(context.slot, items, kept) + 1

@@ -4,6 +4,7 @@ import error
 import json { Json }
 import server/http { Request, SignedIn }
 import server/verbs { Verbs }
+import ./broadcast { entries_of, entry_seconds, is_stored_song }
 import ./catalog { Listing, listing_of }
 import ./context { Context }
 import ./effort { usual_effort }
@@ -11,8 +12,8 @@ import ./fills { fills }
 import ./lookup
 import ./plays { Item, Song, seconds_left }
 import ./replacements { replacements }
-import ./safe_sets { with_set }
-import ./safe_swaps { with_swap }
+import ./safe_sets { is_safe_set, with_set }
+import ./safe_swaps { judge_swap, with_swap }
 import ./state { database, max_entries, State }
 
 pub fn add_routes(edit router: http.Router<Text>) {
@@ -36,22 +37,45 @@ fn suggest_replacements(
   position: Int,
   search: ReplacementSearch,
 ) -> ReplacementsView {
-  database.read(request, state => {
-    (context, items) = lookup.order_in_context(state, id)
-    if not (1 <= position <= items.size) { fail error.not_found() }
-    index = position - 1
-    if items[index] is :talk(_) {
-      fail error.conflict("that item is talk", code: "not_a_track")
-    }
+  database.read(request, state => replacements_view(state, id, position, search.limit))
+}
 
-    found = replacements(context, items, index, lookup.all_songs(state), search.limit, usual_effort)
-    views = found.songs.map(song => Replacement {
-      track: listing_for(state, song),
-      seconds_left: seconds_left(context.slot, with_swap(items, index, song)),
-    })
+fn replacements_view(
+  state: State,
+  show_id: Str,
+  position: Int,
+  limit: ReplacementCount,
+) -> ReplacementsView {
+  claim if succeeds { result.replacements.size <= limit }
+  claim if succeeds and lookup.order_in_context(state, show_id) returns (context, items) {
+    1 <= position <= items.size
+      and items[position - 1] is :song(_)
+      and every offered in result.replacements {
+        offered.seconds_left
+            == seconds_left(context.slot, items)
+              + items[position - 1].seconds()
+              - offered.track.seconds
+          and any song: Frozen<Song> {
+            is_listing_of(state, offered.track, song)
+              and judge_swap(context, items, position - 1, song) is :safe
+          }
+      }
+  }
 
-    ReplacementsView { replacements: views, is_exhaustive: found.is_exhaustive }
+  (context, items) = lookup.order_in_context(state, show_id)
+  if not (1 <= position <= items.size) { fail error.not_found() }
+  index = position - 1
+  if items[index] is :talk(_) {
+    fail error.conflict("that item is talk", code: "not_a_track")
+  }
+
+  found = replacements(context, items, index, lookup.all_songs(state), limit, usual_effort)
+  views = found.songs.map(song => Replacement {
+    track: listing_for(state, song),
+    seconds_left: seconds_left(context.slot, with_swap(items, index, song)),
   })
+
+  ReplacementsView { replacements: views, is_exhaustive: found.is_exhaustive }
 }
 
 type SetSize = Int where 1 <= it <= 8
@@ -60,25 +84,66 @@ data SetView { tracks: List<Listing>, seconds_left: Int }
 data FillsView is Json { gap_seconds: Int, sets: List<SetView>, is_exhaustive: Bool }
 
 fn suggest_fills(_: SignedIn<Text>, request: Request, id: Str, search: FillSearch) -> FillsView {
-  database.read(request, state => {
-    (context, items) = lookup.order_in_context(state, id)
+  database.read(request, state => fills_view(state, id, search.max_tracks))
+}
 
-    // The order has to be small enough to submit with the set in it.
-    max_tracks = min(search.max_tracks, max_entries - items.size)
-    found = fills(context, items, lookup.all_songs(state), max_tracks, usual_effort)
-    FillsView {
-      gap_seconds: seconds_left(context.slot, items),
-      sets: found.sets.map(set => set_view(state, context, items, set)),
-      is_exhaustive: found.is_exhaustive,
+fn fills_view(state: State, show_id: Str, wanted: SetSize) -> FillsView {
+  // By the stored order and the lengths that are sent, each set ends by the news.
+  claim if succeeds and state.shows.row(show_id) is some(show) {
+    show.slot.start
+        + entries_of(state, show_id).sum(entry => entry_seconds(state, entry))
+        + result.gap_seconds
+      == show.slot.news
+  }
+
+  claim if succeeds {
+    every offered in result.sets {
+      offered.seconds_left >= 0
+        and offered.tracks.sum(track => track.seconds) + offered.seconds_left == result.gap_seconds
+        and offered.tracks.size <= min(wanted, 500 - entries_of(state, show_id).size)
     }
-  })
+  }
+
+  claim if succeeds and lookup.order_in_context(state, show_id) returns (context, items) {
+    every offered in result.sets {
+      any set: List<Frozen<Song>> {
+        are_listings_of(state, offered.tracks, set) and is_safe_set(context, items, set)
+      }
+    }
+  }
+
+  (context, items) = lookup.order_in_context(state, show_id)
+  proof lookup.lengths_agree(state, items, entries_of(state, show_id))
+
+  // The order has to be small enough to submit with the set in it.
+  max_tracks = min(wanted, max_entries - items.size)
+  found = fills(context, items, lookup.all_songs(state), max_tracks, usual_effort)
+  FillsView {
+    gap_seconds: seconds_left(context.slot, items),
+    sets: found.sets.map(set => set_view(state, context, items, set)),
+    is_exhaustive: found.is_exhaustive,
+  }
 }
 
 fn set_view(state: State, context: Context, items: [Item], set: [Frozen<Song>]) -> SetView {
+  proved require every song in set { is_stored_song(state, song) }
+  claim are_listings_of(state, result.tracks, set)
+  claim result.tracks.sum(track => track.seconds) == set.sum(song => song.seconds)
+  claim result.seconds_left == seconds_left(context.slot, items) - set.sum(song => song.seconds)
+
   SetView {
     tracks: set.map(song => listing_for(state, song)),
     seconds_left: seconds_left(context.slot, with_set(items, set)),
   }
+}
+
+// What's sent is the catalog's track that was checked.
+spec fn is_listing_of(state: State, listing: Listing, song: Song) -> Bool {
+  is_stored_song(state, song) and listing.id == song.id and listing.seconds == song.seconds
+}
+
+spec fn are_listings_of(state: State, listings: [Listing], set: [Frozen<Song>]) -> Bool {
+  listings.size == set.size and every i, song in set { is_listing_of(state, listings[i], song) }
 }
 
 fn listing_for(state: State, song: Song) -> Listing {
