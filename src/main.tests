@@ -3,7 +3,7 @@ import json
 import tasks
 import server/access_test { Customer }
 import server/request_search
-import server/scenarios { Reply, TestClient, anonymous, as_user, kill, start }
+import server/scenarios { Reply, TestClient, anonymous, as_user, kill, power_loss, start }
 import ./catalog { listing_of }
 import ./model
 import ./replies
@@ -420,6 +420,38 @@ test "whatever fails, an order is saved whole or not at all, and kept once ackno
     saved = ann.get("{anns}/order")
     if reply.end is :status(200) { expect saved.body == reply.body }
     expect saved.body == first or saved.body == submit(ann, anns, "kite1 60 home2").body
+  })
+}
+
+test "each kind of change outlasts a power loss just after its reply" with scenarios {
+  with_server(() => {
+    Evening { dee, ann, anns, bos, .. } = set_up_evening()
+    (ann_id, bo_id) = (dee.get(anns).text_at("presenter_id"), dee.get(bos).text_at("presenter_id"))
+    changes: List<(Text, Text, Text)> = [
+      ("PUT", "/rules", station_rules.replace("180", "60")),
+      ("POST", "/tracks", "\{\"tracks\":[{track("new", ["Elm"])},{track("moth", ["Oak"])}]}"),
+      ("DELETE", "/tracks/rude", ""),
+      ("PUT", "/local-artists/Kite", ""),
+      ("DELETE", "/local-artists/Harbor", ""),
+      ("POST", "/shows", show(ann_id, "12:00:00", "13:00:00")),
+      ("PUT", anns, show(ann_id, "20:00:00", "21:30:00")),
+      ("PUT", "{anns}/order", `{"items":[{"track":"new"}]}`),
+      ("DELETE", bos, ""),
+      ("POST", "/presenters", `{"name":"cy","password":"cy password"}`),
+      ("DELETE", "/presenters/{bo_id}", ""),
+    ]
+
+    paths = ["/rules", "/tracks", "/local-artists", "/shows", "/presenters", "{anns}/order"]
+    for (method, path, body) in changes {
+      before = paths.map(each_path => ann.get(each_path).body)
+      expect 200 <= dee.call(method, path, body).status() < 300
+      after = paths.map(each_path => ann.get(each_path).body)
+      expect after != before
+
+      power_loss()
+      start([])
+      expect paths.map(each_path => ann.get(each_path).body) == after
+    }
   })
 }
 
