@@ -69,8 +69,24 @@ A report has the `items` with their start times, the `seconds_left` before the n
 position. A repetition also has a `clash`, with the limit and the first and last plays involved,
 which may be in other shows.
 
-The searches do about a second's work at most. If `is_exhaustive` is false, one stopped there, and
-may have missed a suggestion or a closer fit. NOTES.md has the finer rules and the open questions.
+The searches try only so many tracks. If `is_exhaustive` is false, one stopped there, and may have
+missed a suggestion or a closer fit. NOTES.md has the finer rules and the open questions.
+
+## How long it takes
+
+The time grows with the number of plays within the longest limit's period, on either side of the
+show, and nothing caps that. test/run.py runs these stations, and prints the times without judging
+them. On four cores, with 100,000 tracks in the catalog:
+
+| Two weeks of shows | A report | 20 replacements | Sets of up to 8 |
+|-|-|-|-|
+| Hourly, with 14 tracks each, under up to 5 limits | 0.02 s | 0.2 s | 0.2 s |
+| Daily, with 499 tracks of 20 artists each, under 16 weekly limits | up to 1 s | 0.7 s | 0.3 s |
+| Hourly, with the same sizes and limits (168,000 plays) | 1 s | 5 to 7 s | 1.7 s |
+
+That isn't the worst that can be stored. Tried by hand with such a show every quarter of an hour,
+reports and replacements ran out of memory and got 507. With one every five minutes, sets took 16
+seconds. An order is saved before it's checked, so it's kept even if its report fails.
 
 ## What's proved, and what's tested
 
@@ -98,5 +114,3 @@ Only tested:
 - Whether a time is in the explicit hours by the station's clock, including when the clocks change.
 - Matching the spellings of a name, whether a track is local, and the JSON that's sent.
 - Logging in, requests at the same time, and surviving crashes and disk faults.
-- Size. With 100,000 tracks a suggestion takes about a quarter of a second, and with the largest
-  orders and rules, under a second.

@@ -12,6 +12,7 @@ import urllib.request
 from datetime import datetime, timedelta, timezone
 
 WEEK = 7 * 24 * 60
+MOST_LIMITS = [{"per": "artist", "max_plays": 1 + n // 2, "minutes": WEEK, "in_a_row": n % 2 == 1} for n in range(16)]
 token = ""
 
 
@@ -102,15 +103,25 @@ def busy_station():
     assert take_suggestions("weekly limit", path, order[:10])["seconds_left"] == 0
 
 
+def dense_station():
+    """Two weeks of hourly shows of 499 short tracks, which puts 168,000 plays in a limit's reach."""
+    facts = {"title": "Song", "seconds": 7, "explicit": False}
+    add_tracks([{"id": f"short{n}", "artists": [f"Short {n} {k}" for k in range(20)]} | facts for n in range(600)])
+    set_rules([], 0)  # Each order is checked as it's stored, which would take minutes under the limits.
+    path, order = add_shows(2030, 1, [[f"short{n}" for n in range(499)]] * 337)
+    set_rules(MOST_LIMITS, 0)
+    take_suggestions("dense schedule", path, order)
+
+
 def crowded_station():
-    """Two weeks of the largest orders, under the most limits, with the most artists on each track."""
+    """Two weeks of the largest daily orders, under the most limits, with the most artists on each track."""
     def track(id, artists):
         album = {"title": "Hits", "artist": "Various"}
         return {"id": id, "title": "Song", "artists": artists, "album": album, "seconds": 150, "explicit": True}
 
     add_tracks([track(f"same{n}", [f"Same {k}" for k in range(20)]) for n in range(499)])
     add_tracks([track(f"own{n}", [f"Own {n} {k}" for k in range(20)]) for n in range(499)])
-    set_rules([{"per": "artist", "max_plays": 1 + n // 2, "minutes": WEEK, "in_a_row": n % 2 == 1} for n in range(16)], 0)
+    set_rules(MOST_LIMITS, 0)
     for year, kind in [(2028, "same"), (2029, "own")]:
         path, order = add_shows(year, 24, [[f"{kind}{n}" for n in range(499)]] * 15)
         report = take_suggestions(f"{kind} artists", path, order)
@@ -121,6 +132,7 @@ server = start()
 try:
     token = call("POST", "/login", {"name": "dee", "password": "a long password"})["token"]
     busy_station()
+    dense_station()
     last_path, last_report = crowded_station()
 
     server.kill()
