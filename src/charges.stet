@@ -149,9 +149,6 @@ fn blame(own: [Size], found: [Breach], limit: Limit) -> List<(Size, Breach)> {
 
   var blamed: List<Breach?> = List.filled(own.size, none)
   for done, breach in found {
-    invariant are_in_breaches(blamed, own, found)
-    invariant every earlier in found[..done] { is_blamed(earlier, blamed, own, limit) }
-
     (from, until) =
       (own.partition_point(at => at < breach.first), own.partition_point(at => at <= breach.last))
     excess = breach.count - limit.max_plays
@@ -166,10 +163,6 @@ fn blame(own: [Size], found: [Breach], limit: Limit) -> List<(Size, Breach)> {
 
   var pairs = List<(Size, Breach)>()
   for rank, at in own {
-    invariant every (place, breach) in pairs {
-      own.has(place) and found.has(breach) and breach.first <= place <= breach.last
-    }
-
     invariant every i in 0..rank {
       blamed[i] is none or any (place, _) in pairs { place == own[i] }
     }

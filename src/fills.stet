@@ -33,7 +33,6 @@ pub fn fills(
   var sets = List<List<Frozen<Song>>>(), is_exhaustive = true
   for _ in 0..set_count {
     invariant are_from(pool, catalog)
-    invariant every set in sets { set.size <= max_tracks and are_from(set, catalog) }
 
     locals = pool.filter(song => song.is_local)
     problem = Problem {

@@ -35,22 +35,7 @@ pub fn offenders(context: Context, items: [Item]) -> List<Offender> {
   (show_start, show_end) = (context.place_of(0), context.place_of(items.size))
   all_airings = airings_of(timeline.plays, subjects_in(items))
   var found = List<Offender>()
-  for done, limit in context.policy.limits {
-    invariant every offender in found {
-      offender.index < items.size
-        and context.policy.limits.has(offender.limit)
-        and is_at_fault(
-          timeline.plays,
-          offender.limit,
-          offender.subjects,
-          show_start + offender.index,
-        )
-    }
-
-    invariant every checked in context.policy.limits[..done] {
-      blames_each_breach(found, timeline.plays, checked, show_start, items.size)
-    }
-
+  for limit in context.policy.limits {
     charges = charges_under(limit, timeline, all_airings, show_start, show_end)
     blamed = offenders_from(charges, limit, timeline.plays, show_start)
     prove blames_each_breach(blamed, timeline.plays, limit, show_start, items.size)

@@ -90,10 +90,8 @@ proof fn clear_set_adds_no_breach(context: Context, items: [Item], after: [Item]
   if context.timeline(items) returns old_timeline and context.timeline(after) returns new_timeline {
     (at, added, limits) =
       (context.earlier.size + items.size, after.size - items.size, context.policy.limits)
-    prove every index in 0..items.size {
-      after[..index] == items[..index] and after[..index + 1] == items[..index + 1]
-    }
 
+    // The set goes in without moving any other play.
     prove is_insertion(old_timeline.plays, new_timeline.plays, at, added)
     prove every place in at..at + added { not is_in_breach(new_timeline.plays, limits, place) } by {
       prove is_clear(context, after, place - context.earlier.size)

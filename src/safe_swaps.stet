@@ -78,10 +78,6 @@ pub fn judge_swap(context: Context, items: [Item], index: Size, song: Frozen<Son
   }
 
   for i in 0..items.size {
-    invariant every done in 0..i {
-      if context.is_out_of_hours(after, done) { context.is_out_of_hours(items, done) }
-    }
-
     if context.is_out_of_hours(after, i) and not context.is_out_of_hours(items, i) {
       return :wrong_length
     }

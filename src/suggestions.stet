@@ -113,7 +113,6 @@ fn fills_view(state: State, show_id: Str, wanted: SetSize) -> FillsView {
   }
 
   (context, items) = lookup.order_in_context(state, show_id)
-  proof lookup.lengths_agree(state, items, entries_of(state, show_id))
 
   // The order has to be small enough to submit with the set in it.
   max_tracks = min(wanted, max_entries - items.size)

@@ -98,6 +98,8 @@ pub proof fn breach_is_in_timeline(
     (context.slot.start - reach_of(context.policy), context.slot.news + reach_of(context.policy))
   timeline_has_every_play(state, log[place].show_id.value, context, items, plays)
   breach_is_within_reach(state, log, subject, limit, first, last, place, from, until)
+
+  // The log and the timeline share this play, so they line up for the whole of the breach.
   prove is_same_play(plays[own], log[place])
   prove every i in first..last + 1 {
     0 <= own + i - place < plays.size and sounds_the_same(plays[own + i - place], log[i])
@@ -105,8 +107,6 @@ pub proof fn breach_is_in_timeline(
     lines_up(state, log, plays, from, until, place, own, i - place)
     same_play_sounds_the_same(state, plays[own + i - place], log[i])
   }
-
-  same_sounds_make_a_breach(log, plays, subject, limit, first, last, own - place)
 }
 
 pub spec fn is_timeline_of(
@@ -227,8 +227,8 @@ proof fn breach_is_within_reach(
 
   claim every i in first..last + 1 { is_in_show_during(state, log[i], from, until) }
 
-  stays_in_its_slot(state, log[first])
-  stays_in_its_slot(state, log[last])
+  stays_in_its_slot(state, log[first])  // so its show ends after `from`
+  stays_in_its_slot(state, log[last])   // so its show begins before `until`
 }
 
 proof fn stays_in_its_slot(state: State, play: Play) {
@@ -306,21 +306,4 @@ proof fn is_among(state: State, plays: [Play], from: Int, until: Int, play: Play
   require are_plays_during(state, plays, from, until)
   require is_stored_play(state, play), is_in_show_during(state, play, from, until)
   claim any other in plays { is_same_play(other, play) }
-}
-
-proof fn same_sounds_make_a_breach(
-  log: [Play],
-  plays: [Play],
-  subject: Subject,
-  limit: Limit,
-  first: Int,
-  last: Int,
-  shift: Int,
-) {
-  require is_breach(log, subject, limit, first, last)
-  require every i in first..last + 1 {
-    0 <= i + shift < plays.size and sounds_the_same(plays[i + shift], log[i])
-  }
-
-  claim is_breach(plays, subject, limit, first + shift, last + shift)
 }
