@@ -1,10 +1,11 @@
 // What the stored data says is on the air, for the claims of src/lookup and of what's built on it.
 import tzdata
 import ./context { Context }
-import ./policy { Policy }
+import ./policy { Limit, Policy }
+import ./repeats { applies_to }
 import ./plays { Item, Play, Song, is_song_of }
 import ./state { Entry, State }
-import ./tracks { name_key }
+import ./tracks { Track, TrackId, name_key }
 
 // The song says what the catalog and the list of local artists do.
 pub spec fn is_stored_song(state: State, song: Song) -> Bool {
@@ -46,6 +47,31 @@ pub spec fn is_stored_play(state: State, play: Play) -> Bool {
   is_item_for(state, play.item, entries[play.index])
     and play.start == min(start, show.slot.news)
     and play.end == min(start + entry_seconds(state, entries[play.index]), show.slot.news)
+}
+
+// The code and its claims both ask `counts_for` and `applies_to`, so this holds those to the
+// catalog.
+pub proof fn limits_count_just_who_is_credited(
+  state: State,
+  item: Item,
+  id: TrackId,
+  track: Track,
+  limit: Limit,
+) {
+  require is_item_for(state, item, :track(id)), state.tracks.row(id) == track
+
+  claim every key: Text {
+    (applies_to(limit, :artist(key)) and item.counts_for(:artist(key)))
+      == (limit.per is :artist and track.artists.any(artist => name_key(artist) == key))
+  }
+
+  claim every title: Text, artist: Text {
+    (applies_to(limit, :album(title, artist)) and item.counts_for(:album(title, artist)))
+      == (limit.per is :album
+        and track.album is some(album)
+        and name_key(album.title) == title
+        and name_key(album.artist) == artist)
+  }
 }
 
 pub spec fn comes_before(state: State, first: Play, second: Play) -> Bool {
