@@ -90,27 +90,56 @@ seconds. An order is saved before it's checked, so it's kept even if its report 
 
 ## What's proved, and what's tested
 
-Proved, for any plays that the checks are given:
-- The search for an artist's or an album's repetitions misses no breach of a limit and reports no
-  false one, whichever shows the plays are in. If it finds none of a limit that isn't `in_a_row`,
-  then no period of that length has too many plays.
-- A track counts for every artist it credits, and for its album.
-- A suggested set ends by the news, to the second.
-- A suggested track is in no breach of a limit, and a suggestion makes no breach, in any show, that
-  the same plays didn't already make. A show that met the local share still does.
-- A replacement makes no other item run past the news, or be flagged as explicit out of hours.
-- The number of local tracks that a show is said to lack is the least that meets the share.
+Proved of a report, from the stored data:
+- If a track of the show is in a breach of a limit, the report flags it or a later track for that
+  limit, wherever in the schedule the other plays are. A track that's in no breach of a limit isn't
+  flagged for it.
+- The plays that an order is checked against are just those of the stored shows that the longest
+  limit reaches, each once, in order and at its right time.
+- The search for repetitions misses no breach and reports no false one. If it finds none of a limit
+  that isn't `in_a_row`, then no period of that length has too many plays.
+- A track counts for every artist it credits and for its album, and for nothing else. It's local
+  just if one of those artists is.
+- An item is flagged just if it ends after the news begins, or if it's explicit and any second of it
+  is outside the hours by the station's clock. `seconds_left` is exact.
+- A show is flagged just if it has too few local tracks. The number that it lacks is worked out as
+  the least that meets the share.
 
-For sets, those hold because the search's answer is checked on every call, and a bad one would fail
-the request. Also proved, and checked on every write: only the director changes the rules, the
+Proved of each replacement and set in a reply:
+- Its tracks are from the catalog, none is in a breach of a limit, past the news or explicit out of
+  hours, and its `seconds_left` is exact.
+- It makes no breach, in the show or in those that a limit reaches, that the same plays didn't
+  already make. Any breach in the whole schedule that spans an item of a show is within that reach.
+- A show that met the local share still does, and one that was short gets no shorter.
+- A set ends by the news, to the second, and leaves the order with no more than 500 items.
+- A replacement makes no overrun longer, and makes no other item run past the news or be explicit
+  out of hours.
+
+That a set is safe holds because the search's answer is checked on every call, and a bad one would
+fail the request.
+
+Proved of every route, and checked on every write too: only the director changes the rules, the
 catalog and the schedule, only they and its presenter change an order, and an order is saved only
 with tracks from the catalog.
 
-Checked on every write: shows don't overlap, and a track that's in an order isn't deleted.
+Checked at run time, and not proved: on every write, that shows don't overlap and that a track in an
+order isn't deleted, and on every check, that the neighbouring shows come in time order. The proofs
+about the whole schedule assume that shows don't overlap.
 
-Only tested:
-- Gathering the shows on either side from the store, which tracks a report flags for each rule, and
-  that the searches find what there is. These are compared with a plain model on random stations.
-- Whether a time is in the explicit hours by the station's clock, including when the clocks change.
-- Matching the spellings of a name, whether a track is local, and the JSON that's sent.
-- Logging in, requests at the same time, and surviving crashes and disk faults.
+Where the proofs stop:
+- They begin with the stored rows and end with the reply as a value, for the calls that return. They
+  take the store's word for which rows it holds.
+- They don't say that a search finds anything, so one that offered nothing would pass them.
+- Two names are the same to them if `name_key` says so.
+- The one on explicit hours assumes that a time zone's clocks change only when the zone library says
+  that they will. That's tested for every zone, in three sample years.
+
+Only tested, against a plain model on random stations, through the real routes:
+- That the searches find what there is, and put the best first.
+- How many of a breach's tracks are blamed, and the names and plays in a `clash`.
+- That a route reads its position and limits rightly, and sends the right JSON.
+
+Those stations are in three time zones, and are on the air at midnight or as the clocks change.
+
+Only tested, by examples and simulation: matching the spellings of a name, the wording of messages,
+logging in, requests at the same time, and surviving crashes, power losses and disk faults.
