@@ -111,6 +111,22 @@ test "a presenter changes the password that they were given" with scenarios {
   })
 }
 
+test "a stolen session can't add an account once the director has changed their password"
+    with scenarios {
+  with_server(() => {
+    (dee, thief) = (log_in("dee"), log_in("dee").with_slow_body(800ms))
+    login = `{"name":"thief","password":"thief password"}`
+    statuses = tasks.map_index(2, i => {
+      if i == 0 { return thief.post("/presenters", login).status() }
+      scenarios.wait(100ms)
+      dee.post("/password", `{"old_password":"dee password","new_password":"mine again"}`).status()
+    })
+
+    expect statuses == [401, 200]
+    expect anonymous().post("/login", login).status() == 401
+  })
+}
+
 test "the catalog is listed in pages, or by any credited artist" with scenarios {
   with_server(() => {
     dee = log_in("dee")
