@@ -43,7 +43,10 @@ fn change_password(caller: SignedIn<Text>, request: Request, change: PasswordCha
   )
 }
 
-data NewPresenter is Json { name: Text, password: Password }
+// `members.hash_password` takes plain text, so take care never to log this password or send it
+// back.
+data NewPresenter is Json { name: Text, password: Text }
+
 data Presenter is Json { id: Text, name: Text, is_director: Bool }
 data Presenters is Json { presenters: List<Presenter> }
 
@@ -51,8 +54,10 @@ fn presenter_of(member: members.Member) -> Presenter {
   Presenter { id: member.id, name: member.name, is_director: member.role >= director_role }
 }
 
-fn add_presenter(_: Staff<Text>, request: Request, new: NewPresenter) -> Response {
-  members.sign_up(request, members.Login(new.name, new.password), database, (_, member) => {
+fn add_presenter(caller: Staff<Text>, request: Request, new: NewPresenter) -> Response {
+  password = members.hash_password(new.password, database)
+  database.write(request, caller, (_, tx) => {
+    member = members.add_account(edit tx, new.name, password, database)
     Created(presenter_of(member.to_member())).respond()
   })
 }

@@ -101,6 +101,21 @@ test "the director adds and removes presenters, who can't do the director's work
   })
 }
 
+test "an account needs a name of its own and a good password" with scenarios {
+  with_server(() => {
+    dee = log_in("dee")
+    mistakes = [
+      (`{"name":"DEE","password":"ann password"}`, "taken"),
+      (`{"name":"","password":"ann password"}`, "bad_name"),
+      (`{"name":"ann","password":"short"}`, "bad_password"),
+    ]
+
+    for (login, code) in mistakes {
+      expect dee.post("/presenters", login).text_at("error") == code
+    }
+  })
+}
+
 test "a presenter changes the password that they were given" with scenarios {
   with_server(() => {
     (ann, _) = add_presenter(log_in("dee"), "ann")
