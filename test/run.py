@@ -113,6 +113,17 @@ def dense_station():
     take_suggestions("dense schedule", path, order)
 
 
+def long_names():
+    """The most violations that a report can have, each naming 20 artists whose names are slow to compare."""
+    artists = ["ᾄ" * 99 + f"{k:03}" for k in range(20)]
+    add_tracks([{"id": "long", "title": "Song", "artists": artists, "seconds": 1, "explicit": False}])
+    set_rules([], 0)
+    path, order = add_shows(2031, 1, [["long"] * 500])
+    set_rules([{"per": "artist", "max_plays": 1, "minutes": WEEK - n} for n in range(16)], 0)
+    violations = submit(path, order, "long names, check")["violations"]
+    assert len(violations) == 499 * 16 and all(found["clash"]["names"] == artists for found in violations)
+
+
 def crowded_station():
     """Two weeks of the largest daily orders, under the most limits, with the most artists on each track."""
     def track(id, artists):
@@ -133,6 +144,7 @@ try:
     token = call("POST", "/login", {"name": "dee", "password": "a long password"})["token"]
     busy_station()
     dense_station()
+    long_names()
     last_path, last_report = crowded_station()
 
     server.kill()
