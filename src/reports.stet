@@ -81,6 +81,9 @@ fn violations_of(context: Context, items: [Item], views: [ItemView]) -> List<Vio
     flags_breaches(result, timeline.plays, context.policy.limits, context.earlier.size, items.size)
   }
 
+  // There can be thousands of violations, and a name's key is too slow to work out again for each.
+  claim name_key never called
+
   var violations = timing_violations(context, items) + repetitions(context, items, views)
   violations.sort_by(violation => violation.position else panic("it's about an item"))
   (share, percent) = (share_of(items), context.policy.min_local_percent)
