@@ -44,6 +44,11 @@ pub fn song_of(id: TrackId, track: Track, local_artists: Set<Text>) -> Song {
   claim result.id == id and is_song_of(result, track)
   claim result.is_local == any artist in track.artists { local_artists.has(name_key(artist)) }
 
+  // The artists come first, as they're credited, which is how a report finds their names.
+  claim every credit, artist in track.artists {
+    credit < result.subjects.size and result.subjects[credit] == artist_subject(artist)
+  }
+
   var subjects = track.artists.map(artist => artist_subject(artist))
   is_local = subjects.any(subject => subject is :artist(key) and local_artists.has(key))
   if track.album is some(album) { subjects.push(album_subject(album)) }

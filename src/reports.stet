@@ -6,7 +6,7 @@ import ./context { Context }
 import ./flags { flags_breaches, flags_share, flags_timing, is_about, is_flagged }
 import ./lookup
 import ./offenders { Offender, offenders }
-import ./plays { Item, Play, Subject, runs_past_news, seconds_left, start_of }
+import ./plays { Item, Play, Song, Subject, runs_past_news, seconds_left, start_of }
 import ./policy { Limit, Percent }
 import ./quota { Share, share_of }
 import ./schedule { ShowView, view_of }
@@ -129,7 +129,8 @@ fn repetitions(context: Context, items: [Item], views: [ItemView]) -> List<Viola
   claim every violation in result { violation.rule is :artist_limit | :album_limit }
 
   offenders(context, items).map(offender => {
-    repetition(offender, views[offender.index].track else panic("talk breaks no limit"))
+    :song(song) = items[offender.index] else panic("talk breaks no limit")
+    repetition(offender, song, views[offender.index].track else panic("a song has a track"))
   })
 }
 
@@ -150,11 +151,11 @@ fn too_few_local(share: Share, percent: Percent) -> Violation {
   Violation { rule: :local_share, position: none, message }
 }
 
-fn repetition(offender: Offender, track: Listing) -> Violation {
+fn repetition(offender: Offender, song: Song, track: Listing) -> Violation {
   claim is_about(result, offender.limit) and result.position == offender.index + 1
 
   limit = offender.limit
-  names = offender.subjects.map(subject => name_of(subject, track))
+  names = offender.subjects.map(subject => name_of(subject, song, track))
   (rule, source) = match limit.per {
     :artist => (Rule.artist_limit, "by")
     :album => (Rule.album_limit, "from")
@@ -169,9 +170,9 @@ fn repetition(offender: Offender, track: Listing) -> Violation {
 }
 
 // The subject's name as this track spells it.
-fn name_of(subject: Subject, track: Listing) -> Text {
+fn name_of(subject: Subject, song: Song, track: Listing) -> Text {
   name = match subject {
-    :artist(key) => track.artists.first_where(artist => name_key(artist) == key)
+    :artist(_) => song.subjects.find(subject).map(credit => track.artists[credit])
     :album(_, _) => track.album?.title
   }
 
