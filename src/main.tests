@@ -317,6 +317,27 @@ test "a limit carries across shows, and counts a collaboration for each artist" 
   })
 }
 
+test "an artist is limited, local and listed as one, however their name was typed" with scenarios {
+  spellings = [
+    ("'Til Tuesday", "‘Til Tuesday"),
+    ("山下 達郎", "山下\u{3000}達郎"),
+    ("Low Tide", "\u{feff}Low Tide\u{200b}"),
+    ("Barış Manço", "BARIŞ MANÇO"),
+  ]
+
+  with_server(() => {
+    Evening { dee, ann, anns, .. } = set_up_evening()
+    for (name, other) in spellings {
+      expect add_tracks(dee, [track("one", [name]), track("other", [other])]).status() == 200
+      expect dee.put("/local-artists/{name.percent_encode()}", "").status() == 204
+
+      report = submit(ann, anns, "one one other")
+      expect violations_in(report) == ["artist_limit at 3"] and report.int_at("share.local") == 3
+      expect ann.get("/tracks?artist={name.percent_encode()}").int_at("tracks.size") == 2
+    }
+  })
+}
+
 test "a limit reaches past the nearest show, for exactly its period" with scenarios {
   with_server(() => {
     Evening { dee, ann, bo, anns, bos } = set_up_evening()
