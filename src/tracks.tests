@@ -1,0 +1,48 @@
+// Every proof takes `name_key`'s word for which names match, so these try it on all of Unicode.
+
+fn for_each_character(check: fn(Char)) {
+  for code in 0..=0x10_ffff {
+    if Char.of(u32(code)) is some(c) { check(c) }
+  }
+}
+
+test "no kind of space, and nothing invisible, makes a second artist" {
+  set_time_limit(120s)
+  for_each_character(c => {
+    if c.is_space() {
+      expect name_key("{c}Low{c}{c}Tide{c}") == name_key("Low Tide")
+    }
+
+    if unicode.is_default_ignorable(c) {
+      expect name_key("{c} Bjo{c}\u{308}rk {c}") == name_key("Björk")
+    }
+  })
+}
+
+test "no letter's case, or way of encoding its accent, makes a second artist" {
+  set_time_limit(120s)
+  for_each_character(c => {
+    if not unicode.is_letter(c) { return }
+    name = "{c}"
+    for other in [unicode.upper(name), unicode.lower(name), unicode.nfd(name)] {
+      expect other == name or name_key(other) == name_key(name)
+    }
+  })
+
+  expect name_key("İPEK") == name_key("ipek")  // Only Turkish pairs these.
+}
+
+test "no style of apostrophe makes a second artist" {
+  mark = each('‘', '’', '‛', 'ʼ', 'ʻ', 'ʹ', '′', '`', '´', '＇')
+  expect name_key("{mark}Til Rock {mark}n{mark} Roll") == name_key("'Til Rock 'n' Roll")
+}
+
+test "every letter and digit counts, so different artists stay apart" {
+  set_time_limit(120s)
+  for_each_character(c => {
+    is_seen = (unicode.is_letter(c) or unicode.is_digit(c)) and not unicode.is_default_ignorable(c)
+    if is_seen { expect name_key("a{c}b") is not "ab" | "a b" }
+  })
+
+  expect name_key("Björk") != name_key("Bjork")
+}
