@@ -7,12 +7,17 @@ import ./plays { Item, Play, Song, is_song_of }
 import ./state { Entry, State }
 import ./tracks { Track, TrackId, name_key }
 
+pub spec fn is_local_key(state: State, key: Str) -> Bool {
+  any row_key: Text {
+    state.local_artists.row(row_key) is some(name) and name_key(name) == key
+  }
+}
+
 // The song says what the catalog and the list of local artists do.
 pub spec fn is_stored_song(state: State, song: Song) -> Bool {
   state.tracks.row(song.id) is some(track)
     and is_song_of(song, track)
-    and song.is_local
-      == (any artist in track.artists { state.local_artists.row(name_key(artist)) is not none })
+    and song.is_local == (any artist in track.artists { is_local_key(state, name_key(artist)) })
 }
 
 pub spec fn is_item_for(state: State, item: Item, entry: Entry) -> Bool {

@@ -3,7 +3,7 @@ import error
 import json { Json }
 import server/http { Request, Response, SignedIn, Staff, WithSlashes }
 import server/verbs { Verbs }
-import ./state { database }
+import ./state { database, State }
 import ./tracks { Album, Credits, Name, Seconds, Track, TrackId, name_key }
 
 pub fn add_routes(edit router: http.Router<Text>) {
@@ -94,19 +94,27 @@ fn artist_in(path: WithSlashes) -> Name {
   Name.of(path.text) else fail error.bad_request("a name can't be blank or over 300 bytes")
 }
 
+// Takes every spelling of the artist off the list of local ones. Returns false if there was none.
+fn unlist(edit state: State, artist: Name) -> Bool {
+  wanted = name_key(artist)
+  rows = state.local_artists.all().to_list().filter(((_, name)) => name_key(name) == wanted)
+  for (key, _) in rows { state.local_artists.remove(key) }
+  not rows.is_empty()
+}
+
 fn add_local_artist(caller: Staff<Text>, request: Request, name: WithSlashes) -> Response {
   artist = artist_in(name)
   database.write(request, caller, (state, _) => {
+    _ = unlist(edit state, artist)
     state.local_artists.put(name_key(artist), artist)
     http.empty(204)
   })
 }
 
 fn remove_local_artist(caller: Staff<Text>, request: Request, name: WithSlashes) -> Response {
-  key = name_key(artist_in(name))
+  artist = artist_in(name)
   database.write(request, caller, (state, _) => {
-    if not state.local_artists.has(key) { fail error.not_found() }
-    state.local_artists.remove(key)
+    if not unlist(edit state, artist) { fail error.not_found() }
     http.empty(204)
   })
 }

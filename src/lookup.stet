@@ -2,14 +2,14 @@
 import error
 import tzdata
 import ./broadcast {
-  are_plays_during, comes_before, entries_of, entry_seconds, has_all_of, is_item_for,
+  are_plays_during, comes_before, entries_of, entry_seconds, has_all_of, is_item_for, is_local_key,
   is_stored_context, is_stored_order, is_stored_play, is_stored_song,
 }
 import ./context { Context }
 import ./plays { Item, Play, Song, lay_out, song_of }
 import ./policy { Policy }
 import ./state { Entry, Show, State }
-import ./tracks { Track, TrackId }
+import ./tracks { Track, TrackId, name_key }
 
 pub fn policy_of(state: State) -> Policy {
   state.policy else fail error.conflict("the director hasn't set the rules yet", code: "no_rules")
@@ -20,13 +20,13 @@ pub fn ordered_track(state: State, id: TrackId) -> Track {
 }
 
 spec fn are_local_keys(keys: Set<Text>, state: State) -> Bool {
-  every key: Text { keys.has(key) == (state.local_artists.row(key) is not none) }
+  every key: Text { keys.has(key) == is_local_key(state, key) }
 }
 
 fn local_keys(state: State) -> Set<Text> {
   claim are_local_keys(result, state)
 
-  Set.of(state.local_artists.all().keys())
+  Set.of(state.local_artists.all().values().map(name => name_key(name)))
 }
 
 pub fn all_songs(state: State) -> List<Frozen<Song>> {

@@ -1,5 +1,5 @@
-// The stored data, and the rules that it follows. Rows are kept_policy in memory, and each change
-// is synced to a log on disk before its response is sent.
+// The stored data, and the rules that it follows. Rows are kept in memory, and each change is
+// synced to a log on disk before its response is sent.
 import json { Json }
 import server/saved_state { Tx }
 import server/store
@@ -53,7 +53,11 @@ pub OrderIndexes is store.Indexes<Text, Order> {
 pub type State {
   pub policy: Policy? = none,
   pub tracks: store.Table<Text, Track, store.InMemory, TrackIndexes> = store.Table(),
-  pub local_artists: store.Table<Text, Name> = store.Table(),  // by `name_key`
+
+  // A row's key is what `name_key` gave when it was saved. That can differ from one release to the
+  // next, so match by the names.
+  pub local_artists: store.Table<Text, Name> = store.Table(),
+
   pub shows: store.Table<Text, Show, store.InMemory, ShowIndexes> = store.Table(),
   pub orders: store.Table<Text, Order, store.InMemory, OrderIndexes> = store.Table(),  // by show
 }
