@@ -26,7 +26,20 @@ pub data Track { title: Name, artists: Credits, album: Album?, seconds: Seconds,
 // Two names are the same if their keys are. A stray space or a curly apostrophe would otherwise
 // make a second artist, with a limit of their own.
 pub fn name_key(name: Str) -> Text {
-  unicode.name_key(name).replace("’", "'").replace("\u{a0}", " ").words().list().join(" ")
+  visible = unicode.split_where(name, c => unicode.is_default_ignorable(c)).join("")
+  var key = ""
+  for c in unicode.name_key(visible).chars {
+    match c {
+      '‘' | '’' | '‛' | 'ʼ' | 'ʻ' | 'ʹ' | '′' | '`' | '´' | '＇' => key.add("'")
+
+      // Turkish pairs ı with I, and i with İ, which by now is an i and a dot.
+      'ı' => key.add("i")
+      '\u{307}' if key.ends_with("i") => {}
+      else => key.push_char(c)
+    }
+  }
+
+  unicode.words(key).join(" ")
 }
 
 expect name_key("  Guns  N’\u{a0}ROSES ") == name_key("Guns N' Roses")
