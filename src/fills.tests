@@ -44,3 +44,11 @@ test "a search that runs out of effort says so" {
   found = fills(between("", "", []), [], songs("a:300 b:200 c:100"), 3, 9 * 60)
   expect found.sets.size == 3 and not found.is_exhaustive
 }
+
+test "a track that fits by itself is still found when longer sets are allowed" {
+  // The longer tracks are all by an artist who's played on both sides of the gap.
+  context = between("", "a2", [Limit { per: :artist, max_plays: 2, minutes: 60 }])
+  catalog = songs("a3:90 a4:80 a5:70 b:55")
+  found = fills(context, order("a1 450"), catalog, each(1..=8), 900)
+  expect found.sets == [songs("b:55")]
+}
