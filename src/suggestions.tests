@@ -79,3 +79,15 @@ test "each set does no harm, and no harmless one ends closer to the news" (seed:
 
   expect found.sets.size == 3 or not model.can_beat(state, own, pool, 3, [], 0)
 }
+
+test "however little effort there is, allowing longer sets never leaves a gap unfilled" (
+  seed: u64,
+) {
+  state = some_station(seed)
+  ((context, items), songs) = (lookup.order_in_context(state, own), lookup.all_songs(state))
+  for effort in [300, 1_000, 3_000] {
+    has_sets =
+      List.filled_by(8, i => not fills(context, items, songs, i + 1, effort).sets.is_empty())
+    expect has_sets.is_sorted()
+  }
+}
