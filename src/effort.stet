@@ -4,7 +4,8 @@ import ./context { Context }
 import ./plays { Item }
 
 // This is about a second's work. A search can take longer, since it isn't charged for gathering the
-// plays, or for checking the whole show once for each replacement that it offers.
+// plays, or for checking the whole show once for each replacement that it offers. And the
+// shares for each size of set add up to nearly three times this.
 pub const usual_effort = 30_000_000
 
 pub type Effort { left: Int }

@@ -48,8 +48,9 @@ pub fn fills(
     for size in 1..=min(max_tracks, pool.size) {
       invariant best.set.size <= max_tracks and are_from(best.set, pool)
 
-      // Each size has its own share, so that a hopeless one can't use up the others'.
-      var share = Effort(effort / (set_count * max_tracks))
+      // Each size has its own share, so that a hopeless one can't use up the others'. It doesn't
+      // depend on `max_tracks`, or allowing longer sets could lose a short one.
+      var share = Effort(effort / (set_count * size))
       problem.search(size, edit best, edit share)
       if share.is_spent() { is_exhaustive = false }
     }
