@@ -49,8 +49,9 @@ pub fn song_of(id: TrackId, track: Track, local_artists: Set<Text>) -> Song {
     credit < result.subjects.size and result.subjects[credit] == artist_subject(artist)
   }
 
-  var subjects = track.artists.map(artist => artist_subject(artist))
-  is_local = subjects.any(subject => subject is :artist(key) and local_artists.has(key))
+  keys = track.artists.map(artist => name_key(artist))
+  is_local = keys.any(key => local_artists.has(key))
+  var subjects = keys.map(key => Subject.artist(key))
   if track.album is some(album) { subjects.push(album_subject(album)) }
   Song { id, subjects, seconds: track.seconds, is_explicit: track.explicit, is_local }
 }
