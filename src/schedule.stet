@@ -6,7 +6,7 @@ import server/saved_state { Tx }
 import server/verbs { Verbs }
 import ./catalog { PageSize }
 import ./slots { Instant, Slot }
-import ./state { database, Show }
+import ./state { database, Show, State }
 import ./tracks { Name }
 
 pub fn add_routes(edit router: http.Router<Text>) {
@@ -36,7 +36,6 @@ fn instant_in(field: Str, moment: Moment) -> Instant {
   error.check_field(field, slots.instant_of(moment), "must be a whole second, from 1970 to 9891")
 }
 
-// A show that overlaps another is refused by `State.rules`.
 fn NewShow.to_show(self, tx: Tx) -> Show {
   slot = error.check_field(
     "news_at",
@@ -47,10 +46,18 @@ fn NewShow.to_show(self, tx: Tx) -> Show {
   Show { name: @name, presenter_id: presenter.id, slot }
 }
 
+fn book(edit state: State, id: Str, show: Show) {
+  if not state.has_room_for(id, show.slot) {
+    fail error.conflict("Another show is on at that time.")
+  }
+
+  state.shows.put(id, show)
+}
+
 fn add_show(caller: Staff<Text>, request: Request, new: NewShow) -> Response {
   database.write(request, caller, (state, tx) => {
     (id, show) = (tx.new_id(), new.to_show(tx))
-    state.shows.insert(id, show)
+    book(edit state, id, show)
     Created(view_of(id, show)).respond()
   })
 }
@@ -59,7 +66,7 @@ fn change_show(caller: Staff<Text>, request: Request, id: Str, new: NewShow) -> 
   database.write(request, caller, (state, tx) => {
     if not state.shows.has(id) { fail error.not_found() }
     show = new.to_show(tx)
-    state.shows.put(id, show)
+    book(edit state, id, show)
     http.json_of(200, view_of(id, show))
   })
 }

@@ -77,6 +77,29 @@ pub fn State.shows_during(self, from: Int, until: Int) -> List<(Text, Show)> {
   nearby.to_list().filter(((_, show)) => show.slot.news > from)
 }
 
+pub spec fn has_no_overlap(state: State) -> Bool {
+  every id: Text, other_id: Text {
+    if id != other_id
+        and state.shows.row(id) is some(show)
+        and state.shows.row(other_id) is some(other) {
+      not other.is_on_during(show.slot.start, show.slot.news)
+    }
+  }
+}
+
+// Whether no show but this one is on for any of the slot.
+pub fn State.has_room_for(self, id: Str, slot: Slot) -> Bool {
+  claim result == every other_id: Text {
+    if @shows.row(other_id) is some(other) and other.is_on_during(slot.start, slot.news) {
+      other_id == id
+    }
+  }
+
+  @shows_during(slot.start, slot.news).all(((other_id, _)) => other_id == id)
+}
+
+pub proof fn new_state_has_no_overlap() { claim has_no_overlap(State {}) }
+
 pub State is saved_state.Stored {
   keeps_members = true
 
@@ -101,13 +124,13 @@ pub State is saved_state.Stored {
       tx.keeps_rule("only the director changes the schedule", is_director or same_schedule)
     proved require kept_schedule
 
-    // The routes leave this test to the rule, whose message makes it a 409.
     is_alone = shows.all_new_values(
       before.shows,
       show => show.slot,
       slot => after.shows_during(slot.start, slot.news).size == 1,
     )
-    tx.guard_rule("shows don't overlap", is_alone, message: "Another show is on at that time.")
+    tx.guard_rule("shows don't overlap", is_alone)
+    proved require if has_no_overlap(before) { has_no_overlap(after) }
 
     only_own_order = orders.all_changes(before.orders, (show_id, _, _) => {
       before.shows.get(show_id) is some(show) and show.presenter_id == tx.user_id

@@ -12,18 +12,7 @@ import ./policy { Limit }
 import ./repeats { is_breach, is_part_of_breach }
 import ./reports { report_on }
 import ./slots { last_instant }
-import ./state { State }
-
-// `State.rules` checks this on every write.
-pub spec fn has_no_overlap(state: State) -> Bool {
-  every id: Text, other_id: Text {
-    if id != other_id
-        and state.shows.row(id) is some(show)
-        and state.shows.row(other_id) is some(other) {
-      not other.is_on_during(show.slot.start, show.slot.news)
-    }
-  }
-}
+import ./state { State, has_no_overlap }
 
 pub spec fn is_whole_log(state: State, log: [Play]) -> Bool {
   are_plays_during(state, log, -1, last_instant)
