@@ -12,6 +12,17 @@ SPEC.md leaves these open. Each has the answer that the program gives today.
   track does, or the end of the limit's period.
 - **Is a running order with violations saved?** Yes, so that it can be mended a track at a time. It
   counts against the shows around it meanwhile, and they're told of the clash too.
+- **May a presenter change an order after its show?** Yes, to record what was really played. So they
+  can also erase a play that went out, and it stops counting. It could be left to the director.
+- **Should the style of a hyphen, or full-width letters, make another artist?** They do, so "Jay-Z"
+  with a typeset hyphen has a limit of his own. They could be matched as apostrophes are.
+- **How is a track retired?** It can't be deleted while any order has it, even a past one, and it's
+  still suggested. A track could be marked as withdrawn.
+- **What happens when a director leaves, or a password is forgotten?** A start with a new
+  `DIRECTOR_NAME` adds a director, but the old one keeps their access. A presenter needs a new
+  account, and their shows given to it. Directors could remove each other, and reset passwords.
+- **Should the plays within a limit's reach be capped?** They aren't, so a schedule that's far denser
+  than a real one is slow or fails (README.md has the sizes). A cap would refuse some orders.
 
 ## Rules that must always hold
 1. If my order breaks a repetition limit, I'm told, even when the other plays are in another show.
@@ -27,8 +38,9 @@ SPEC.md leaves these open. Each has the answer that the program gives today.
 ## Other rules
 - Two plays share a period if less than its length passes from the end of one to the start of the
   other. Every show within that reach counts, and not just the nearest.
-- Names match without regard to case, extra spaces or the style of apostrophe. Other spellings, such
-  as "The Kites" and "Kites", are different artists, and "A feat. B" has to be entered as two.
+- Names match without regard to case, the kind or number of spaces, invisible characters, the style
+  of apostrophe or the dot on an i. Other spellings, such as "The Kites" and "Kites", are different
+  artists, and "A feat. B" has to be entered as two.
 - An album is its title and its own `artist` together. A track needn't have one.
 - A track is local if any of its credited artists is.
 - Explicit hours are the same each day, and may run over midnight. An empty list means never, and
@@ -41,12 +53,12 @@ SPEC.md leaves these open. Each has the answer that the program gives today.
 - Each suggestion is for the order as it's stored, and is meant to be taken alone. Nothing is held
   for the presenter, so the report on their next submission has the last word.
 - A track that's already in the show isn't suggested, and the sets in one reply share no tracks.
+- If a set is offered for one `max_tracks`, then one is for any higher.
 - Replacements that end an overrun come first, then local ones if the show is short of them, and then
   the nearest in length. A track that would start after the news gets none, and talk can't be
   replaced.
 - An order is refused until the director has set the rules.
-- An order can still be changed after its show, to record what was really played. Past shows are
-  checked against today's rules and catalog.
+- Past shows are checked against today's rules and catalog.
 - Canceling a show deletes its order. Moving it, or removing its presenter, doesn't.
 - Nobody signs up by themselves, and a director's account can't be removed.
 - Sizes: a show is up to 24 hours and 500 items, a track or a talk up to 2 hours, a track has up to 20

@@ -85,8 +85,9 @@ them. On four cores, with 100,000 tracks in the catalog:
 | Hourly, with the same sizes and limits (168,000 plays) | 1 s | 5 to 7 s | 1.7 s |
 
 That isn't the worst that can be stored. Tried by hand with such a show every quarter of an hour,
-reports and replacements ran out of memory and got 507. With one every five minutes, sets took 16
-seconds. An order is saved before it's checked, so it's kept even if its report fails.
+reports and replacements ran out of memory and got 507, and no set was found. With one every five
+minutes, sets took 16 seconds. An order is saved before it's checked, so it's kept even if its report
+fails. The reply is then a 500, with the code `unsure`.
 
 ## What's proved, and what's tested
 
@@ -119,12 +120,11 @@ That a set is safe holds because the search's answer is checked on every call, a
 fail the request.
 
 Proved of every route, and checked on every write too: only the director changes the rules, the
-catalog and the schedule, only they and its presenter change an order, and an order is saved only
-with tracks from the catalog.
+catalog and the schedule, only they and its presenter change an order, an order is saved only with
+tracks from the catalog, and no change makes two shows overlap.
 
-Checked at run time, and not proved: on every write, that shows don't overlap and that a track in an
-order isn't deleted, and on every check, that the neighbouring shows come in time order. The proofs
-about the whole schedule assume that shows don't overlap.
+Checked at run time, and not proved: on every write, that a track in an order isn't deleted, and on
+every check, that the neighbouring shows come in time order.
 
 Where the proofs stop:
 - They begin with the stored rows and end with the reply as a value, for the calls that return. They
@@ -135,11 +135,16 @@ Where the proofs stop:
   that they will. That's tested for every zone, in three sample years.
 
 Only tested, against a plain model on random stations, through the real routes:
-- That the searches find what there is, and put the best first.
+- That the searches find what there is, put the best first, and offer no track twice or that's
+  already in the show.
 - How many of a breach's tracks are blamed, and the names and plays in a `clash`.
-- That a route reads its position and limits rightly, and sends the right JSON.
+- That a route saves what it was sent, reads its position and limits rightly, and sends the right
+  JSON.
 
 Those stations are in three time zones, and are on the air at midnight or as the clocks change.
 
-Only tested, by examples and simulation: matching the spellings of a name, the wording of messages,
-logging in, requests at the same time, and surviving crashes, power losses and disk faults.
+Matching the spellings of a name is only tested, on every space, invisible character and letter in
+Unicode, and on ten styles of apostrophe.
+
+Only tested, by examples and simulation: the wording of messages, logging in, who may add or remove
+an account, requests at the same time, and surviving crashes, power losses and disk faults.
