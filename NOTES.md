@@ -12,17 +12,8 @@ SPEC.md leaves these open. Each has the answer that the program gives today.
   track does, or the end of the limit's period.
 - **Is a running order with violations saved?** Yes, so that it can be mended a track at a time. It
   counts against the shows around it meanwhile, and they're told of the clash too.
-- **May a presenter change an order after its show?** Yes, to record what was really played. So they
-  can also erase a play that went out, and it stops counting. It could be left to the director.
 - **Should the style of a hyphen, or full-width letters, make another artist?** They do, so "Jay-Z"
   with a typeset hyphen has a limit of his own. They could be matched as apostrophes are.
-- **How is a track retired?** It can't be deleted while any order has it, even a past one, and it's
-  still suggested. A track could be marked as withdrawn.
-- **What happens when a director leaves, or a password is forgotten?** A start with a new
-  `DIRECTOR_NAME` adds a director, but the old one keeps their access. A presenter needs a new
-  account, and their shows given to it. Directors could remove each other, and reset passwords.
-- **Should the plays within a limit's reach be capped?** They aren't, so a schedule that's far denser
-  than a real one is slow or fails (README.md has the sizes). A cap would refuse some orders.
 
 ## Rules that must always hold
 1. If my order breaks a repetition limit, I'm told, even when the other plays are in another show.
@@ -34,6 +25,8 @@ SPEC.md leaves these open. Each has the answer that the program gives today.
 6. Only the music director changes the catalog, the rules and the schedule. Only they and I change my
    running order.
 7. What the service said it saved is still there after a crash.
+8. Only someone who is a director now does a director's work, and the station always has one.
+9. A withdrawn track is never suggested, and its plays still count.
 
 ## Other rules
 - Two plays share a period if less than its length passes from the end of one to the start of the
@@ -59,8 +52,18 @@ SPEC.md leaves these open. Each has the answer that the program gives today.
   replaced.
 - An order is refused until the director has set the rules.
 - Past shows are checked against today's rules and catalog.
+- A presenter may change their order after the show, since they know what was really played.
+- Nothing caps the plays within a limit's reach, so README.md has to give the sizes that are slow or
+  fail.
+- A search's effort isn't charged for the whole-show check of each safe replacement.
+- A withdrawn track is otherwise an ordinary one: an order may have it, it isn't flagged, and it can
+  be replaced. Sending it again leaves it withdrawn, and deleting it takes it off the list.
 - Canceling a show deletes its order. Moving it, or removing its presenter, doesn't.
-- Nobody signs up by themselves, and a director's account can't be removed.
+- Nobody signs up by themselves. A director's account can't be removed, or have its password reset.
+- A director can change anyone's role but their own. A former director keeps their account, sessions
+  and shows. Their director's access ends at once, even for a write that's under way, and a restart
+  with their name doesn't bring it back.
+- Resetting a presenter's password ends their sessions, and their shows stay theirs.
 - Sizes: a show is up to 24 hours and 500 items, a track or a talk up to 2 hours, a track has up to 20
   artists, and a name up to 300 bytes. There are up to 16 limits, each of up to a week and 1,000
   plays, and 24 ranges of explicit hours. A set has up to 8 tracks, and a reply up to 20
