@@ -410,6 +410,54 @@ test "a presenter takes a replacement and a set, and both shows end up clean" wi
   })
 }
 
+// Dee's show A is from 18:00 to 18:10, and Bob's show B from 18:10 to 18:20. An artist may be
+// played once an hour.
+data TwoShows { dee: TestClient, bob: TestClient, a: Text, b: Text }
+
+const hourly_rules = `{"time_zone":"America/Chicago",`
+  + `"limits":[{"per":"artist","max_plays":1,"minutes":60}],`
+  + `"explicit_hours":[],"min_local_percent":0}`
+
+fn set_up_two_shows(tracks: [Text]) -> TwoShows {
+  dee = log_in("dee")
+  dee_id = dee.get("/presenters").text_at("presenters.0.id")
+  (bob, bob_id) = add_presenter(dee, "bob")
+  expect add_tracks(dee, tracks).status() == 200
+  expect dee.put("/rules", hourly_rules).status() == 200
+  a = dee.post("/shows", show(dee_id, "18:00:00", "18:10:00")).text_at("id")
+  b = dee.post("/shows", show(bob_id, "18:10:00", "18:20:00")).text_at("id")
+  TwoShows { dee, bob, a: "/shows/{a}", b: "/shows/{b}" }
+}
+
+// Lists the sets in a reply, as in "k1 m1, 20 left".
+fn sets_in(reply: Reply) -> List<Text> {
+  List.filled_by(reply.int_at("sets.size"), i => {
+    "{ids_in(reply, "sets.{i}.tracks", "id").join(" ")}, {reply.int_at("sets.{i}.seconds_left")} left"
+  })
+}
+
+test "a typeset hyphen doesn't hide a repetition, and a hyphen isn't a space" with scenarios {
+  with_server(() => {
+    tracks = [track("j1", ["Jay-Z"]), track("j2", ["Jay\u{2010}Z"]), track("j3", ["Jay Z"])]
+    TwoShows { dee, bob, a, b } = set_up_two_shows(tracks)
+    expect violations_in(submit(dee, a, "j1")).is_empty()
+    expect violations_in(submit(bob, b, "j2")) == ["artist_limit at 1"]
+    expect violations_in(dee.get("{a}/order")) == ["artist_limit at 1"]
+
+    _ = submit(bob, b, "400")
+    expect sets_in(bob.get("{b}/fills")) == ["j3, 0 left"]
+    expect bob.get("/tracks?artist=Jay-Z").json_at("tracks") == "[{tracks[0]},{tracks[1]}]"
+  })
+}
+
+test "a local artist is local in full-width characters too" with scenarios {
+  with_server(() => {
+    TwoShows { dee, a, .. } = set_up_two_shows([track("k1", ["ＡＫＢ４８"])])
+    expect dee.put("/local-artists/AKB48", "").status() == 204
+    expect submit(dee, a, "k1").json_at("share") == `{"local":1,"tracks":1}`
+  })
+}
+
 test "only a track in the order can be replaced, and a full order gets no sets" with scenarios {
   with_server(() => {
     Evening { ann, anns, .. } = set_up_evening()
