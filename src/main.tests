@@ -323,6 +323,8 @@ test "an artist is limited, local and listed as one, however their name was type
     ("山下 達郎", "山下\u{3000}達郎"),
     ("Low Tide", "\u{feff}Low Tide\u{200b}"),
     ("Barış Manço", "BARIŞ MANÇO"),
+    ("Blink\u{2212}182", "Blink\u{2013}182"),
+    ("Ｂ＇ｚ", "B’z"),
   ]
 
   with_server(() => {

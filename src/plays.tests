@@ -17,6 +17,11 @@ test "albums with one title are told apart by their artist" {
   expect not subjects.has(album_subject(Album { title: "Greatest Hits", artist: "Moth" }))
 }
 
+test "an album is one album, whatever the hyphens and widths in its title and artist" {
+  expect album_subject(Album { title: "４：４４\u{2014}Live", artist: "Ｊａｙ\u{2010}Z" })
+    == album_subject(Album { title: "4:44-Live", artist: "Jay-Z" })
+}
+
 test "an item may end on the second that the news begins" {
   slot = Slot { start: 100, news: 160 }
   items: List<Item> = [:talk(20), :talk(40), :talk(1)]

@@ -37,6 +37,29 @@ test "no style of apostrophe makes a second artist" {
   expect name_key("{mark}Til Rock {mark}n{mark} Roll") == name_key("'Til Rock 'n' Roll")
 }
 
+const hyphens = "\u{2010}\u{2011}\u{2012}\u{2013}\u{2014}\u{2015}\u{2212}\u{fe58}\u{fe63}\u{ff0d}"
+
+test "every style of hyphen is the plain one, and nothing else is" {
+  set_time_limit(120s)
+  plain = name_key("-Jay-Z-")
+  for_each_character(c => {
+    expect (name_key("{c}Jay{c}Z{c}") == plain) == (c == '-' or hyphens.char_list().has(c))
+  })
+}
+
+// Unicode's own tables say which character each one is a wide form of.
+test "no character's width makes a second artist, whatever accent follows it" {
+  for code in 0xff01..=0xff5e {
+    wide = "{Char.of(u32(code)) else panic("not a character")}"
+    plain = unicode.nfkc(wide)
+    expect name_key("{wide}a{wide}") == name_key("{plain}a{plain}")
+    for accent_code in 0x300..=0x36f {
+      accent = Char.of(u32(accent_code)) else panic("not a character")
+      expect name_key("{wide}{accent}") == name_key(unicode.nfc("{plain}{accent}"))
+    }
+  }
+}
+
 test "every letter and digit counts, so different artists stay apart" {
   set_time_limit(120s)
   for_each_character(c => {
