@@ -12,8 +12,9 @@ SPEC.md leaves these open. Each has the answer that the program gives today.
   track does, or the end of the limit's period.
 - **Is a running order with violations saved?** Yes, so that it can be mended a track at a time. It
   counts against the shows around it meanwhile, and they're told of the clash too.
-- **Should the style of a hyphen, or full-width letters, make another artist?** They do, so "Jay-Z"
-  with a typeset hyphen has a limit of his own. They could be matched as apostrophes are.
+- **Should half-width katakana match the usual kind?** They don't, since the only widths that are
+  matched are U+FF01 to U+FF5E. So "ﾐｽﾁﾙ" has a limit apart from "ミスチル". Nor do rarer dashes, such
+  as U+2043 and U+2E3A, count as hyphens.
 
 ## Rules that must always hold
 1. If my order breaks a repetition limit, I'm told, even when the other plays are in another show.
@@ -27,6 +28,7 @@ SPEC.md leaves these open. Each has the answer that the program gives today.
 7. What the service said it saved is still there after a crash.
 8. Only someone who is a director now does a director's work, and the station always has one.
 9. A withdrawn track is never suggested, and its plays still count.
+10. The style of a hyphen, or the width of a letter, never hides a repetition.
 
 ## Other rules
 - Two plays share a period if less than its length passes from the end of one to the start of the
@@ -34,6 +36,9 @@ SPEC.md leaves these open. Each has the answer that the program gives today.
 - Names match without regard to case, the kind or number of spaces, invisible characters, the style
   of apostrophe or the dot on an i. Other spellings, such as "The Kites" and "Kites", are different
   artists, and "A feat. B" has to be entered as two.
+- In the names of artists and albums, U+2010 to U+2015, U+2212, U+FE58 and U+FE63 count as the plain
+  hyphen, and the full-width forms U+FF01 to U+FF5E as their plain characters. A hyphen isn't a
+  space. Names are shown as they were typed.
 - An album is its title and its own `artist` together. A track needn't have one.
 - A track is local if any of its credited artists is.
 - Explicit hours are the same each day, and may run over midnight. An empty list means never, and

@@ -144,7 +144,7 @@ Only tested, against a plain model on random stations, through the real routes:
 Those stations are in three time zones, and are on the air at midnight or as the clocks change.
 
 Matching the spellings of a name is only tested, on every space, invisible character and letter in
-Unicode, and on ten styles of apostrophe.
+Unicode, on ten styles of apostrophe, and on each hyphen and full-width form that NOTES.md lists.
 
 Only tested, by examples and simulation: the wording of messages, logging in, who may add or remove
 an account, requests at the same time, and surviving crashes, power losses and disk faults.

@@ -23,14 +23,23 @@ pub data Album is Json { title: Name, artist: Name }
 
 pub data Track { title: Name, artists: Credits, album: Album?, seconds: Seconds, explicit: Bool }
 
-// Two names are the same if their keys are. A stray space or a curly apostrophe would otherwise
-// make a second artist, with a limit of their own.
+// Two names are the same if their keys are. A stray space, a curly apostrophe or a typeset hyphen
+// would otherwise make a second artist, with a limit of their own.
 pub fn name_key(name: Str) -> Text {
-  visible = unicode.split_where(name, c => unicode.is_default_ignorable(c)).join("")
-  var key = ""
-  for c in unicode.name_key(visible).chars {
+  // This comes first, since an accent only combines with a plain letter that's right before it.
+  var plain = ""
+  for c in name.chars {
     match c {
-      '‘' | '’' | '‛' | 'ʼ' | 'ʻ' | 'ʹ' | '′' | '`' | '´' | '＇' => key.add("'")
+      '\u{ff01}'..='\u{ff5e}' => plain.push(u8(Int(c) - 0xff01) + '!')  // the full-width forms
+      else => if not unicode.is_default_ignorable(c) { plain.push_char(c) }
+    }
+  }
+
+  var key = ""
+  for c in unicode.name_key(plain).chars {
+    match c {
+      '‘' | '’' | '‛' | 'ʼ' | 'ʻ' | 'ʹ' | '′' | '`' | '´' => key.add("'")
+      '\u{2010}'..='\u{2015}' | '\u{2212}' | '\u{fe58}' | '\u{fe63}' => key.add("-")
 
       // Turkish pairs ı with I, and i with İ, which by now is an i and a dot.
       'ı' => key.add("i")
