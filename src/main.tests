@@ -142,6 +142,91 @@ test "a stolen session can't add an account once the director has changed their 
   })
 }
 
+fn id_of(client: TestClient, name: Str) -> Text {
+  listed = client.get("/presenters")
+  place = ids_in(listed, "presenters", "name").find(name) else panic("nobody has that name")
+  listed.text_at("presenters.{place}.id")
+}
+
+fn directors_in(client: TestClient) -> List<Text> {
+  json.parse(client.get("/presenters").body).at("presenters").items().filter_map(account => {
+    if account.at("is_director").bool() { some(account.at("name").text()) } else { none }
+  })
+}
+
+fn role_change(by: TestClient, is_director: Bool) -> Text {
+  json.object().put("is_director", is_director).put("password", "{by.name} password").finish()
+}
+
+fn set_role(by: TestClient, id: Str, is_director: Bool) -> Reply {
+  by.put("/presenters/{id}/role", role_change(by, is_director))
+}
+
+test "a director hands over, and is then a presenter who can be removed" with scenarios {
+  with_server(() => {
+    dee = log_in("dee")
+    ((ann, ann_id), dee_id) = (add_presenter(dee, "ann"), id_of(dee, "dee"))
+    own_show = "/shows/{dee.post("/shows", show(dee_id, "12:00:00", "13:00:00")).text_at("id")}"
+    for _ in 0..2 {
+      promoted = set_role(dee, ann_id, true)
+      expect promoted.status() == 200 and promoted.json_at("is_director") == "true"
+      expect promoted.body == dee.get("/presenters").json_at("presenters.1")
+    }
+
+    guess = ann.put("/presenters/{dee_id}/role", `{"is_director":false,"password":"dee password"}`)
+    expect guess.status() == 403 and guess.text_at("error") == "bad_password"
+    expect dee.put("/rules", station_rules).status() == 200
+
+    for _ in 0..2 {
+      demoted = set_role(ann, dee_id, false)
+      expect demoted.status() == 200 and demoted.json_at("is_director") == "false"
+      expect dee.put("/rules", station_rules).status() == 403 and dee.get("/rules").status() == 200
+      expect submit(dee, own_show, "60").status() == 200
+      start(["DIRECTOR_NAME=dee"])
+      expect dee.put("/rules", station_rules).status() == 403 and dee.get("/rules").status() == 200
+    }
+
+    expect set_role(ann, ann_id, false).status() == 409
+    expect ann.delete("/presenters/{dee_id}").status() == 204
+  })
+}
+
+test "a change of role that's refused changes nothing" with scenarios {
+  with_server(() => {
+    dee = log_in("dee")
+    ((ann, ann_id), dee_id) = (add_presenter(dee, "ann"), id_of(dee, "dee"))
+    for is_director in [true, false] {
+      expect set_role(dee, dee_id, is_director).status() == 409
+      expect set_role(dee, "nobody", is_director).status() == 404
+      for id in [ann_id, dee_id] { expect set_role(ann, id, is_director).status() == 403 }
+    }
+
+    for body in [`{"is_director":true}`, `{"password":"dee password"}`] {
+      expect dee.put("/presenters/{ann_id}/role", body).status() == 400
+    }
+
+    expect directors_in(dee) == ["dee"]
+  })
+}
+
+test "when two directors demote each other at once, one is left" with scenarios {
+  with_server(() => {
+    dee = log_in("dee")
+    ((ann, ann_id), dee_id) = (add_presenter(dee, "ann"), id_of(dee, "dee"))
+    expect set_role(dee, ann_id, true).status() == 200
+    statuses = simulate(only: [], () => tasks.map_index(2, i => {
+      if i == 0 {
+        set_role(dee, ann_id, false).status()
+      } else {
+        set_role(ann, dee_id, false).status()
+      }
+    }))
+
+    expect statuses.sorted() == [200, 403]
+    expect directors_in(dee) == [if statuses[0] == 200 { "dee" } else { "ann" }]
+  })
+}
+
 test "the catalog is listed in pages, or by any credited artist" with scenarios {
   with_server(() => {
     dee = log_in("dee")
