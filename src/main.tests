@@ -1,5 +1,6 @@
 // These tests run the real server on a simulated network, disk and clock.
 import json
+import random
 import tasks
 import server/access_test { Customer }
 import server/request_search
@@ -224,6 +225,91 @@ test "when two directors demote each other at once, one is left" with scenarios 
 
     expect statuses.sorted() == [200, 403]
     expect directors_in(dee) == [if statuses[0] == 200 { "dee" } else { "ann" }]
+  })
+}
+
+// What a person should be by now. One who has been removed can be added again, as a presenter.
+type Standing = director | presenter | removed
+data Person { client: TestClient, id: Text, standing: Standing, has_directed: Bool = false }
+
+fn new_person(director: TestClient, name: Str) -> Person {
+  (client, id) = add_presenter(director, name)
+  Person { client, id, standing: :presenter }
+}
+
+// Has someone try to change a role or remove an account, or restarts with a director's name.
+fn take_some_step(edit rng: random.Rng, edit people: List<Person>) {
+  (by, at) = (people[rng.below(people.size)], rng.below(people.size))
+  edit person = people[at]
+  (name, is_by_director) = (copy person.client.name, by.standing is :director)
+  match rng.below(4) {
+    0 | 1 => {
+      is_director = rng.below(2) == 0
+      may = is_by_director and person.standing is not :removed and by.id != person.id
+      expect (set_role(by.client, person.id, is_director).status() == 200) == may
+      if may {
+        person.standing = if is_director { :director } else { :presenter }
+      }
+
+      if may and is_director { person.has_directed = true }
+    }
+    2 if is_by_director and person.standing is :removed => {
+      person = Person { ..new_person(by.client, name), has_directed: person.has_directed }
+    }
+    2 => {
+      may = is_by_director and person.standing is :presenter
+      expect (by.client.delete("/presenters/{person.id}").status() == 204) == may
+      if may { person.standing = :removed }
+    }
+    else => if person.has_directed {
+      start(["DIRECTOR_NAME={name}", "DIRECTOR_PASSWORD={name} password"])
+    }
+  }
+}
+
+test "however the job is handed over, just the directors do it, and there's always one" (seed: u64)
+    with scenarios {
+  set_time_limit(120s)
+  with_server(() => {
+    dee = log_in("dee")
+    first = Person { client: dee, id: id_of(dee, "dee"), standing: :director, has_directed: true }
+    var people: List<Person> = [first, new_person(dee, "ann"), new_person(dee, "bo")]
+    var rng = random.new(seed)
+    for _ in 0..80 {
+      take_some_step(edit rng, edit people)
+      for person in people {
+        expect person.client.put("/rules", station_rules).status() == match person.standing {
+          :director => 200
+          :presenter => 403
+          :removed => 401
+        }
+      }
+
+      directors = people.filter(person => person.standing is :director)
+      expect not directors.is_empty()
+      expect directors_in(directors[0].client).size == directors.size
+    }
+  })
+}
+
+// The server was first started with Dee's name, but never with Ann's.
+test "a restart doesn't bring back a former director who has been removed" with scenarios {
+  with_server(() => {
+    dee = log_in("dee")
+    ((_, ann_id), (bo, bo_id)) = (add_presenter(dee, "Ann"), add_presenter(dee, "bo"))
+    for id in [ann_id, bo_id] { expect set_role(dee, id, true).status() == 200 }
+    for id in [id_of(bo, "dee"), ann_id] {
+      expect set_role(bo, id, false).status() == 200
+      expect bo.delete("/presenters/{id}").status() == 204
+    }
+
+    for name in ["ann", "ANN", "dee", "Dee"] {
+      start(["DIRECTOR_NAME={name}"])
+      expect directors_in(bo) == ["bo"]
+    }
+
+    start(["DIRECTOR_NAME=eve"])
+    expect directors_in(bo) == ["bo", "eve"]
   })
 }
 
@@ -638,6 +724,44 @@ test "each kind of change outlasts a power loss just after its reply" with scena
       power_loss()
       start([])
       expect paths.map(each_path => ann.get(each_path).body) == after
+    }
+  })
+}
+
+test "none of a director's writes that are under way is saved once they're demoted" with scenarios {
+  with_server(() => {
+    Evening { dee, ann, bo, anns, bos } = set_up_evening()
+    (ann_id, bo_id, dee_id) = (id_of(dee, "ann"), id_of(dee, "bo"), id_of(dee, "dee"))
+    expect set_role(dee, ann_id, true).status() == 200
+    writes: List<(Text, Text, Text)> = [
+      ("PUT", "/rules", station_rules.replace("180", "60")),
+      ("POST", "/tracks", "\{\"tracks\":[{track("new", ["Elm"])}]}"),
+      ("DELETE", "/tracks/rude", "\{}"),
+      ("PUT", "/local-artists/Kite", "\{}"),
+      ("DELETE", "/local-artists/Harbor", "\{}"),
+      ("POST", "/shows", show(ann_id, "12:00:00", "13:00:00")),
+      ("PUT", anns, show(ann_id, "20:00:00", "21:30:00")),
+      ("PUT", "{anns}/order", `{"items":[{"talk":5}]}`),
+      ("DELETE", bos, "\{}"),
+      ("POST", "/presenters", `{"name":"cy","password":"cy password"}`),
+      ("DELETE", "/presenters/{bo_id}", "\{}"),
+      ("PUT", "/presenters/{bo_id}/role", role_change(dee, true)),
+      ("PUT", "/presenters/{ann_id}/role", role_change(dee, false)),
+    ]
+
+    paths = ["/rules", "/tracks", "/local-artists", "/shows", "/presenters", "{anns}/order"]
+    before = paths.map(each_path => bo.get(each_path).body)
+    for (method, path, body) in writes {
+      answers = tasks.map_index(2, i => {
+        if i == 0 { return dee.with_slow_body(800ms).call(method, path, body) }
+        scenarios.wait(100ms)
+        set_role(ann, dee_id, false)
+      })
+
+      // That code says that the write had begun as a director's.
+      expect answers[0].status() == 403 and answers[0].text_at("error") == "right_ended"
+      expect answers[1].status() == 200 and set_role(ann, dee_id, true).status() == 200
+      expect paths.map(each_path => bo.get(each_path).body) == before
     }
   })
 }

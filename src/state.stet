@@ -109,6 +109,15 @@ pub State is saved_state.Stored {
     // A new table won't compile until it's listed here.
     State { policy, tracks, local_artists, shows, orders } = after
     is_director = tx.role >= director_role
+
+    // Whoever changes a role is still a director afterward, so the station always has one.
+    leaves_director = tx.members.new_roles().all(new => {
+      is_director and (new.id != tx.user_id or new.role >= director_role)
+    })
+
+    kept_roles = tx.keeps_rule("only a director changes a role, and stays one", leaves_director)
+    proved require kept_roles
+
     kept_policy =
       tx.keeps_rule("only the director changes the rules", is_director or policy == before.policy)
     proved require kept_policy
