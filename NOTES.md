@@ -67,7 +67,8 @@ SPEC.md leaves these open. Each has the answer that the program gives today.
 - Nobody signs up by themselves. A director's account can't be removed, or have its password reset.
 - A director can change anyone's role but their own. A former director keeps their account, sessions
   and shows. Their director's access ends at once, even for a write that's under way, and a restart
-  with their name doesn't bring it back.
+  with their name doesn't bring it back. So their name is kept even after they're removed, and
+  `DIRECTOR_NAME` never adds anyone by it. A director still can.
 - Resetting a presenter's password ends their sessions, and their shows stay theirs.
 - Sizes: a show is up to 24 hours and 500 items, a track or a talk up to 2 hours, a track has up to 20
   artists, and a name up to 300 bytes. There are up to 16 limits, each of up to a week and 1,000

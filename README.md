@@ -11,7 +11,8 @@ replacements or for a short set to fill the gap.
     DIRECTOR_NAME=dee DIRECTOR_PASSWORD='a long password' tmp/main
 
 It listens on `HOST` and `PORT` (127.0.0.1:8080), and saves its data in the folder `DATA` (data).
-The director's account is made on the first start. In another shell:
+The director's account is made on the first start, and a later start with a new name adds another
+director. In another shell:
 
 ```sh
 field() { python3 -c "import json, sys; print(json.load(sys.stdin)['$1'])"; }
@@ -51,6 +52,7 @@ Anyone who's logged in can read everything. An error is `{"error": code, "messag
 | `POST /password` | logged in | Takes `old_password` and `new_password`, and returns a new `token` |
 | `GET /presenters` | logged in | Lists the accounts |
 | `POST /presenters`, `DELETE /presenters/:id` | director | Adds or removes an account |
+| `PUT /presenters/:id/role` | director | Takes `is_director` and the caller's own `password`, and returns the account. It can't be their own |
 | `GET /rules`, `/local-artists`, `/tracks/:id`, `/shows/:id` | logged in | Returns what's stored |
 | `GET /tracks?artist=`, `/shows?from=` | logged in | A page of up to `limit` (50). Pass its `next` as `cursor` |
 | `PUT /rules` | director | Replaces the rules |

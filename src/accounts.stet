@@ -2,6 +2,7 @@
 // the station is going to play.
 import error
 import json { Json }
+import unicode
 import server/account { Password }
 import server/http { Anyone, Created, NoLimit, Reply, Request, Response, SignedIn, Staff }
 import server/members
@@ -18,7 +19,24 @@ pub fn add_routes(edit router: http.Router<Text>) {
     group.write("POST /login", log_in)
     group.write("POST /password", change_password)
     group.write("POST /presenters", add_presenter)
+    group.write("PUT /presenters/:id/role", change_role)
   })
+}
+
+// The library uses each name only once, but doesn't know of those who were made directors by
+// `change_role`, and have since been removed.
+pub fn add_director_from_env() {
+  members.add_admin_from_env_with(
+    "DIRECTOR_NAME",
+    "DIRECTOR_PASSWORD",
+    database,
+    director_role,
+    (draft, new) => {
+      if draft.state.former_directors.has(unicode.name_key(new.name)) {
+        fail error.conflict("that's a former director's name")
+      }
+    },
+  )
 }
 
 // server/members limits this itself.
@@ -64,6 +82,29 @@ fn add_presenter(caller: Staff<Text>, request: Request, new: NewPresenter) -> Re
 
 fn list_presenters(_: SignedIn<Text>) -> Presenters {
   Presenters { presenters: database.members().list().items.map(presenter_of) }
+}
+
+// `password` is the caller's own, so that a stolen session can't take over the station.
+data RoleChange is Json { is_director: Bool, password: Password }
+
+fn change_role(caller: Staff<Text>, request: Request, id: Str, change: RoleChange) -> Response {
+  members.confirm_password(request, http.caller_of_staff(caller), change.password, database)
+  database.write(request, caller, (state, tx) => {
+    member = error.found(tx.members.get(id))
+    if id == tx.user_id {
+      fail error.conflict("a director can't change their own role")
+    }
+
+    role = if change.is_director { director_role } else { 0 }
+    if role < member.role {
+      state.former_directors.put(unicode.name_key(member.name), ())
+    }
+
+    // `as_staff` doesn't cover another director. The store has checked that the caller is still
+    // one.
+    members.set_role(edit tx, id, role, members.allowed_by_app(), database)
+    http.json_of(200, presenter_of(members.Member { ..member, role }))
+  })
 }
 
 fn remove_presenter(caller: Staff<Text>, request: Request, id: Str) -> Response {

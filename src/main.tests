@@ -711,6 +711,8 @@ test "each kind of change outlasts a power loss just after its reply" with scena
       ("PUT", "{anns}/order", `{"items":[{"track":"new"}]}`),
       ("DELETE", bos, ""),
       ("POST", "/presenters", `{"name":"cy","password":"cy password"}`),
+      ("PUT", "/presenters/{ann_id}/role", role_change(dee, true)),
+      ("PUT", "/presenters/{ann_id}/role", role_change(dee, false)),
       ("DELETE", "/presenters/{bo_id}", ""),
     ]
 
@@ -860,7 +862,8 @@ test "the sets for an order that's nearly full are the best that it has room for
 fn set_up_presenter(name: Str) -> Customer {
   dee = log_in("dee")
   (presenter, id) = add_presenter(dee, name)
-  (spare, _) = add_presenter(dee, "spare{name}")
+  (spare, spare_id) = add_presenter(dee, "spare{name}")
+  for is_director in [true, false] { expect set_role(dee, spare_id, is_director).status() == 200 }
   hour = 10 + dee.get("/shows").int_at("shows.size")
   tracks = [track("{name}1", [name]), track("{name}2", [name]), track("{name}3", ["Kite"])]
   expect add_tracks(dee, tracks).status() == 200

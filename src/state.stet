@@ -60,6 +60,9 @@ pub type State {
 
   pub shows: store.Table<Text, Show, store.InMemory, ShowIndexes> = store.Table(),
   pub orders: store.Table<Text, Order, store.InMemory, OrderIndexes> = store.Table(),  // by show
+
+  // Everyone who has ever lost the role, by the `unicode.name_key` of their account's name.
+  pub former_directors: store.Table<Text, ()> = store.Table(),
 }
 
 pub State is store.Tables
@@ -107,7 +110,7 @@ pub State is saved_state.Stored {
   // Those with a `proved require` are also proved never to be broken by any route.
   fn rules(before: State, after: State, edit tx: Tx) {
     // A new table won't compile until it's listed here.
-    State { policy, tracks, local_artists, shows, orders } = after
+    State { policy, tracks, local_artists, shows, orders, former_directors } = after
     is_director = tx.role >= director_role
 
     // Whoever changes a role is still a director afterward, so the station always has one.
@@ -117,6 +120,11 @@ pub State is saved_state.Stored {
 
     kept_roles = tx.keeps_rule("only a director changes a role, and stays one", leaves_director)
     proved require kept_roles
+
+    same_former = former_directors.all_changes(before.former_directors, (_, _, _) => false)
+    kept_former =
+      tx.keeps_rule("only the director changes the former directors", is_director or same_former)
+    proved require kept_former
 
     kept_policy =
       tx.keeps_rule("only the director changes the rules", is_director or policy == before.policy)

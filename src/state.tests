@@ -1,5 +1,6 @@
 // These tests break each rule in `State.rules` on purpose. The routes never do, so nothing else
 // would notice if a rule were weakened or removed.
+import server/members
 
 const jingle = Track {
   title: "Jingle",
@@ -46,6 +47,28 @@ test "only the director changes the catalog" {
 test "only the director changes the rules" {
   lax = Policy { time_zone: "UTC", limits: [], explicit_hours: [], min_local_percent: 0 }
   expect is_only_for_director(state => state.policy = lax)
+}
+
+test "only a director changes a role, and doesn't lower their own" {
+  (own_role, new_role) = (each(0, director_role), each(0, director_role))
+  is_own = each(true, false)
+  var tx = saved_state.fake_tx("", Moment.epoch(), own_role)
+  ann = members.add_account(edit tx, "ann", members.no_password(), database).id
+  bo = members.add_account(edit tx, "bo", members.no_password(), database).id
+  saved_state.act_as(edit tx, ann)
+  members.set_role(
+    edit tx,
+    if is_own { ann } else { bo },
+    new_role,
+    members.allowed_by_app(),
+    database,
+  )
+  saved_state.run_rules(station(), station(), edit tx)
+  expect (tx.broken_rule is none) == (own_role == director_role and not (is_own and new_role == 0))
+}
+
+test "only the director changes the former directors" {
+  expect is_only_for_director(state => state.former_directors.put("cy", ()))
 }
 
 test "only the director changes the schedule" {
