@@ -53,6 +53,7 @@ Anyone who's logged in can read everything. An error is `{"error": code, "messag
 | `GET /presenters` | logged in | Lists the accounts |
 | `POST /presenters`, `DELETE /presenters/:id` | director | Adds or removes an account |
 | `PUT /presenters/:id/role` | director | Takes `is_director` and the caller's own `password`, and returns the account. It can't be their own |
+| `PUT /presenters/:id/password` | director | Takes a presenter's `new_password`, and ends their sessions. The director can log in as them until they change it |
 | `GET /rules`, `/local-artists`, `/tracks/:id`, `/shows/:id` | logged in | Returns what's stored |
 | `GET /tracks?artist=`, `/shows?from=` | logged in | A page of up to `limit` (50). Pass its `next` as `cursor` |
 | `PUT /rules` | director | Replaces the rules |

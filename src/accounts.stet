@@ -20,6 +20,7 @@ pub fn add_routes(edit router: http.Router<Text>) {
     group.write("POST /password", change_password)
     group.write("POST /presenters", add_presenter)
     group.write("PUT /presenters/:id/role", change_role)
+    group.write("PUT /presenters/:id/password", reset_password)
   })
 }
 
@@ -104,6 +105,24 @@ fn change_role(caller: Staff<Text>, request: Request, id: Str, change: RoleChang
     // one.
     members.set_role(edit tx, id, role, members.allowed_by_app(), database)
     http.json_of(200, presenter_of(members.Member { ..member, role }))
+  })
+}
+
+// This is plain text too, as in `NewPresenter`.
+data PasswordReset is Json { new_password: Text }
+
+fn reset_password(
+  caller: Staff<Text>,
+  request: Request,
+  id: Str,
+  reset: PasswordReset,
+) -> Response {
+  password = members.hash_password(reset.new_password, database)
+  database.write(request, caller, (_, tx) => {
+    member = error.found(tx.members.get(id))
+    if member.role >= director_role { fail error.conflict("a director's password can't be reset") }
+    members.set_password(edit tx, id, password, members.as_staff(caller), database)
+    http.empty(204)
   })
 }
 

@@ -631,6 +631,71 @@ test "a local artist is local in full-width characters too" with scenarios {
   })
 }
 
+fn reset_password(by: TestClient, id: Str, password: Str) -> Reply {
+  by.put("/presenters/{id}/password", json.object().put("new_password", password).finish())
+}
+
+fn try_login(name: Str, password: Str) -> Reply {
+  anonymous().post("/login", json.object().put("name", name).put("password", password).finish())
+}
+
+test "a director resets a presenter's password, which ends their sessions but not their shows"
+    with scenarios {
+  with_server(() => {
+    TwoShows { dee, bob, b, .. } = set_up_two_shows([])
+    bob_id = id_of(dee, "bob")
+    for weak in ["short", "password"] {
+      refusal = reset_password(dee, bob_id, weak)
+      expect refusal.status() == 400 and refusal.text_at("error") == "bad_password"
+      expect bob.get("/rules").status() == 200
+    }
+
+    expect reset_password(dee, bob_id, "a fresh password").status() == 204
+    power_loss()
+    start([])
+    expect bob.get("/rules").status() == 401 and try_login("bob", "bob password").status() == 401
+    expect submit(as_user("bob").with_login(try_login("bob", "a fresh password")), b, "60").status()
+      == 200
+  })
+}
+
+test "only a director resets a password, and never a director's" with scenarios {
+  with_server(() => {
+    dee = log_in("dee")
+    ((ann, ann_id), (bob, bob_id)) = (add_presenter(dee, "ann"), add_presenter(dee, "bob"))
+    expect set_role(dee, ann_id, true).status() == 200
+    for id in [id_of(dee, "dee"), ann_id] {
+      expect reset_password(dee, id, "a fresh password").status() == 409
+      expect reset_password(bob, id, "a fresh password").status() == 403
+    }
+
+    expect reset_password(bob, bob_id, "a fresh password").status() == 403
+    expect reset_password(dee, "nobody", "a fresh password").status() == 404
+    for client in [dee, ann, bob] {
+      expect client.get("/presenters").status() == 200
+      expect try_login(client.name, "{client.name} password").status() == 200
+    }
+  })
+}
+
+test "a login with the old password doesn't outlast a reset at the same time" with scenarios {
+  with_server(() => {
+    dee = log_in("dee")
+    (_, bob_id) = add_presenter(dee, "bob")
+    answers = simulate(only: [], () => tasks.map_index(2, i => {
+      if i == 0 {
+        reset_password(dee, bob_id, "a fresh password")
+      } else {
+        try_login("bob", "bob password")
+      }
+    }))
+
+    expect answers[0].status() == 204
+    expect answers[1].status() == 401
+      or as_user("bob").with_login(answers[1]).get("/presenters").status() == 401
+  })
+}
+
 test "only a track in the order can be replaced, and a full order gets no sets" with scenarios {
   with_server(() => {
     Evening { ann, anns, .. } = set_up_evening()
@@ -749,6 +814,7 @@ test "none of a director's writes that are under way is saved once they're demot
       ("DELETE", "/presenters/{bo_id}", "\{}"),
       ("PUT", "/presenters/{bo_id}/role", role_change(dee, true)),
       ("PUT", "/presenters/{ann_id}/role", role_change(dee, false)),
+      ("PUT", "/presenters/{bo_id}/password", `{"new_password":"a fresh password"}`),
     ]
 
     paths = ["/rules", "/tracks", "/local-artists", "/shows", "/presenters", "{anns}/order"]
@@ -864,6 +930,8 @@ fn set_up_presenter(name: Str) -> Customer {
   (presenter, id) = add_presenter(dee, name)
   (spare, spare_id) = add_presenter(dee, "spare{name}")
   for is_director in [true, false] { expect set_role(dee, spare_id, is_director).status() == 200 }
+  expect reset_password(dee, add_presenter(dee, "forgetful{name}").1, "a fresh password").status()
+    == 204
   hour = 10 + dee.get("/shows").int_at("shows.size")
   tracks = [track("{name}1", [name]), track("{name}2", [name]), track("{name}3", ["Kite"])]
   expect add_tracks(dee, tracks).status() == 200
