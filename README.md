@@ -58,6 +58,8 @@ Anyone who's logged in can read everything. An error is `{"error": code, "messag
 | `GET /tracks?artist=`, `/shows?from=` | logged in | A page of up to `limit` (50). Pass its `next` as `cursor` |
 | `PUT /rules` | director | Replaces the rules |
 | `POST /tracks`, `DELETE /tracks/:id` | director | Adds or replaces up to 1,000 tracks by id, or deletes one |
+| `GET /withdrawn-tracks` | logged in | The ids of the withdrawn `tracks`, sorted by their bytes |
+| `PUT`, `DELETE /withdrawn-tracks/:id` | director | Withdraws a track that the station no longer has, or restores it |
 | `PUT`, `DELETE /local-artists/:name` | director | Says who is local |
 | `POST /shows`, `PUT`, `DELETE /shows/:id` | director | Schedules, changes or cancels a show |
 | `PUT /shows/:id/order` | its presenter, director | Saves the order, and returns its report |

@@ -10,6 +10,9 @@ pub fn add_routes(edit router: http.Router<Text>) {
   router.read("GET /tracks", list_tracks)
   router.read("GET /tracks/:id", show_track)
   router.write("DELETE /tracks/:id", delete_track)
+  router.read("GET /withdrawn-tracks", list_withdrawn_tracks)
+  router.write("PUT /withdrawn-tracks/:id", withdraw_track)
+  router.write("DELETE /withdrawn-tracks/:id", restore_track)
   router.read("GET /local-artists", list_local_artists)
   router.write("PUT /local-artists/:name*", add_local_artist)
   router.write("DELETE /local-artists/:name*", remove_local_artist)
@@ -80,6 +83,29 @@ fn delete_track(caller: Staff<Text>, request: Request, id: TrackId) -> Response 
   database.write(request, caller, (state, _) => {
     if not state.tracks.has(id) { fail error.not_found() }
     state.tracks.remove(id)
+    state.withdrawn_tracks.remove(id)
+    http.empty(204)
+  })
+}
+
+data WithdrawnTracks is Json { tracks: List<Text> }
+
+fn list_withdrawn_tracks(_: SignedIn<Text>, request: Request) -> WithdrawnTracks {
+  database.read(request, state => WithdrawnTracks { tracks: state.withdrawn_tracks.all().keys() })
+}
+
+fn withdraw_track(caller: Staff<Text>, request: Request, id: TrackId) -> Response {
+  database.write(request, caller, (state, _) => {
+    if not state.tracks.has(id) { fail error.not_found() }
+    state.withdrawn_tracks.put(id, ())
+    http.empty(204)
+  })
+}
+
+fn restore_track(caller: Staff<Text>, request: Request, id: TrackId) -> Response {
+  database.write(request, caller, (state, _) => {
+    if not state.withdrawn_tracks.has(id) { fail error.not_found() }
+    state.withdrawn_tracks.remove(id)
     http.empty(204)
   })
 }

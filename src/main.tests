@@ -344,6 +344,31 @@ test "the director keeps a list of local artists" with scenarios {
   })
 }
 
+test "the director withdraws and restores tracks, which are listed by their bytes" with scenarios {
+  with_server(() => {
+    dee = log_in("dee")
+    (ann, _) = add_presenter(dee, "ann")
+    ids = ["b", "a9", "_", "a10", "Z", "-", "7", "a"]
+    expect add_tracks(dee, ids.map(id => track(id, ["Kite"]))).status() == 200
+    expect ann.put("/withdrawn-tracks/b", "").status() == 403
+    expect ann.get("/withdrawn-tracks").body == `{"tracks":[]}`
+
+    for id in ids[..] + ["b"] { expect dee.put("/withdrawn-tracks/{id}", "").status() == 204 }
+    expect ann.delete("/withdrawn-tracks/b").status() == 403
+    for id in ["unheard", "no%20id"] {
+      expect dee.put("/withdrawn-tracks/{id}", "").status() == 404
+      expect dee.delete("/withdrawn-tracks/{id}").status() == 404
+    }
+
+    expect ann.get("/withdrawn-tracks").body == `{"tracks":["-","7","Z","_","a","a10","a9","b"]}`
+    expect anonymous().get("/withdrawn-tracks").status() == 401
+
+    expect dee.delete("/withdrawn-tracks/a").status() == 204
+    expect dee.delete("/withdrawn-tracks/a").status() == 404
+    expect ann.get("/withdrawn-tracks").body == `{"tracks":["-","7","Z","_","a10","a9","b"]}`
+  })
+}
+
 test "the director sets the rules, and a mistake in them is refused" with scenarios {
   with_server(() => {
     dee = log_in("dee")
@@ -631,6 +656,50 @@ test "a local artist is local in full-width characters too" with scenarios {
   })
 }
 
+fn small_catalog() -> List<Text> {
+  [
+    track("k1", ["Kite"]),
+    track("k2", ["Kite"], seconds: 190),
+    track("m1", ["Moth"], seconds: 180),
+    track("w1", ["Wasp"], seconds: 150),
+  ]
+}
+
+test "a withdrawn track can be played and still counts, and deleting it takes it off the list"
+    with scenarios {
+  with_server(() => {
+    TwoShows { dee, bob, a, b } = set_up_two_shows(small_catalog())
+    report = submit(dee, a, "k1")
+    expect dee.put("/withdrawn-tracks/k1", "").status() == 204
+    expect violations_in(report).is_empty() and dee.get("{a}/order").body == report.body
+    expect submit(dee, a, "k1").body == report.body
+    expect violations_in(submit(bob, b, "k2")) == ["artist_limit at 1"]
+    expect ids_in(dee.get("{a}/order/1/replacements"), "replacements", "track.id") == ["m1", "w1"]
+    expect dee.delete("/tracks/k1").status() == 409
+
+    expect dee.put("/withdrawn-tracks/w1", "").status() == 204
+    expect dee.delete("/tracks/w1").status() == 204
+    expect add_tracks(dee, small_catalog()).int_at("added") == 1
+    expect bob.get("/withdrawn-tracks").body == `{"tracks":["k1"]}`
+  })
+}
+
+test "a track that's deleted and withdrawn at once isn't left on the list" with scenarios {
+  with_server(() => {
+    TwoShows { dee, .. } = set_up_two_shows(small_catalog())
+    statuses = simulate(only: [], () => tasks.map_index(2, i => {
+      if i == 0 {
+        dee.put("/withdrawn-tracks/k1", "").status()
+      } else {
+        dee.delete("/tracks/k1").status()
+      }
+    }))
+
+    expect statuses == [204, 204] or statuses == [404, 204]
+    expect dee.get("/withdrawn-tracks").body == `{"tracks":[]}`
+  })
+}
+
 fn reset_password(by: TestClient, id: Str, password: Str) -> Reply {
   by.put("/presenters/{id}/password", json.object().put("new_password", password).finish())
 }
@@ -769,6 +838,8 @@ test "each kind of change outlasts a power loss just after its reply" with scena
       ("PUT", "/rules", station_rules.replace("180", "60")),
       ("POST", "/tracks", "\{\"tracks\":[{track("new", ["Elm"])},{track("moth", ["Oak"])}]}"),
       ("DELETE", "/tracks/rude", ""),
+      ("PUT", "/withdrawn-tracks/moth", ""),
+      ("DELETE", "/withdrawn-tracks/moth", ""),
       ("PUT", "/local-artists/Kite", ""),
       ("DELETE", "/local-artists/Harbor", ""),
       ("POST", "/shows", show(ann_id, "12:00:00", "13:00:00")),
@@ -781,7 +852,15 @@ test "each kind of change outlasts a power loss just after its reply" with scena
       ("DELETE", "/presenters/{bo_id}", ""),
     ]
 
-    paths = ["/rules", "/tracks", "/local-artists", "/shows", "/presenters", "{anns}/order"]
+    paths = [
+      "/rules",
+      "/tracks",
+      "/withdrawn-tracks",
+      "/local-artists",
+      "/shows",
+      "/presenters",
+      "{anns}/order",
+    ]
     for (method, path, body) in changes {
       before = paths.map(each_path => ann.get(each_path).body)
       expect 200 <= dee.call(method, path, body).status() < 300
@@ -800,10 +879,13 @@ test "none of a director's writes that are under way is saved once they're demot
     Evening { dee, ann, bo, anns, bos } = set_up_evening()
     (ann_id, bo_id, dee_id) = (id_of(dee, "ann"), id_of(dee, "bo"), id_of(dee, "dee"))
     expect set_role(dee, ann_id, true).status() == 200
+    expect dee.put("/withdrawn-tracks/moth", "").status() == 204
     writes: List<(Text, Text, Text)> = [
       ("PUT", "/rules", station_rules.replace("180", "60")),
       ("POST", "/tracks", "\{\"tracks\":[{track("new", ["Elm"])}]}"),
       ("DELETE", "/tracks/rude", "\{}"),
+      ("PUT", "/withdrawn-tracks/duet", "\{}"),
+      ("DELETE", "/withdrawn-tracks/moth", "\{}"),
       ("PUT", "/local-artists/Kite", "\{}"),
       ("DELETE", "/local-artists/Harbor", "\{}"),
       ("POST", "/shows", show(ann_id, "12:00:00", "13:00:00")),
@@ -817,7 +899,15 @@ test "none of a director's writes that are under way is saved once they're demot
       ("PUT", "/presenters/{bo_id}/password", `{"new_password":"a fresh password"}`),
     ]
 
-    paths = ["/rules", "/tracks", "/local-artists", "/shows", "/presenters", "{anns}/order"]
+    paths = [
+      "/rules",
+      "/tracks",
+      "/withdrawn-tracks",
+      "/local-artists",
+      "/shows",
+      "/presenters",
+      "{anns}/order",
+    ]
     before = paths.map(each_path => bo.get(each_path).body)
     for (method, path, body) in writes {
       answers = tasks.map_index(2, i => {
@@ -938,6 +1028,7 @@ fn set_up_presenter(name: Str) -> Customer {
   expect dee.put("/rules", station_rules.replace("artist", "album")).status() == 200
   expect dee.put("/rules", station_rules).status() == 200
   expect dee.put("/local-artists/{name}", "").status() == 204
+  expect dee.put("/withdrawn-tracks/{name}3", "").status() == 204
   path = "/shows/{dee.post("/shows", show(id, "{hour}:00:00", "{hour}:10:00")).text_at("id")}"
   expect dee.put(path, show(id, "{hour}:00:00", "{hour}:12:00")).status() == 200
   expect submit(presenter, path, "{name}1 60").status() == 200

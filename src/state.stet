@@ -54,6 +54,10 @@ pub type State {
   pub policy: Policy? = none,
   pub tracks: store.Table<Text, Track, store.InMemory, TrackIndexes> = store.Table(),
 
+  // The ids of the tracks that the station no longer has. It's apart from `tracks`, so that sending
+  // a track again leaves it withdrawn.
+  pub withdrawn_tracks: store.Table<Text, ()> = store.Table(),
+
   // A row's key is what `name_key` gave when it was saved. That can differ from one release to the
   // next, so match by the names.
   pub local_artists: store.Table<Text, Name> = store.Table(),
@@ -103,6 +107,9 @@ pub fn State.has_room_for(self, id: Str, slot: Slot) -> Bool {
 
 pub proof fn new_state_has_no_overlap() { claim has_no_overlap(State {}) }
 
+// Whether the list of withdrawn tracks has this id, though the catalog doesn't.
+fn State.is_stray(self, id: Str) -> Bool { @withdrawn_tracks.has(id) and not @tracks.has(id) }
+
 pub State is saved_state.Stored {
   keeps_members = true
 
@@ -110,7 +117,8 @@ pub State is saved_state.Stored {
   // Those with a `proved require` are also proved never to be broken by any route.
   fn rules(before: State, after: State, edit tx: Tx) {
     // A new table won't compile until it's listed here.
-    State { policy, tracks, local_artists, shows, orders, former_directors } = after
+    State { policy, tracks, withdrawn_tracks, local_artists, shows, orders, former_directors } =
+      after
     is_director = tx.role >= director_role
 
     // Whoever changes a role is still a director afterward, so the station always has one.
@@ -131,10 +139,18 @@ pub State is saved_state.Stored {
     proved require kept_policy
 
     same_catalog = tracks.all_changes(before.tracks, (_, _, _) => false)
+      and withdrawn_tracks.all_changes(before.withdrawn_tracks, (_, _, _) => false)
       and local_artists.all_changes(before.local_artists, (_, _, _) => false)
     kept_catalog =
       tx.keeps_rule("only the director changes the catalog", is_director or same_catalog)
     proved require kept_catalog
+
+    withdrawn_exist = withdrawn_tracks.all_changes(
+      before.withdrawn_tracks,
+      (id, _, _) => not after.is_stray(id),
+    ) and tracks.all_changes(before.tracks, (id, _, _) => not after.is_stray(id))
+    kept_withdrawn_exist = tx.keeps_rule("a withdrawn track is in the catalog", withdrawn_exist)
+    proved require kept_withdrawn_exist
 
     same_schedule = shows.all_changes(before.shows, (_, _, _) => false)
     kept_schedule =

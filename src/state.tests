@@ -19,6 +19,8 @@ fn station() -> State {
   state.tracks.insert("spare", jingle)
   state.shows.insert("drive", show_at(100, 200))
   state.tracks.insert("opener", jingle)
+  state.tracks.insert("lost", jingle)
+  state.withdrawn_tracks.insert("lost", ())
   state.orders.insert("drive", Order { entries: [:track("opener")] })
   state
 }
@@ -42,6 +44,13 @@ test "only the director changes the catalog" {
   expect is_only_for_director(state => state.tracks.put("spare", Track { ..jingle, seconds: 8 }))
   expect is_only_for_director(state => state.tracks.remove("spare"))
   expect is_only_for_director(state => state.local_artists.put("kite", "Kite"))
+  expect is_only_for_director(state => state.withdrawn_tracks.put("spare", ()))
+  expect is_only_for_director(state => state.withdrawn_tracks.remove("lost"))
+}
+
+test "a withdrawn track is in the catalog" {
+  expect not is_allowed("dee", state => state.withdrawn_tracks.put("x", ()))
+  expect not is_allowed("dee", state => state.tracks.remove("lost"))
 }
 
 test "only the director changes the rules" {
