@@ -665,6 +665,31 @@ fn small_catalog() -> List<Text> {
   ]
 }
 
+fn first_replacements(client: TestClient, show_path: Str) -> List<Text> {
+  ids_in(client.get("{show_path}/order/1/replacements"), "replacements", "track.id")
+}
+
+test "the next best are offered in place of a withdrawn track, until it's restored" with scenarios {
+  with_server(() => {
+    TwoShows { dee, bob, b, .. } = set_up_two_shows(small_catalog())
+    _ = submit(bob, b, "400")
+    expect sets_in(bob.get("{b}/fills")) == ["k1, 0 left", "k2, 10 left", "m1, 20 left"]
+    expect dee.put("/withdrawn-tracks/k1", "").status() == 204
+    expect sets_in(bob.get("{b}/fills")) == ["k2, 10 left", "m1, 20 left", "w1, 50 left"]
+
+    _ = submit(bob, b, "m1")
+    expect first_replacements(bob, b) == ["k2", "w1"]
+    expect add_tracks(dee, [track("k1", ["Kite"])]).int_at("replaced") == 1
+    expect first_replacements(bob, b) == ["k2", "w1"]
+    kill()
+    start([])
+    expect first_replacements(bob, b) == ["k2", "w1"]
+
+    expect dee.delete("/withdrawn-tracks/k1").status() == 204
+    expect first_replacements(bob, b) == ["k2", "k1", "w1"]
+  })
+}
+
 test "a withdrawn track can be played and still counts, and deleting it takes it off the list"
     with scenarios {
   with_server(() => {
@@ -674,7 +699,7 @@ test "a withdrawn track can be played and still counts, and deleting it takes it
     expect violations_in(report).is_empty() and dee.get("{a}/order").body == report.body
     expect submit(dee, a, "k1").body == report.body
     expect violations_in(submit(bob, b, "k2")) == ["artist_limit at 1"]
-    expect ids_in(dee.get("{a}/order/1/replacements"), "replacements", "track.id") == ["m1", "w1"]
+    expect first_replacements(dee, a) == ["m1", "w1"]
     expect dee.delete("/tracks/k1").status() == 409
 
     expect dee.put("/withdrawn-tracks/w1", "").status() == 204
