@@ -968,6 +968,10 @@ fn store_station(director: TestClient, station: State) -> (State, List<Text>) {
     expect director.put("/local-artists/{name}", "").status() == 204
   }
 
+  for id in station.withdrawn_tracks.all().keys() {
+    expect director.put("/withdrawn-tracks/{id}", "").status() == 204
+  }
+
   presenter_id = director.get("/presenters").text_at("presenters.0.id")
   var stored = copy station, ids = List<Text>()
   for (name, booked) in station.shows.all().to_list() {

@@ -151,10 +151,11 @@ pub fn is_harmless(state: State, show_id: Str, entries: [Entry]) -> Bool {
   }))
 }
 
-// The tracks that aren't in the show.
-pub fn unplayed(state: State, show_id: Str) -> List<Entry> {
-  entries = entries_of(state, show_id)
-  state.tracks.all().keys().map(id => Entry.track(id)).filter(entry => not entries.has(entry))
+// The tracks that aren't withdrawn, and aren't in the show.
+pub fn on_offer(state: State, show_id: Str) -> List<Entry> {
+  (entries, withdrawn) = (entries_of(state, show_id), state.withdrawn_tracks.all().keys())
+  ids = state.tracks.all().keys().filter(id => not withdrawn.has(id))
+  ids.map(id => Entry.track(id)).filter(entry => not entries.has(entry))
 }
 
 // Whether a harmless set of up to `max_tracks` begins with `chosen`, and lasts over `seconds`.

@@ -105,7 +105,7 @@ fn play_in(state: State, play: json.Node) -> Text {
 // The reply has the best `limit` of the tracks that do no harm in that position.
 pub fn check_replacements(state: State, show_id: Str, position: Int, limit: Int, body: Str) {
   (reply, entries) = (json.parse(body), model.entries_of(state, show_id))
-  harmless = model.unplayed(state, show_id).filter(entry => {
+  harmless = model.on_offer(state, show_id).filter(entry => {
     model.is_harmless(state, show_id, entries[..position - 1] + [entry] + entries[position..])
   })
 
@@ -144,7 +144,7 @@ pub fn check_fills(state: State, show_id: Str, max_tracks: Int, body: Str) {
   (reply, gap) = (json.parse(body), model.seconds_left(state, show_id))
   expect reply.at("gap_seconds").int() == gap and reply.at("is_exhaustive").bool()
 
-  var pool = model.unplayed(state, show_id), count = 0
+  var pool = model.on_offer(state, show_id), count = 0
   for offered in reply.at("sets").items() {
     set = offered.at("tracks").items().map(listing => entry_in(state, listing))
     length = set.sum(entry => model.length_of(state, entry))

@@ -80,7 +80,7 @@ fn some_policy(edit rng: Rng, day: Day) -> Policy {
   }
 }
 
-// Five shows, some of which are empty or overrun.
+// Five shows, some of which are empty or overrun, or have tracks that are withdrawn.
 pub fn some_station(seed: u64) -> State {
   var rng = random.new(seed), state = State {}
   day = pick(edit rng, days)
@@ -108,6 +108,7 @@ pub fn some_station(seed: u64) -> State {
     start = news + 60 * rng.below(2)
   }
 
+  for _ in 0..pick(edit rng, [0, 0, 1, 3]) { state.withdrawn_tracks.put("t{rng.below(9)}", ()) }
   state
 }
 

@@ -47,6 +47,10 @@ fn replacements_view(
   limit: ReplacementCount,
 ) -> ReplacementsView {
   claim if succeeds { result.replacements.size <= limit }
+  claim if succeeds {
+    every offered in result.replacements { state.withdrawn_tracks.row(offered.track.id) is none }
+  }
+
   claim if succeeds and lookup.order_in_context(state, show_id) returns (context, items) {
     1 <= position <= items.size
       and items[position - 1] is :song(_)
@@ -101,6 +105,12 @@ fn fills_view(state: State, show_id: Str, wanted: SetSize) -> FillsView {
       offered.seconds_left >= 0
         and offered.tracks.sum(track => track.seconds) + offered.seconds_left == result.gap_seconds
         and offered.tracks.size <= min(wanted, 500 - entries_of(state, show_id).size)
+    }
+  }
+
+  claim if succeeds {
+    every offered in result.sets, track in offered.tracks {
+      state.withdrawn_tracks.row(track.id) is none
     }
   }
 

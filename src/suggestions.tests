@@ -46,7 +46,7 @@ test "the replacements are just the tracks that do no harm" (seed: u64) {
   (context, items) = lookup.order_in_context(state, own)
   for index, item in items {
     if item is :talk(_) { continue }
-    expected = model.unplayed(state, own).filter(entry => {
+    expected = model.on_offer(state, own).filter(entry => {
       var entries = model.entries_of(state, own)
       entries[index] = entry
       model.is_harmless(state, own, entries)
@@ -61,7 +61,7 @@ test "each set does no harm, and no harmless one ends closer to the news" (seed:
   state = some_station(seed)
   (context, items) = lookup.order_in_context(state, own)
   found = fills(context, items, lookup.all_songs(state), 3, usual_effort)
-  var pool = model.unplayed(state, own)
+  var pool = model.on_offer(state, own)
   for songs in found.sets {
     set = songs.map(song => Entry.track(song.id))
     expect model.is_harmless(state, own, model.entries_of(state, own) + set)
