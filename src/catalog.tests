@@ -7,10 +7,10 @@ test "an artist saved under an older release's keys is still local, and can be r
   state.local_artists.put("old key 1", "LOW TIDE")
   state.local_artists.put("old key 2", "low  tide")
   state.local_artists.put("old key 3", "Kite")
-  expect lookup.all_songs(state)[0].is_local
+  expect lookup.suggestible_songs(state)[0].is_local
 
   expect unlist(edit state, "Low Tide")
-  expect not lookup.all_songs(state)[0].is_local
+  expect not lookup.suggestible_songs(state)[0].is_local
   expect state.local_artists.all().values() == ["Kite"]
 }
 
@@ -20,7 +20,7 @@ test "two spellings that an older release listed apart are one local artist" {
   state.tracks.put("a", track)
   state.local_artists.put("jay-z", "Jay-Z")
   state.local_artists.put("jay\u{2010}z", "Jay\u{2010}Z")
-  expect lookup.all_songs(state)[0].is_local
+  expect lookup.suggestible_songs(state)[0].is_local
 
   expect unlist(edit state, "Jay-Z")
   expect state.local_artists.all().values().is_empty()

@@ -29,15 +29,20 @@ fn local_keys(state: State) -> Set<Text> {
   Set.of(state.local_artists.all().values().map(name => name_key(name)))
 }
 
-pub fn all_songs(state: State) -> List<Frozen<Song>> {
+// The whole catalog, except for the tracks that are withdrawn.
+pub fn suggestible_songs(state: State) -> List<Frozen<Song>> {
   claim every song in result { is_stored_song(state, song) }
+  claim every song in result { state.withdrawn_tracks.row(song.id) is none }
   claim every id: Text {
-    state.tracks.row(id) is none or result.any(song => song.id == id)
+    if state.tracks.row(id) is not none and state.withdrawn_tracks.row(id) is none {
+      result.any(song => song.id == id)
+    }
   }
 
   local_artists = local_keys(state)
   var songs = List<Frozen<Song>>()
   for row in state.tracks.all() {
+    if state.withdrawn_tracks.has(row.key()) { continue }
     songs.push(Frozen.of(song_of(row.key(), row.value(), local_artists)))
   }
 

@@ -73,7 +73,7 @@ fn replacements_view(
     fail error.conflict("that item is talk", code: "not_a_track")
   }
 
-  found = replacements(context, items, index, lookup.all_songs(state), limit, usual_effort)
+  found = replacements(context, items, index, lookup.suggestible_songs(state), limit, usual_effort)
   views = found.songs.map(song => Replacement {
     track: listing_for(state, song),
     seconds_left: seconds_left(context.slot, with_swap(items, index, song)),
@@ -126,7 +126,7 @@ fn fills_view(state: State, show_id: Str, wanted: SetSize) -> FillsView {
 
   // The order has to be small enough to submit with the set in it.
   max_tracks = min(wanted, max_entries - items.size)
-  found = fills(context, items, lookup.all_songs(state), max_tracks, usual_effort)
+  found = fills(context, items, lookup.suggestible_songs(state), max_tracks, usual_effort)
   FillsView {
     gap_seconds: seconds_left(context.slot, items),
     sets: found.sets.map(set => set_view(state, context, items, set)),

@@ -52,7 +52,7 @@ test "the replacements are just the tracks that do no harm" (seed: u64) {
       model.is_harmless(state, own, entries)
     })
 
-    found = replacements(context, items, index, lookup.all_songs(state), 20, usual_effort)
+    found = replacements(context, items, index, lookup.suggestible_songs(state), 20, usual_effort)
     expect found.songs.sorted_by(song => song.id[..]).map(song => Entry.track(song.id)) == expected
   }
 }
@@ -60,7 +60,7 @@ test "the replacements are just the tracks that do no harm" (seed: u64) {
 test "each set does no harm, and no harmless one ends closer to the news" (seed: u64) {
   state = some_station(seed)
   (context, items) = lookup.order_in_context(state, own)
-  found = fills(context, items, lookup.all_songs(state), 3, usual_effort)
+  found = fills(context, items, lookup.suggestible_songs(state), 3, usual_effort)
   var pool = model.on_offer(state, own)
   for songs in found.sets {
     set = songs.map(song => Entry.track(song.id))
@@ -84,7 +84,7 @@ test "however little effort there is, allowing longer sets never leaves a gap un
   seed: u64,
 ) {
   state = some_station(seed)
-  ((context, items), songs) = (lookup.order_in_context(state, own), lookup.all_songs(state))
+  ((context, items), songs) = (lookup.order_in_context(state, own), lookup.suggestible_songs(state))
   for effort in [300, 1_000, 3_000] {
     has_sets =
       List.filled_by(8, i => not fills(context, items, songs, i + 1, effort).sets.is_empty())
