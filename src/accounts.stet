@@ -6,6 +6,7 @@ import unicode
 import server/account { Password }
 import server/http { Anyone, Created, NoLimit, Reply, Request, Response, SignedIn, Staff }
 import server/members
+import server/saved_state
 import server/verbs { Verbs }
 import ./state { database, director_role }
 
@@ -89,6 +90,8 @@ fn list_presenters(_: SignedIn<Text>) -> Presenters {
 data RoleChange is Json { is_director: Bool, password: Password }
 
 fn change_role(caller: Staff<Text>, request: Request, id: Str, change: RoleChange) -> Response {
+  claim before saved_state.Database.write(_, _, _, _) { members.confirm_password returned _ }
+
   members.confirm_password(request, http.caller_of_staff(caller), change.password, database)
   database.write(request, caller, (state, tx) => {
     member = error.found(tx.members.get(id))

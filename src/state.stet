@@ -126,8 +126,7 @@ pub State is saved_state.Stored {
       is_director and (new.id != tx.user_id or new.role >= director_role)
     })
 
-    kept_roles = tx.keeps_rule("only a director changes a role, and stays one", leaves_director)
-    proved require kept_roles
+    tx.guard_rule("only a director changes a role, and stays one", leaves_director)
 
     same_former = former_directors.all_changes(before.former_directors, (_, _, _) => false)
     kept_former =
