@@ -101,6 +101,22 @@ def busy_station():
     assert take_suggestions("license", path, order[:10])["seconds_left"] == 0
     set_rules(limits + [{"per": "artist", "max_plays": 1, "minutes": WEEK}], 20)
     assert take_suggestions("weekly limit", path, order[:10])["seconds_left"] == 0
+    withdraw_suggestions(path, order[:10])
+
+
+def withdraw_suggestions(path, order):
+    """Withdraws all that's suggested, several times over, and checks that others are offered each time."""
+    submit(path, order)
+    withdrawn = set()
+    for _ in range(5):
+        swaps = call("GET", f"{path}/order/1/replacements?limit=20")["replacements"]
+        sets = call("GET", f"{path}/fills?max_tracks=8")["sets"]
+        offered = {swap["track"]["id"] for swap in swaps} | {track["id"] for found in sets for track in found["tracks"]}
+        assert len(swaps) == 20 and len(sets) == 3 and not offered & withdrawn
+        for id in offered:
+            call("PUT", f"/withdrawn-tracks/{id}")
+        withdrawn |= offered
+    assert call("GET", "/withdrawn-tracks")["tracks"] == sorted(withdrawn)
 
 
 def dense_station():
