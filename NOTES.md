@@ -69,6 +69,9 @@ SPEC.md leaves these open. Each has the answer that the program gives today.
   and shows. Their director's access ends at once, even for a write that's under way, and a restart
   with their name doesn't bring it back. So their name is kept even after they're removed, and
   `DIRECTOR_NAME` never adds anyone by it. A director still can.
+- A write that's under way when its director is demoted gets 403, even one for their own show, which
+  they can send again.
+- A new station has no accounts, and so no director, until it's started with `DIRECTOR_NAME`.
 - Resetting a presenter's password ends their sessions, and their shows stay theirs.
 - Sizes: a show is up to 24 hours and 500 items, a track or a talk up to 2 hours, a track has up to 20
   artists, and a name up to 300 bytes. There are up to 16 limits, each of up to a week and 1,000

@@ -104,16 +104,16 @@ Proved of a report, from the stored data:
   limit reaches, each once, in order and at its right time.
 - The search for repetitions misses no breach and reports no false one. If it finds none of a limit
   that isn't `in_a_row`, then no period of that length has too many plays.
-- A track counts for every artist it credits and for its album, and for nothing else. It's local
-  just if one of those artists is.
+- A track counts for every artist it credits and for its album, and for nothing else, even if it's
+  withdrawn. It's local just if one of those artists is.
 - An item is flagged just if it ends after the news begins, or if it's explicit and any second of it
   is outside the hours by the station's clock. `seconds_left` is exact.
 - A show is flagged just if it has too few local tracks. The number that it lacks is worked out as
   the least that meets the share.
 
 Proved of each replacement and set in a reply:
-- Its tracks are from the catalog, none is in a breach of a limit, past the news or explicit out of
-  hours, and its `seconds_left` is exact.
+- Its tracks are from the catalog, none is withdrawn, in a breach of a limit, past the news or
+  explicit out of hours, and its `seconds_left` is exact.
 - It makes no breach, in the show or in those that a limit reaches, that the same plays didn't
   already make. Any breach in the whole schedule that spans an item of a show is within that reach.
 - A show that met the local share still does, and one that was short gets no shorter.
@@ -124,12 +124,17 @@ Proved of each replacement and set in a reply:
 That a set is safe holds because the search's answer is checked on every call, and a bad one would
 fail the request.
 
-Proved of every route, and checked on every write too: only the director changes the rules, the
-catalog and the schedule, only they and its presenter change an order, an order is saved only with
-tracks from the catalog, and no change makes two shows overlap.
+Proved of every route, and checked on every write too: only a director changes the rules, the
+catalog, the withdrawn tracks and the schedule, only they and its presenter change an order, an
+order is saved only with tracks from the catalog, no change leaves a withdrawn track out of the
+catalog, and none makes two shows overlap. These take the server library's word for who is a
+director as the write is saved.
 
-Checked at run time, and not proved: on every write, that a track in an order isn't deleted, and on
-every check, that the neighbouring shows come in time order.
+It's also proved that the route for roles makes its write only after a password check has passed.
+
+Checked at run time, and not proved: on every write, that a track in an order isn't deleted, and
+that whoever changes a role is a director and stays one. And on every check, that the neighbouring
+shows come in time order.
 
 Where the proofs stop:
 - They begin with the stored rows and end with the reply as a value, for the calls that return. They
@@ -151,5 +156,9 @@ Those stations are in three time zones, and are on the air at midnight or as the
 Matching the spellings of a name is only tested, on every space, invisible character and letter in
 Unicode, on ten styles of apostrophe, and on each hyphen and full-width form that NOTES.md lists.
 
+Only tested, on random runs of promotions, removals and restarts: that just the directors of the
+moment do a director's work, that there's always one, and that a restart brings no former one back.
+
 Only tested, by examples and simulation: the wording of messages, logging in, who may add or remove
-an account, requests at the same time, and surviving crashes, power losses and disk faults.
+an account or reset a password, that a write under way is refused once its director is demoted,
+requests at the same time, and surviving crashes, power losses and disk faults.
