@@ -12,9 +12,6 @@ SPEC.md leaves these open. Each has the answer that the program gives today.
   track does, or the end of the limit's period.
 - **Is a running order with violations saved?** Yes, so that it can be mended a track at a time. It
   counts against the shows around it meanwhile, and they're told of the clash too.
-- **Should half-width katakana match the usual kind?** They don't, since the only widths that are
-  matched are U+FF01 to U+FF5E. So "ﾐｽﾁﾙ" has a limit apart from "ミスチル". Nor do rarer dashes, such
-  as U+2043 and U+2E3A, count as hyphens.
 
 ## Rules that must always hold
 1. If my order breaks a repetition limit, I'm told, even when the other plays are in another show.
@@ -28,7 +25,11 @@ SPEC.md leaves these open. Each has the answer that the program gives today.
 7. What the service said it saved is still there after a crash.
 8. Only someone who is a director now does a director's work, and the station always has one.
 9. A withdrawn track is never suggested, and its plays still count.
-10. The style of a hyphen, or the width of a letter, never hides a repetition.
+10. The hyphens and full-width forms that are listed below never hide a repetition. This covers just
+    those characters.
+11. If I ask for suggestions from a crate, every track I'm offered is in that crate now.
+12. A crate never loosens a rule, and plays from outside it still count.
+13. Only I and a director change my crate.
 
 ## Other rules
 - Two plays share a period if less than its length passes from the end of one to the start of the
@@ -36,9 +37,12 @@ SPEC.md leaves these open. Each has the answer that the program gives today.
 - Names match without regard to case, the kind or number of spaces, invisible characters, the style
   of apostrophe or the dot on an i. Other spellings, such as "The Kites" and "Kites", are different
   artists, and "A feat. B" has to be entered as two.
-- In the names of artists and albums, U+2010 to U+2015, U+2212, U+FE58 and U+FE63 count as the plain
-  hyphen, and the full-width forms U+FF01 to U+FF5E as their plain characters. A hyphen isn't a
-  space. Names are shown as they were typed.
+- In artists, albums and tags, U+2010 to U+2015, U+2212, U+FE58 and U+FE63 count as the plain hyphen,
+  and the full-width forms U+FF01 to U+FF5E as their plain characters. Half-width katakana and rarer
+  dashes, such as U+2043 and U+2E3A, stay distinct. A hyphen isn't a space. Names are shown as they
+  were typed.
+- A tag is checked and matched as an artist's name is. Sending a track again replaces its tags, and
+  one with none is shown with no `tags` field.
 - An album is its title and its own `artist` together. A track needn't have one.
 - A track is local if any of its credited artists is.
 - Explicit hours are the same each day, and may run over midnight. An empty list means never, and
@@ -63,17 +67,28 @@ SPEC.md leaves these open. Each has the answer that the program gives today.
 - A search's effort isn't charged for the whole-show check of each safe replacement.
 - A withdrawn track is otherwise an ordinary one: an order may have it, it isn't flagged, and it can
   be replaced. Sending it again leaves it withdrawn, and deleting it takes it off the list.
+- Suggestions from a crate are what they'd be if every track outside it were withdrawn, so there may
+  be none. The track that's being replaced needn't be in it.
+- A withdrawn track stays in its crates, and is listed with them.
+- A crate doesn't stop a track from being deleted. The id leaves every crate's `tracks`, and doesn't
+  return if it's reused.
+- A crate keeps its owner, whoever replaces it. Removing an account deletes its crates, and a change
+  of role or password keeps them. Crates may share a name.
+- An unknown crate gets 404, in a path or a query, and so does an empty `crate=`. An empty `tag=`
+  filters nothing, as with `artist=`.
+- Only the last page of tracks is short.
 - Canceling a show deletes its order. Moving it, or removing its presenter, doesn't.
 - Nobody signs up by themselves. A director's account can't be removed, or have its password reset.
 - A director can change anyone's role but their own. A former director keeps their account, sessions
   and shows. Their director's access ends at once, even for a write that's under way, and a restart
   with their name doesn't bring it back. So their name is kept even after they're removed, and
   `DIRECTOR_NAME` never adds anyone by it. A director still can.
-- A write that's under way when its director is demoted gets 403, even one for their own show, which
-  they can send again.
+- A write that's under way when its director is demoted gets 403, even one for their own show or
+  crate, which they can send again.
 - A new station has no accounts, and so no director, until it's started with `DIRECTOR_NAME`.
 - Resetting a presenter's password ends their sessions, and their shows stay theirs.
 - Sizes: a show is up to 24 hours and 500 items, a track or a talk up to 2 hours, a track has up to 20
-  artists, and a name up to 300 bytes. There are up to 16 limits, each of up to a week and 1,000
-  plays, and 24 ranges of explicit hours. A set has up to 8 tracks, and a reply up to 20
-  replacements. A request is up to 64 KiB, or 2 MB for tracks.
+  artists and 10 tags, and a name up to 300 bytes. There are up to 16 limits, each of up to a week and
+  1,000 plays, and 24 ranges of explicit hours. A set has up to 8 tracks, and a reply up to 20
+  replacements. An account has up to 20 crates, each with up to 2,000 ids and 200 names in each other
+  list. A request is up to 64 KiB, or 2 MB for tracks or a crate.
