@@ -55,9 +55,9 @@ Anyone who's logged in can read everything. An error is `{"error": code, "messag
 | `PUT /presenters/:id/role` | director | Takes `is_director` and the caller's own `password`, and returns the account. It can't be their own |
 | `PUT /presenters/:id/password` | director | Takes a presenter's `new_password`, and ends their sessions. The director can log in as them until they change it |
 | `GET /rules`, `/local-artists`, `/tracks/:id`, `/shows/:id` | logged in | Returns what's stored |
-| `GET /tracks?artist=`, `/shows?from=` | logged in | A page of up to `limit` (50). Pass its `next` as `cursor` |
+| `GET /tracks?artist=&tag=`, `/shows?from=` | logged in | A page of up to `limit` (50) that match all that's given. Pass its `next` as `cursor` |
 | `PUT /rules` | director | Replaces the rules |
-| `POST /tracks`, `DELETE /tracks/:id` | director | Adds or replaces up to 1,000 tracks by id, or deletes one |
+| `POST /tracks`, `DELETE /tracks/:id` | director | Adds or replaces up to 1,000 tracks by id, which may have `tags`, or deletes one |
 | `GET /withdrawn-tracks` | logged in | The ids of the withdrawn `tracks`, sorted by their bytes |
 | `PUT`, `DELETE /withdrawn-tracks/:id` | director | Withdraws a track that the station no longer has, or restores it |
 | `PUT`, `DELETE /local-artists/:name` | director | Says who is local |

@@ -1,10 +1,12 @@
 // The routes for the station's catalog.
 import error
 import json { Json }
+import system
 import server/http { Request, Response, SignedIn, Staff, WithSlashes }
+import server/store
 import server/verbs { Verbs }
 import ./state { database, State }
-import ./tracks { Album, Credits, Name, Seconds, Track, TrackId, name_key }
+import ./tracks { Album, Credits, Name, Seconds, Tags, Track, TrackId, name_key }
 
 pub fn add_routes(edit router: http.Router<Text>) {
   router.read("GET /tracks", list_tracks)
@@ -30,17 +32,19 @@ pub data Listing {
   album: Album?,
   seconds: Seconds,
   explicit: Bool,
+  tags: Tags = [],
 }
 
-pub Listing is Json
+pub Listing is Json { omits_defaults = true }
 
 fn Listing.track(self) -> Track {
-  Track { title: @title, artists: @artists, album: @album, seconds: @seconds, explicit: @explicit }
+  Listing { title, artists, album, seconds, explicit, tags, .. } = self
+  Track { title, artists, album, seconds, explicit, tags }
 }
 
 pub fn listing_of(id: TrackId, track: Track) -> Listing {
-  Track { title, artists, album, seconds, explicit } = track
-  Listing { id, title, artists, album, seconds, explicit }
+  Track { title, artists, album, seconds, explicit, tags } = track
+  Listing { id, title, artists, album, seconds, explicit, tags }
 }
 
 type Batch = List<Listing> where it.size <= 1_000, "can't have more than 1,000 tracks"
@@ -59,20 +63,45 @@ fn save_tracks(caller: Staff<Text>, request: Request, new: NewTracks) -> Respons
 }
 
 pub type PageSize = Int where 1 <= it <= 200
-data TrackSearch is http.Query { artist: Name?, cursor: Text = "", limit: PageSize = 50 }
+
+data TrackSearch is http.Query {
+  artist: Name?,
+  tag: Name?,
+  cursor: Text = "",
+  limit: PageSize = 50,
+}
+
 data Listings is Json { tracks: List<Listing>, next: Text? }
 
 fn list_tracks(_: SignedIn<Text>, request: Request, search: TrackSearch) -> Listings {
   database.read(request, state => {
-    page = if search.artist is some(artist) {
-      credited = state.tracks.all_with_key(it => it.artist, name_key(artist))
-      credited.page(search.cursor, search.limit, (id, track) => listing_of(id, track))
+    if search.artist is some(artist) {
+      search.page_of(state.tracks.all_with_key(it => it.artist, name_key(artist)))
+    } else if search.tag is some(tag) {
+      search.page_of(state.tracks.all_with_key(it => it.tag, name_key(tag)))
     } else {
-      state.tracks.all().page(search.cursor, search.limit, (id, track) => listing_of(id, track))
+      search.page_of(state.tracks.all())
     }
-
-    Listings { tracks: page.items, next: page.next }
   })
+}
+
+// `rows` are already narrowed to the artist, if there is one.
+fn TrackSearch.page_of<O: store.Order<Text, Track, store.InMemory>>(
+  self,
+  take rows: store.Iter<Text, Track, store.InMemory, O>,
+) -> Listings {
+  tag_key = @tag.map(tag => name_key(tag))
+  page = rows.page(
+    @cursor,
+    @limit,
+    (id, track) => {
+      if tag_key is some(key) and not track.tags.any(tag => name_key(tag) == key) { return none }
+      some(listing_of(id, track))
+    },
+    max_bytes: system.no_limit,  // or large tracks would end a page early
+  )
+
+  Listings { tracks: page.items, next: page.next }
 }
 
 fn show_track(_: SignedIn<Text>, id: TrackId) -> Listing {

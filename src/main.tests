@@ -37,6 +37,10 @@ fn track(id: Str, artists: [Str], seconds: Int = 200, explicit: Bool = false) ->
     .finish()
 }
 
+fn tagged(id: Str, artists: [Str], seconds: Int, tags: [Str]) -> Text {
+  "{track(id, artists, seconds).trim_suffix("}")},\"tags\":{json.encode(tags)}}"
+}
+
 fn add_tracks(client: TestClient, tracks: [Text]) -> Reply {
   client.post("/tracks", "\{\"tracks\":[{tracks.join(",")}]}")
 }
@@ -722,6 +726,79 @@ test "a track that's deleted and withdrawn at once isn't left on the list" with 
 
     expect statuses == [204, 204] or statuses == [404, 204]
     expect dee.get("/withdrawn-tracks").body == `{"tracks":[]}`
+  })
+}
+
+fn jazz_and_metal() -> List<Text> {
+  [
+    track("f1", ["Wren"], seconds: 180),
+    tagged("j1", ["Reed"], 200, ["Jazz"]),
+    tagged("j2", ["Horn"], 170, ["jazz", "Be\u{2010}Bop"]),
+    tagged("j3", ["Keys", "Anvil"], 188, ["JAZZ"]),
+    tagged("j4", ["Drum"], 25, ["jazz"]),
+    tagged("m1", ["Anvil"], 199, ["metal"]),
+    tagged("m2", ["Forge"], 197, ["metal"]),
+  ]
+}
+
+// The ids on a page of the catalog, as in "j1 j2".
+fn browse(client: TestClient, query: Str) -> Text {
+  ids_in(client.get("/tracks?{query}"), "tracks", "id").join(" ")
+}
+
+test "tags are matched as names are, and shown as they were typed" with scenarios {
+  with_server(() => {
+    tracks = jazz_and_metal()
+    TwoShows { bob, b, .. } = set_up_two_shows(tracks)
+    expect browse(bob, "tag=jazz") == "j1 j2 j3 j4"
+    expect bob.get("/tracks?tag=be-bop").json_at("tracks") == "[{tracks[2]}]"
+    expect browse(bob, "tag=jazz&artist=anvil") == "j3"
+    expect browse(bob, "tag=&artist=anvil") == "j3 m1"
+    expect browse(bob, "tag=anvil") == "" and browse(bob, "artist=jazz") == ""
+
+    expect bob.get("/tracks/f1").body == tracks[0] and bob.get("/tracks/j2").body == tracks[2]
+    expect submit(bob, b, "m2 203").json_at("items.0.track") == tracks[6]
+    expect bob.get("{b}/order/1/replacements").json_at("replacements.0.track") == tracks[5]
+    expect bob.get("{b}/fills").json_at("sets.0.tracks.0") == tracks[1]
+  })
+}
+
+test "sending a track again replaces its tags, of which it has up to ten" with scenarios {
+  with_server(() => {
+    TwoShows { dee, .. } = set_up_two_shows(jazz_and_metal())
+    again = [
+      track("j1", ["Reed"]),
+      tagged("j2", ["Horn"], 170, []),
+      tagged("f1", ["Wren"], 180, ["jazz", "Jazz"]),
+    ]
+    expect add_tracks(dee, again).int_at("replaced") == 3
+    expect browse(dee, "tag=jazz") == "f1 j3 j4"
+    expect dee.get("/tracks/j2").body == track("j2", ["Horn"], seconds: 170)
+
+    many = "a b c d e f g h i j k".words().list()
+    expect add_tracks(dee, [tagged("x", ["Wren"], 9, many[..10])]).status() == 200
+    expect add_tracks(dee, [tagged("x", ["Wren"], 9, many)]).status() == 400
+    for bad in [" ", "a".repeat(301)] {
+      expect add_tracks(dee, [tagged("x", ["Wren"], 9, [bad])]).status() == 400
+    }
+  })
+}
+
+test "only the last page is short, however large the tracks are" with scenarios {
+  set_time_limit(120s)
+  with_server(() => {
+    (dee, name) = (log_in("dee"), "n".repeat(300))
+    names = List.filled(20, name[..])
+    for batch in 0..3 {
+      tracks = List.filled_by(67, i => tagged("t{batch}-{i}", names, 9, names[..10]))
+      expect add_tracks(dee, tracks).status() == 200
+    }
+
+    for query in ["", "tag={name}", "tag={name}&artist={name}"] {
+      first_page = dee.get("/tracks?limit=200&{query}")
+      expect first_page.int_at("tracks.size") == 200
+      expect browse(dee, "{query}&cursor={first_page.text_at("next")}") == "t2-9"
+    }
   })
 }
 

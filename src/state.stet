@@ -10,11 +10,12 @@ import ./tracks { Name, Seconds, Track, TrackId, name_key }
 // Presenters have role 0.
 pub const director_role = 1
 
-pub data TrackIndexes { artist: store.Index<Text> }
+pub data TrackIndexes { artist: store.Index<Text>, tag: store.Index<Text> }
 
 pub TrackIndexes is store.Indexes<Text, Track> {
   fn add_keys(edit self, _id: Text, track: Track) {
     for artist in track.artists { @artist.add(name_key(artist)) }
+    for tag in track.tags { @tag.add(name_key(tag)) }
   }
 }
 

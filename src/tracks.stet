@@ -13,6 +13,7 @@ pub type Name = Text
   where it.size <= 300 and not unicode.trim(it).is_empty(), "can't be blank or over 300 bytes"
 
 pub type Credits = List<Name> where 1 <= it.size <= 20, "must name 1 to 20 artists"
+pub type Tags = List<Name> where it.size <= 10, "can't have more than 10 tags"
 
 // The length of a track, or of a presenter's talk.
 pub type Seconds = Int where 1 <= it <= 7_200
@@ -21,7 +22,14 @@ pub type Seconds = Int where 1 <= it <= 7_200
 // "Greatest Hits" from another, and keeps a compilation together.
 pub data Album is Json { title: Name, artist: Name }
 
-pub data Track { title: Name, artists: Credits, album: Album?, seconds: Seconds, explicit: Bool }
+pub data Track {
+  title: Name,
+  artists: Credits,
+  album: Album?,
+  seconds: Seconds,
+  explicit: Bool,
+  tags: Tags = [],
+}
 
 // Two names are the same if their keys are. A stray space, a curly apostrophe or a typeset hyphen
 // would otherwise make a second artist, with a limit of their own.
@@ -54,3 +62,4 @@ pub fn name_key(name: Str) -> Text {
 expect name_key("  Guns  N’\u{a0}ROSES ") == name_key("Guns N' Roses")
 expect name_key("Bjo\u{308}rk") == name_key("BJÖRK")
 expect name_key("Low Tide") != name_key("Lowtide")
+expect name_key("ﾐｽﾁﾙ") != name_key("ミスチル")
