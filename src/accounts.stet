@@ -8,6 +8,7 @@ import server/http { Anyone, Created, NoLimit, Reply, Request, Response, SignedI
 import server/members
 import server/saved_state
 import server/verbs { Verbs }
+import ./crates
 import ./state { database, director_role }
 
 pub fn add_routes(edit router: http.Router<Text>) {
@@ -130,9 +131,10 @@ fn reset_password(
 }
 
 fn remove_presenter(caller: Staff<Text>, request: Request, id: Str) -> Response {
-  database.write(request, caller, (_, tx) => {
+  database.write(request, caller, (state, tx) => {
     member = error.found(tx.members.get(id))
     if member.role >= director_role { fail error.conflict("a director can't be removed") }
+    crates.remove_all_owned_by(edit state, member.id)
     members.remove_account(edit tx, id, members.as_staff(caller), database)
     http.empty(204)
   })

@@ -11,6 +11,7 @@ import server/members
 import server/saved_state
 import ./accounts
 import ./catalog
+import ./crates
 import ./orders
 import ./rules
 import ./schedule
@@ -20,6 +21,7 @@ import ./suggestions
 fn add_routes(edit router: http.Router<Text>) {
   accounts.add_routes(edit router)
   catalog.add_routes(edit router)
+  crates.add_routes(edit router)
   rules.add_routes(edit router)
   schedule.add_routes(edit router)
   orders.add_routes(edit router)

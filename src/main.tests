@@ -802,6 +802,125 @@ test "only the last page is short, however large the tracks are" with scenarios 
   })
 }
 
+// The same two shows, but A is Bob's and B is Ann's. `jazz` is the id of Ann's crate.
+data JazzShow { dee: TestClient, ann: TestClient, bob: TestClient, a: Text, b: Text, jazz: Text }
+
+const jazz_crate = `{"name":"Jazz","tags":["jazz"]}`
+
+fn add_crate(client: TestClient, crate: Str) -> Text { client.post("/crates", crate).text_at("id") }
+
+fn set_up_jazz_show() -> JazzShow {
+  TwoShows { dee, bob, a, b } = set_up_two_shows(jazz_and_metal())
+  (ann, ann_id) = add_presenter(dee, "ann")
+  expect dee.put(a, show(id_of(dee, "bob"), "18:00:00", "18:10:00")).status() == 200
+  expect dee.put(b, show(ann_id, "18:10:00", "18:20:00")).status() == 200
+  JazzShow { dee, ann, bob, a, b, jazz: add_crate(ann, jazz_crate) }
+}
+
+test "a crate is shown to everyone as it was sent, with defaults for the rest" with scenarios {
+  with_server(() => {
+    JazzShow { ann, bob, .. } = set_up_jazz_show()
+    empty =
+      `"name":"Mine","artists":[],"tags":[],"except_artists":[],"min_seconds":1,"max_seconds":7200`
+    full = `"name":" Mine","artists":["Wren","New","WREN"],"tags":["z","A"],`
+      + `"except_artists":["anvil "],"min_seconds":90,"max_seconds":90`
+    for (sent, shown) in [(`"name":"Mine"`, empty[..]), (full[..], full[..])] {
+      added = ann.post("/crates", "\{{sent}}")
+      (id, owner_id) = (added.text_at("id"), id_of(ann, "ann"))
+      expect added.status() == 201
+      expect added.body == "\{\"id\":\"{id}\",\"owner_id\":\"{owner_id}\",{shown}}"
+      expect bob.get("/crates/{id}").body == added.body
+    }
+
+    expect bob.get("/crates/unknown").status() == 404
+  })
+}
+
+test "crates are listed by their names' bytes, and then by id" with scenarios {
+  with_server(() => {
+    JazzShow { ann, bob, jazz, .. } = set_up_jazz_show()
+    ids = ["élan", "jazz", "Jazz", "Zoo", "Jazz"].map(name => {
+      add_crate(bob, json.object().put("name", name).finish())
+    })
+
+    listed = ann.get("/crates")
+    expect ids_in(listed, "crates", "id")
+      == [jazz, ids[2], ids[4]].sorted() + [ids[3], ids[1], ids[0]]
+    expect listed.json_at("crates.3")
+      == json.object()
+        .put("id", ids[3])
+        .put("owner_id", id_of(bob, "bob"))
+        .put("name", "Zoo")
+        .finish()
+  })
+}
+
+test "a crate with a mistake in it is refused" with scenarios {
+  with_server(() => {
+    dee = log_in("dee")
+    var mistakes: List<Text> = [
+      `"min_seconds":200,"max_seconds":199`,
+      `"min_seconds":0`,
+      `"max_seconds":7201`,
+      `"owner_id":"someone"`,
+    ]
+
+    bad_lists: List<List<Text>> = [[" "], ["a".repeat(301)], List.filled_by(201, i => "{i}")]
+    for list in ["artists", "tags", "except_artists"] {
+      for names in bad_lists { mistakes.push("\"{list}\":{json.encode(names)}") }
+    }
+
+    for mistake in mistakes {
+      expect dee.post("/crates", "\{\"name\":\"Mine\",{mistake}}").status() == 400
+    }
+
+    for nameless in ["\{}", `{"name":" "}`] { expect dee.post("/crates", nameless).status() == 400 }
+    expect dee.get("/crates").body == `{"crates":[]}`
+  })
+}
+
+test "an account has up to 20 crates, which go only when it does" with scenarios {
+  with_server(() => {
+    JazzShow { dee, ann, bob, .. } = set_up_jazz_show()
+    for _ in 0..19 { expect ann.post("/crates", jazz_crate).status() == 201 }
+    expect ann.post("/crates", jazz_crate).status() == 409
+    (bobs, ann_id) = (add_crate(bob, jazz_crate), id_of(dee, "ann"))
+
+    for is_director in [true, false] { expect set_role(dee, ann_id, is_director).status() == 200 }
+    expect reset_password(dee, ann_id, "a fresh password").status() == 204
+    expect dee.get("/crates").int_at("crates.size") == 21
+
+    expect dee.delete("/presenters/{ann_id}").status() == 204
+    expect ids_in(dee.get("/crates"), "crates", "id") == [bobs]
+  })
+}
+
+test "when two crates are sent at once for the last place, only one gets it" with scenarios {
+  with_server(() => {
+    dee = log_in("dee")
+    for _ in 0..19 { expect dee.post("/crates", jazz_crate).status() == 201 }
+    statuses =
+      simulate(only: [], () => tasks.map_index(2, _ => dee.post("/crates", jazz_crate).status()))
+    expect statuses.sorted() == [201, 409]
+  })
+}
+
+test "a crate that's under way isn't saved once its owner is removed" with scenarios {
+  with_server(() => {
+    JazzShow { dee, ann, .. } = set_up_jazz_show()
+    statuses = tasks.map_index(2, i => {
+      if i == 0 {
+        return ann.with_slow_body(800ms).post("/crates", jazz_crate).status()
+      }
+
+      scenarios.wait(100ms)
+      dee.delete("/presenters/{id_of(dee, "ann")}").status()
+    })
+
+    expect statuses == [401, 204] and dee.get("/crates").body == `{"crates":[]}`
+  })
+}
+
 fn reset_password(by: TestClient, id: Str, password: Str) -> Reply {
   by.put("/presenters/{id}/password", json.object().put("new_password", password).finish())
 }
@@ -948,6 +1067,7 @@ test "each kind of change outlasts a power loss just after its reply" with scena
       ("PUT", anns, show(ann_id, "20:00:00", "21:30:00")),
       ("PUT", "{anns}/order", `{"items":[{"track":"new"}]}`),
       ("DELETE", bos, ""),
+      ("POST", "/crates", jazz_crate),
       ("POST", "/presenters", `{"name":"cy","password":"cy password"}`),
       ("PUT", "/presenters/{ann_id}/role", role_change(dee, true)),
       ("PUT", "/presenters/{ann_id}/role", role_change(dee, false)),
@@ -962,6 +1082,7 @@ test "each kind of change outlasts a power loss just after its reply" with scena
       "/shows",
       "/presenters",
       "{anns}/order",
+      "/crates",
     ]
     for (method, path, body) in changes {
       before = paths.map(each_path => ann.get(each_path).body)
@@ -1139,11 +1260,12 @@ fn set_up_presenter(name: Str) -> Customer {
   expect dee.put(path, show(id, "{hour}:00:00", "{hour}:12:00")).status() == 200
   expect submit(presenter, path, "{name}1 60").status() == 200
   expect presenter.get("{path}/order/1/replacements").status() == 200
+  expect presenter.post("/crates", jazz_crate).status() == 201
   Customer {
     people: [presenter],
     staff: [dee],
     refused: [
-      (presenter, "POST PUT DELETE /* except /login /logout /password /shows/:id/order"),
+      (presenter, "POST PUT DELETE /* except /login /logout /password /shows/:id/order /crates"),
       (spare, "PUT /shows/:id/order"),
     ],
   }

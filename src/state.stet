@@ -50,6 +50,25 @@ pub OrderIndexes is store.Indexes<Text, Order> {
   }
 }
 
+pub const max_crates = 20  // for each account
+pub type Names = List<Name> where it.size <= 200, "can't have more than 200 names"
+
+pub data Crate {
+  owner_id: Text,
+  name: Name,
+  artists: Names,
+  tags: Names,
+  except_artists: Names,
+  min_seconds: Seconds,
+  max_seconds: Seconds,
+}
+
+pub data CrateIndexes { owner: store.Index<Text> }
+
+pub CrateIndexes is store.Indexes<Text, Crate> {
+  fn add_keys(edit self, _id: Text, crate: Crate) { @owner.add(crate.owner_id) }
+}
+
 // Everyone at the station may read all of this.
 pub type State {
   pub policy: Policy? = none,
@@ -65,6 +84,8 @@ pub type State {
 
   pub shows: store.Table<Text, Show, store.InMemory, ShowIndexes> = store.Table(),
   pub orders: store.Table<Text, Order, store.InMemory, OrderIndexes> = store.Table(),  // by show
+
+  pub crates: store.Table<Text, Crate, store.InMemory, CrateIndexes> = store.Table(),
 
   // Everyone who has ever lost the role, by the `unicode.name_key` of their account's name.
   pub former_directors: store.Table<Text, ()> = store.Table(),
@@ -118,8 +139,17 @@ pub State is saved_state.Stored {
   // Those with a `proved require` are also proved never to be broken by any route.
   fn rules(before: State, after: State, edit tx: Tx) {
     // A new table won't compile until it's listed here.
-    State { policy, tracks, withdrawn_tracks, local_artists, shows, orders, former_directors } =
-      after
+    State {
+      policy,
+      tracks,
+      withdrawn_tracks,
+      local_artists,
+      shows,
+      orders,
+      crates,
+      former_directors,
+    } = after
+
     is_director = tx.role >= director_role
 
     // Whoever changes a role is still a director afterward, so the station always has one.
@@ -190,5 +220,27 @@ pub State is saved_state.Stored {
       tracks_stay,
       message: "A running order has that track.",
     )
+
+    only_own_crates = crates.all_changes(before.crates, (_, old_crate, new_crate) => {
+      (old_crate?.owner_id else new_crate?.owner_id) == tx.user_id
+    })
+
+    kept_own_crates =
+      tx.keeps_rule("a presenter changes only their own crates", is_director or only_own_crates)
+    proved require kept_own_crates
+
+    same_owners = crates.all_changes(before.crates, (_, old_crate, new_crate) => {
+      old_crate is none or new_crate is none or old_crate?.owner_id == new_crate?.owner_id
+    })
+
+    kept_owners = tx.keeps_rule("a crate keeps its owner", same_owners)
+    proved require kept_owners
+
+    has_few_crates = crates.all_new_values(
+      before.crates,
+      crate => crate.owner_id,
+      owner_id => crates.count_by(it => it.owner, owner_id) <= max_crates,
+    )
+    tx.guard_rule("an account has up to 20 crates", has_few_crates)
   }
 }

@@ -14,6 +14,18 @@ fn show_at(start: slots.Instant, news: slots.Instant) -> Show {
   Show { name: "Drive", presenter_id: "ann", slot: Slot { start, news } }
 }
 
+fn crate_of(owner_id: Str) -> Crate {
+  Crate {
+    owner_id,
+    name: "Jazz",
+    artists: [],
+    tags: ["jazz"],
+    except_artists: [],
+    min_seconds: 1,
+    max_seconds: 7_200,
+  }
+}
+
 fn station() -> State {
   var state = State {}
   state.tracks.insert("spare", jingle)
@@ -22,6 +34,7 @@ fn station() -> State {
   state.tracks.insert("lost", jingle)
   state.withdrawn_tracks.insert("lost", ())
   state.orders.insert("drive", Order { entries: [:track("opener")] })
+  state.crates.insert("jazz", crate_of("ann"))
   state
 }
 
@@ -104,4 +117,26 @@ test "a presenter changes only their own order" {
 test "an order's tracks are in the catalog, and stay there" {
   expect not is_allowed("dee", state => state.orders.put("drive", Order { entries: [:track("x")] }))
   expect not is_allowed("dee", state => state.tracks.remove("opener"))
+}
+
+fn is_only_for_ann_or_director(make_edit: fn(edit State)) -> Bool {
+  is_allowed("ann", make_edit) and is_allowed("dee", make_edit) and not is_allowed("bo", make_edit)
+}
+
+test "a presenter changes only their own crates" {
+  renamed = Crate { ..crate_of("ann"), name: "Late" }
+  expect is_only_for_ann_or_director(state => state.crates.insert("new", crate_of("ann")))
+  expect is_only_for_ann_or_director(state => state.crates.put("jazz", renamed))
+  expect is_only_for_ann_or_director(state => state.crates.remove("jazz"))
+}
+
+test "a crate keeps its owner" {
+  expect not is_allowed(each("ann", "bo", "dee"), state => state.crates.put("jazz", crate_of("bo")))
+}
+
+test "an account has up to 20 crates" {
+  more = each(19, 20)
+  expect (more == 19) == is_allowed("ann", state => {
+    for i in 0..more { state.crates.insert("new{i}", crate_of("ann")) }
+  })
 }

@@ -1,0 +1,87 @@
+// The routes for crates, in which presenters describe their own music.
+import error
+import json { Json }
+import server/http { Created, Reply, Request, Response, SignedIn }
+import server/verbs { Verbs }
+import ./state { Crate, database, max_crates, Names, State }
+import ./tracks { Name, Seconds }
+
+pub fn add_routes(edit router: http.Router<Text>) {
+  router.read("GET /crates", list_crates)
+  router.read("GET /crates/:id", show_crate)
+
+  // The largest crate fits, even if each of its bytes is sent as a six-byte escape.
+  router.with(http.Options { max_body: 2_000_000, cpu: 2s }, group => {
+    group.write("POST /crates", add_crate)
+  })
+}
+
+data NewCrate {
+  name: Name,
+  artists: Names = [],
+  tags: Names = [],
+  except_artists: Names = [],
+  min_seconds: Seconds = 1,
+  max_seconds: Seconds = 7_200,
+} where min_seconds <= max_seconds, "min_seconds can't be above max_seconds"
+
+NewCrate is Json
+
+data CrateView {
+  id: Text,
+  owner_id: Text,
+  name: Name,
+  artists: Names,
+  tags: Names,
+  except_artists: Names,
+  min_seconds: Seconds,
+  max_seconds: Seconds,
+}
+
+CrateView is Json
+
+fn view_of(state: State, id: Str) -> CrateView {
+  Crate { owner_id, name, artists, tags, except_artists, min_seconds, max_seconds } =
+    error.found(state.crates.get(id))
+  CrateView { id, owner_id, name, artists, tags, except_artists, min_seconds, max_seconds }
+}
+
+fn save(edit state: State, id: Str, owner_id: Str, new: NewCrate) {
+  NewCrate { name, artists, tags, except_artists, min_seconds, max_seconds } = new
+  crate = Crate { owner_id, name, artists, tags, except_artists, min_seconds, max_seconds }
+  state.crates.put(id, crate)
+}
+
+fn add_crate(caller: SignedIn<Text>, request: Request, new: NewCrate) -> Response {
+  database.write(request, caller, (state, tx) => {
+    if state.crates.count_by(it => it.owner, tx.user_id) >= max_crates {
+      fail error.conflict("an account can't have more than 20 crates")
+    }
+
+    id = tx.new_id()
+    if state.crates.has(id) { panic("the id is new") }
+    save(edit state, id, tx.user_id, new)
+    Created(view_of(state, id)).respond()
+  })
+}
+
+pub fn remove_all_owned_by(edit state: State, owner_id: Str) {
+  for id in state.crates.all_with_key(it => it.owner, owner_id).keys() { state.crates.remove(id) }
+}
+
+fn show_crate(_: SignedIn<Text>, request: Request, id: Str) -> CrateView {
+  database.read(request, state => view_of(state, id))
+}
+
+data Label { id: Text, owner_id: Text, name: Text }
+data Labels is Json { crates: List<Label> }
+
+fn list_crates(_: SignedIn<Text>, request: Request) -> Labels {
+  database.read(request, state => {
+    labels = state.crates.all().map(row => {
+      row.read(crate => Label { id: row.key(), owner_id: crate.owner_id, name: crate.name })
+    })
+
+    Labels { crates: labels.sorted_by(label => (label.name[..], label.id[..])) }
+  })
+}
