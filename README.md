@@ -62,6 +62,7 @@ Anyone who's logged in can read everything. An error is `{"error": code, "messag
 | `PUT`, `DELETE /withdrawn-tracks/:id` | director | Withdraws a track that the station no longer has, or restores it |
 | `PUT`, `DELETE /local-artists/:name` | director | Says who is local |
 | `POST /crates` | logged in | Adds a crate, which is then theirs. An account has up to 20 |
+| `PUT`, `DELETE /crates/:id` | its owner, director | Replaces the whole crate, or deletes it |
 | `GET /crates`, `/crates/:id` | logged in | Lists each crate's `id`, `owner_id` and `name`, by name, or returns a whole one |
 | `POST /shows`, `PUT`, `DELETE /shows/:id` | director | Schedules, changes or cancels a show |
 | `PUT /shows/:id/order` | its presenter, director | Saves the order, and returns its report |

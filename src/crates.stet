@@ -2,17 +2,20 @@
 import error
 import json { Json }
 import server/http { Created, Reply, Request, Response, SignedIn }
+import server/saved_state { Tx }
 import server/verbs { Verbs }
-import ./state { Crate, database, max_crates, Names, State }
+import ./state { Crate, database, director_role, max_crates, Names, State }
 import ./tracks { Name, Seconds }
 
 pub fn add_routes(edit router: http.Router<Text>) {
   router.read("GET /crates", list_crates)
   router.read("GET /crates/:id", show_crate)
+  router.write("DELETE /crates/:id", delete_crate)
 
   // The largest crate fits, even if each of its bytes is sent as a six-byte escape.
   router.with(http.Options { max_body: 2_000_000, cpu: 2s }, group => {
     group.write("POST /crates", add_crate)
+    group.write("PUT /crates/:id", replace_crate)
   })
 }
 
@@ -62,6 +65,32 @@ fn add_crate(caller: SignedIn<Text>, request: Request, new: NewCrate) -> Respons
     if state.crates.has(id) { panic("the id is new") }
     save(edit state, id, tx.user_id, new)
     Created(view_of(state, id)).respond()
+  })
+}
+
+// Fails unless there's such a crate, and the caller may change it.
+fn crate_to_change(state: State, tx: Tx, id: Str) -> Crate {
+  crate = error.found(state.crates.get(id))
+  if crate.owner_id != tx.user_id and tx.role < director_role {
+    fail error.forbidden("this is another presenter's crate")
+  }
+
+  crate
+}
+
+fn replace_crate(caller: SignedIn<Text>, request: Request, id: Str, new: NewCrate) -> Response {
+  database.write(request, caller, (state, tx) => {
+    crate = crate_to_change(state, tx, id)
+    save(edit state, id, crate.owner_id, new)
+    http.json_of(200, view_of(state, id))
+  })
+}
+
+fn delete_crate(caller: SignedIn<Text>, request: Request, id: Str) -> Response {
+  database.write(request, caller, (state, tx) => {
+    _ = crate_to_change(state, tx, id)
+    state.crates.remove(id)
+    http.empty(204)
   })
 }
 

@@ -879,11 +879,51 @@ test "a crate with a mistake in it is refused" with scenarios {
   })
 }
 
+test "only its owner or a director replaces or deletes a crate, and it keeps its owner"
+    with scenarios {
+  with_server(() => {
+    JazzShow { dee, ann, bob, jazz, .. } = set_up_jazz_show()
+    (path, late) = ("/crates/{jazz}", `{"name":"Late"}`)
+    before = bob.get(path).body
+    expect bob.put(path, late).status() == 403 and bob.delete(path).status() == 403
+    expect bob.get(path).body == before
+
+    replaced = dee.put(path, late)
+    expect replaced.status() == 200 and replaced.body == bob.get(path).body
+    expect replaced.json_at("tags") == "[]" and replaced.text_at("owner_id") == id_of(dee, "ann")
+    expect ann.put(path, jazz_crate).body == before
+
+    expect dee.delete(path).status() == 204
+    for method in ["GET", "PUT", "DELETE"] {
+      expect ann.call(method, path, if method == "PUT" { late } else { "" }).status() == 404
+    }
+  })
+}
+
+test "a crate that's replaced and deleted at once doesn't come back" with scenarios {
+  with_server(() => {
+    JazzShow { dee, ann, jazz, .. } = set_up_jazz_show()
+    statuses = simulate(only: [], () => tasks.map_index(2, i => {
+      if i == 0 {
+        ann.put("/crates/{jazz}", jazz_crate).status()
+      } else {
+        dee.delete("/crates/{jazz}").status()
+      }
+    }))
+
+    expect statuses == [200, 204] or statuses == [404, 204]
+    expect dee.get("/crates").body == `{"crates":[]}`
+  })
+}
+
 test "an account has up to 20 crates, which go only when it does" with scenarios {
   with_server(() => {
-    JazzShow { dee, ann, bob, .. } = set_up_jazz_show()
+    JazzShow { dee, ann, bob, jazz, .. } = set_up_jazz_show()
     for _ in 0..19 { expect ann.post("/crates", jazz_crate).status() == 201 }
     expect ann.post("/crates", jazz_crate).status() == 409
+    expect ann.put("/crates/{jazz}", jazz_crate).status() == 200
+    expect ann.delete("/crates/{jazz}").status() == 204
+    expect ann.post("/crates", jazz_crate).status() == 201
     (bobs, ann_id) = (add_crate(bob, jazz_crate), id_of(dee, "ann"))
 
     for is_director in [true, false] { expect set_role(dee, ann_id, is_director).status() == 200 }
@@ -1055,6 +1095,7 @@ test "each kind of change outlasts a power loss just after its reply" with scena
   with_server(() => {
     Evening { dee, ann, anns, bos, .. } = set_up_evening()
     (ann_id, bo_id) = (dee.get(anns).text_at("presenter_id"), dee.get(bos).text_at("presenter_id"))
+    crate = "/crates/{add_crate(ann, jazz_crate)}"
     changes: List<(Text, Text, Text)> = [
       ("PUT", "/rules", station_rules.replace("180", "60")),
       ("POST", "/tracks", "\{\"tracks\":[{track("new", ["Elm"])},{track("moth", ["Oak"])}]}"),
@@ -1068,6 +1109,8 @@ test "each kind of change outlasts a power loss just after its reply" with scena
       ("PUT", "{anns}/order", `{"items":[{"track":"new"}]}`),
       ("DELETE", bos, ""),
       ("POST", "/crates", jazz_crate),
+      ("PUT", crate, `{"name":"Late"}`),
+      ("DELETE", crate, ""),
       ("POST", "/presenters", `{"name":"cy","password":"cy password"}`),
       ("PUT", "/presenters/{ann_id}/role", role_change(dee, true)),
       ("PUT", "/presenters/{ann_id}/role", role_change(dee, false)),
@@ -1103,6 +1146,7 @@ test "none of a director's writes that are under way is saved once they're demot
     (ann_id, bo_id, dee_id) = (id_of(dee, "ann"), id_of(dee, "bo"), id_of(dee, "dee"))
     expect set_role(dee, ann_id, true).status() == 200
     expect dee.put("/withdrawn-tracks/moth", "").status() == 204
+    crate = "/crates/{add_crate(bo, jazz_crate)}"
     writes: List<(Text, Text, Text)> = [
       ("PUT", "/rules", station_rules.replace("180", "60")),
       ("POST", "/tracks", "\{\"tracks\":[{track("new", ["Elm"])}]}"),
@@ -1115,6 +1159,8 @@ test "none of a director's writes that are under way is saved once they're demot
       ("PUT", anns, show(ann_id, "20:00:00", "21:30:00")),
       ("PUT", "{anns}/order", `{"items":[{"talk":5}]}`),
       ("DELETE", bos, "\{}"),
+      ("PUT", crate, `{"name":"Late"}`),
+      ("DELETE", crate, "\{}"),
       ("POST", "/presenters", `{"name":"cy","password":"cy password"}`),
       ("DELETE", "/presenters/{bo_id}", "\{}"),
       ("PUT", "/presenters/{bo_id}/role", role_change(dee, true)),
@@ -1130,6 +1176,7 @@ test "none of a director's writes that are under way is saved once they're demot
       "/shows",
       "/presenters",
       "{anns}/order",
+      "/crates",
     ]
     before = paths.map(each_path => bo.get(each_path).body)
     for (method, path, body) in writes {
@@ -1260,13 +1307,14 @@ fn set_up_presenter(name: Str) -> Customer {
   expect dee.put(path, show(id, "{hour}:00:00", "{hour}:12:00")).status() == 200
   expect submit(presenter, path, "{name}1 60").status() == 200
   expect presenter.get("{path}/order/1/replacements").status() == 200
-  expect presenter.post("/crates", jazz_crate).status() == 201
+  expect presenter.put("/crates/{add_crate(presenter, jazz_crate)}", jazz_crate).status() == 200
   Customer {
     people: [presenter],
     staff: [dee],
     refused: [
-      (presenter, "POST PUT DELETE /* except /login /logout /password /shows/:id/order /crates"),
+      (presenter, "POST PUT DELETE /* except /login /logout /password /shows/:id/order /crates/*"),
       (spare, "PUT /shows/:id/order"),
+      (spare, "PUT DELETE /crates/:id"),
     ],
   }
 }
