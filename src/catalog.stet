@@ -113,6 +113,10 @@ fn delete_track(caller: Staff<Text>, request: Request, id: TrackId) -> Response 
     if not state.tracks.has(id) { fail error.not_found() }
     state.tracks.remove(id)
     state.withdrawn_tracks.remove(id)
+    for key in state.listed_tracks.all_with_key(it => it.track, id).keys() {
+      state.listed_tracks.remove(key)
+    }
+
     http.empty(204)
   })
 }

@@ -5,7 +5,7 @@ import server/http { Created, Reply, Request, Response, SignedIn }
 import server/saved_state { Tx }
 import server/verbs { Verbs }
 import ./state { Crate, database, director_role, max_crates, Names, State }
-import ./tracks { Name, Seconds }
+import ./tracks { Name, Seconds, TrackId }
 
 pub fn add_routes(edit router: http.Router<Text>) {
   router.read("GET /crates", list_crates)
@@ -19,8 +19,11 @@ pub fn add_routes(edit router: http.Router<Text>) {
   })
 }
 
+type TrackIds = List<TrackId> where it.size <= 2_000, "can't have more than 2,000 tracks"
+
 data NewCrate {
   name: Name,
+  tracks: TrackIds = [],
   artists: Names = [],
   tags: Names = [],
   except_artists: Names = [],
@@ -34,6 +37,7 @@ data CrateView {
   id: Text,
   owner_id: Text,
   name: Name,
+  tracks: List<Text>,
   artists: Names,
   tags: Names,
   except_artists: Names,
@@ -46,13 +50,35 @@ CrateView is Json
 fn view_of(state: State, id: Str) -> CrateView {
   Crate { owner_id, name, artists, tags, except_artists, min_seconds, max_seconds } =
     error.found(state.crates.get(id))
-  CrateView { id, owner_id, name, artists, tags, except_artists, min_seconds, max_seconds }
+  listed = state.listed_tracks.all().under(id).to_list().sorted_by(((_, place)) => place)
+  tracks = listed.map(((key, _)) => copy key.1)
+  CrateView { id, owner_id, name, tracks, artists, tags, except_artists, min_seconds, max_seconds }
 }
 
 fn save(edit state: State, id: Str, owner_id: Str, new: NewCrate) {
-  NewCrate { name, artists, tags, except_artists, min_seconds, max_seconds } = new
+  NewCrate { name, tracks, artists, tags, except_artists, min_seconds, max_seconds } = new
+  error.check(Set.of(tracks).size == tracks.size, "a track is listed twice", code: "repeated_id")
+  unlist_tracks(edit state, id)
+  for place, track_id in tracks {
+    if not state.tracks.has(track_id) {
+      unknown = error.bad_request("that track isn't in the catalog", code: "unknown_track")
+      fail error.with_field(unknown, "tracks[{place}]")
+    }
+
+    state.listed_tracks.put((id, track_id), place)
+  }
+
   crate = Crate { owner_id, name, artists, tags, except_artists, min_seconds, max_seconds }
   state.crates.put(id, crate)
+}
+
+fn unlist_tracks(edit state: State, id: Str) {
+  for key in state.listed_tracks.all().under(id).keys() { state.listed_tracks.remove(key) }
+}
+
+fn remove(edit state: State, id: Str) {
+  unlist_tracks(edit state, id)
+  state.crates.remove(id)
 }
 
 fn add_crate(caller: SignedIn<Text>, request: Request, new: NewCrate) -> Response {
@@ -89,13 +115,13 @@ fn replace_crate(caller: SignedIn<Text>, request: Request, id: Str, new: NewCrat
 fn delete_crate(caller: SignedIn<Text>, request: Request, id: Str) -> Response {
   database.write(request, caller, (state, tx) => {
     _ = crate_to_change(state, tx, id)
-    state.crates.remove(id)
+    remove(edit state, id)
     http.empty(204)
   })
 }
 
 pub fn remove_all_owned_by(edit state: State, owner_id: Str) {
-  for id in state.crates.all_with_key(it => it.owner, owner_id).keys() { state.crates.remove(id) }
+  for id in state.crates.all_with_key(it => it.owner, owner_id).keys() { remove(edit state, id) }
 }
 
 fn show_crate(_: SignedIn<Text>, request: Request, id: Str) -> CrateView {

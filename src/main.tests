@@ -820,9 +820,8 @@ fn set_up_jazz_show() -> JazzShow {
 test "a crate is shown to everyone as it was sent, with defaults for the rest" with scenarios {
   with_server(() => {
     JazzShow { ann, bob, .. } = set_up_jazz_show()
-    empty =
-      `"name":"Mine","artists":[],"tags":[],"except_artists":[],"min_seconds":1,"max_seconds":7200`
-    full = `"name":" Mine","artists":["Wren","New","WREN"],"tags":["z","A"],`
+    empty = `"name":"Mine","tracks":[],"artists":[],"tags":[],"except_artists":[],"min_seconds":1,"max_seconds":7200`
+    full = `"name":" Mine","tracks":["m2","f1"],"artists":["Wren","New","WREN"],"tags":["z","A"],`
       + `"except_artists":["anvil "],"min_seconds":90,"max_seconds":90`
     for (sent, shown) in [(`"name":"Mine"`, empty[..]), (full[..], full[..])] {
       added = ann.post("/crates", "\{{sent}}")
@@ -913,6 +912,94 @@ test "a crate that's replaced and deleted at once doesn't come back" with scenar
 
     expect statuses == [200, 204] or statuses == [404, 204]
     expect dee.get("/crates").body == `{"crates":[]}`
+  })
+}
+
+fn crate_listing(ids: [Str]) -> Text {
+  json.object().put("name", "Picks").put("tracks", ids).finish()
+}
+
+test "a crate lists tracks from the catalog, and one that's deleted leaves it for good"
+    with scenarios {
+  with_server(() => {
+    JazzShow { dee, ann, bob, a, .. } = set_up_jazz_show()
+    bobs = "/crates/{add_crate(bob, crate_listing(["m2", "f1", "j1"]))}"
+    anns = "/crates/{add_crate(ann, crate_listing(["f1"]))}"
+    before = bob.get(bobs).body
+    for (ids, code) in [(["f1", "zz"], "unknown_track"), (["f1", "f1"], "repeated_id")] {
+      for refusal in [bob.put(bobs, crate_listing(ids)), bob.post("/crates", crate_listing(ids))] {
+        expect refusal.status() == 400 and refusal.text_at("error") == code
+      }
+    }
+
+    expect bob.get(bobs).body == before and bob.get("/crates").int_at("crates.size") == 3
+
+    expect dee.delete("/tracks/f1").status() == 204
+    expect add_tracks(dee, jazz_and_metal()).int_at("added") == 1
+    for _ in 0..2 {
+      expect bob.get(bobs).json_at("tracks") == `["m2","j1"]`
+        and bob.get(anns).json_at("tracks") == "[]"
+      expect bob.get("/tracks/j2").body == jazz_and_metal()[2]
+      kill()
+      start([])
+    }
+
+    expect bob.put(bobs, crate_listing(["j2", "m2"])).json_at("tracks") == `["j2","m2"]`
+    _ = submit(bob, a, "m2")
+    expect dee.delete("/tracks/m2").status() == 409
+    expect bob.get(bobs).json_at("tracks") == `["j2","m2"]`
+  })
+}
+
+test "a track that's deleted and listed at once isn't left in the crate" with scenarios {
+  with_server(() => {
+    JazzShow { dee, ann, jazz, .. } = set_up_jazz_show()
+    statuses = simulate(only: [], () => tasks.map_index(2, i => {
+      if i == 0 {
+        ann.put("/crates/{jazz}", crate_listing(["f1"])).status()
+      } else {
+        dee.delete("/tracks/f1").status()
+      }
+    }))
+
+    expect statuses == [200, 204] or statuses == [400, 204]
+    expect ann.get("/crates/{jazz}").json_at("tracks") == "[]"
+  })
+}
+
+test "whatever fails, a crate is replaced whole or not at all, and kept once acknowledged"
+    with scenarios {
+  with_server(() => {
+    JazzShow { ann, jazz, .. } = set_up_jazz_show()
+    (path, next) = ("/crates/{jazz}", `{"name":"Late","tracks":["j1","m1"]}`)
+    first = ann.put(path, crate_listing(["m1", "f1"])).body
+    reply = simulate(() => ann.put(path, next))
+
+    saved = ann.get(path)
+    if reply.end is :status(200) { expect saved.body == reply.body }
+    expect saved.body == first or saved.body == ann.put(path, next).body
+  })
+}
+
+test "the largest crate fits in a request, and one more track is too many" with scenarios {
+  set_time_limit(120s)
+  with_server(() => {
+    dee = log_in("dee")
+    ids = List.filled_by(2_001, i => i.zero_pad(64))
+    for batch in ids.chunks(1_000) {
+      expect add_tracks(dee, batch.map(id => track(id, ["Wren"]))).status() == 200
+    }
+
+    names = List.filled_by(200, i => i.zero_pad(300))
+    for (count, status) in [(2_000, 201), (2_001, 400)] {
+      crate = json.object()
+        .put("name", names[0])
+        .put("tracks", ids[..count])
+        .put("artists", names)
+        .put("tags", names)
+        .put("except_artists", names)
+      expect dee.post("/crates", crate.finish()).status() == status
+    }
   })
 }
 
@@ -1307,7 +1394,8 @@ fn set_up_presenter(name: Str) -> Customer {
   expect dee.put(path, show(id, "{hour}:00:00", "{hour}:12:00")).status() == 200
   expect submit(presenter, path, "{name}1 60").status() == 200
   expect presenter.get("{path}/order/1/replacements").status() == 200
-  expect presenter.put("/crates/{add_crate(presenter, jazz_crate)}", jazz_crate).status() == 200
+  crate = "/crates/{add_crate(presenter, jazz_crate)}"
+  expect presenter.put(crate, crate_listing(["{name}2", "{name}3"])).status() == 200
   Customer {
     people: [presenter],
     staff: [dee],

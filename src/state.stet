@@ -69,6 +69,12 @@ pub CrateIndexes is store.Indexes<Text, Crate> {
   fn add_keys(edit self, _id: Text, crate: Crate) { @owner.add(crate.owner_id) }
 }
 
+pub data ListedTrackIndexes { track: store.Index<Text> }
+
+pub ListedTrackIndexes is store.Indexes<(Text, Text), Int> {
+  fn add_keys(edit self, key: (Text, Text), _place: Int) { @track.add(key.1) }
+}
+
 // Everyone at the station may read all of this.
 pub type State {
   pub policy: Policy? = none,
@@ -86,6 +92,11 @@ pub type State {
   pub orders: store.Table<Text, Order, store.InMemory, OrderIndexes> = store.Table(),  // by show
 
   pub crates: store.Table<Text, Crate, store.InMemory, CrateIndexes> = store.Table(),
+
+  // Each id's place in its crate's `tracks`, by crate and track. If the ids were in the crates'
+  // rows, deleting a track could mean rewriting more of those than one change may.
+  pub listed_tracks: store.Table<(Text, Text), Int, store.InMemory, ListedTrackIndexes> =
+    store.Table(),
 
   // Everyone who has ever lost the role, by the `unicode.name_key` of their account's name.
   pub former_directors: store.Table<Text, ()> = store.Table(),
@@ -132,6 +143,11 @@ pub proof fn new_state_has_no_overlap() { claim has_no_overlap(State {}) }
 // Whether the list of withdrawn tracks has this id, though the catalog doesn't.
 fn State.is_stray(self, id: Str) -> Bool { @withdrawn_tracks.has(id) and not @tracks.has(id) }
 
+// This doesn't copy the crate, since a rule asks it for each of the crate's tracks.
+fn State.owner_of(self, crate_id: Str) -> Text? {
+  @crates.read(crate_id, crate => copy crate.owner_id)
+}
+
 pub State is saved_state.Stored {
   keeps_members = true
 
@@ -147,6 +163,7 @@ pub State is saved_state.Stored {
       shows,
       orders,
       crates,
+      listed_tracks,
       former_directors,
     } = after
 
@@ -221,9 +238,12 @@ pub State is saved_state.Stored {
       message: "A running order has that track.",
     )
 
-    only_own_crates = crates.all_changes(before.crates, (_, old_crate, new_crate) => {
-      (old_crate?.owner_id else new_crate?.owner_id) == tx.user_id
+    only_own_crates = crates.all_changes(before.crates, (id, _, _) => {
+      (before.owner_of(id) else after.owner_of(id)) == tx.user_id
     })
+      and listed_tracks.all_changes(before.listed_tracks, ((id, _), _, _) => {
+        (before.owner_of(id) else after.owner_of(id)) == tx.user_id
+      })
 
     kept_own_crates =
       tx.keeps_rule("a presenter changes only their own crates", is_director or only_own_crates)
@@ -242,5 +262,17 @@ pub State is saved_state.Stored {
       owner_id => crates.count_by(it => it.owner, owner_id) <= max_crates,
     )
     tx.guard_rule("an account has up to 20 crates", has_few_crates)
+
+    listed_exist = listed_tracks.all_changes(before.listed_tracks, ((crate_id, id), _, place) => {
+      place is none or (crates.has(crate_id) and tracks.has(id))
+    })
+      and tracks.all_changes(before.tracks, (id, _, _) => {
+        tracks.has(id) or listed_tracks.count_by(it => it.track, id) == 0
+      })
+      and crates.all_changes(before.crates, (id, _, _) => {
+        crates.has(id) or listed_tracks.count_under(id) == 0
+      })
+
+    tx.guard_rule("a listed track is in the catalog, and its crate exists", listed_exist)
   }
 }

@@ -35,6 +35,9 @@ fn station() -> State {
   state.withdrawn_tracks.insert("lost", ())
   state.orders.insert("drive", Order { entries: [:track("opener")] })
   state.crates.insert("jazz", crate_of("ann"))
+  state.crates.insert("picks", crate_of("ann"))
+  state.tracks.insert("pick", jingle)
+  state.listed_tracks.insert(("picks", "pick"), 0)
   state
 }
 
@@ -128,6 +131,16 @@ test "a presenter changes only their own crates" {
   expect is_only_for_ann_or_director(state => state.crates.insert("new", crate_of("ann")))
   expect is_only_for_ann_or_director(state => state.crates.put("jazz", renamed))
   expect is_only_for_ann_or_director(state => state.crates.remove("jazz"))
+  expect is_only_for_ann_or_director(state => state.listed_tracks.put(("jazz", "spare"), 0))
+  expect is_only_for_ann_or_director(state => state.listed_tracks.put(("picks", "pick"), 1))
+  expect is_only_for_ann_or_director(state => state.listed_tracks.remove(("picks", "pick")))
+}
+
+test "a listed track is in the catalog, and its crate exists" {
+  expect not is_allowed("dee", state => state.listed_tracks.put(("jazz", "x"), 0))
+  expect not is_allowed("dee", state => state.listed_tracks.put(("x", "spare"), 0))
+  expect not is_allowed("dee", state => state.tracks.remove("pick"))
+  expect not is_allowed("dee", state => state.crates.remove("picks"))
 }
 
 test "a crate keeps its owner" {
@@ -135,8 +148,8 @@ test "a crate keeps its owner" {
 }
 
 test "an account has up to 20 crates" {
-  more = each(19, 20)
-  expect (more == 19) == is_allowed("ann", state => {
+  more = each(18, 19)  // Ann has two already.
+  expect (more == 18) == is_allowed("ann", state => {
     for i in 0..more { state.crates.insert("new{i}", crate_of("ann")) }
   })
 }
