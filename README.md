@@ -55,7 +55,7 @@ Anyone who's logged in can read everything. An error is `{"error": code, "messag
 | `PUT /presenters/:id/role` | director | Takes `is_director` and the caller's own `password`, and returns the account. It can't be their own |
 | `PUT /presenters/:id/password` | director | Takes a presenter's `new_password`, and ends their sessions. The director can log in as them until they change it |
 | `GET /rules`, `/local-artists`, `/tracks/:id`, `/shows/:id` | logged in | Returns what's stored |
-| `GET /tracks?artist=&tag=`, `/shows?from=` | logged in | A page of up to `limit` (50) that match all that's given. Pass its `next` as `cursor` |
+| `GET /tracks?artist=&tag=&crate=`, `/shows?from=` | logged in | A page of up to `limit` (50) that match all that's given. Pass its `next` as `cursor` |
 | `PUT /rules` | director | Replaces the rules |
 | `POST /tracks`, `DELETE /tracks/:id` | director | Adds or replaces up to 1,000 tracks by id, which may have `tags`, or deletes one |
 | `GET /withdrawn-tracks` | logged in | The ids of the withdrawn `tracks`, sorted by their bytes |
@@ -76,6 +76,11 @@ A report has the `items` with their start times, the `seconds_left` before the n
 `rule`: `artist_limit`, `album_limit`, `explicit_hours`, `past_news`, or `local_share`, which has no
 position. A repetition also has a `clash`, with the limit and the first and last plays involved,
 which may be in other shows.
+
+A crate has a `name`, and may list `tracks` by id, `artists`, `tags` and `except_artists`. A track is
+in it if it's listed, or has one of those artists or tags. But it's out, even if it's listed, if it
+credits any of `except_artists`, or is shorter than `min_seconds` (1) or longer than `max_seconds`
+(7,200). That goes by the catalog as it is now, so new tracks join by themselves.
 
 The searches try only so many tracks. If `is_exhaustive` is false, one stopped there, and may have
 missed a suggestion or a closer fit. NOTES.md has the finer rules and the open questions.

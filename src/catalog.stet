@@ -5,6 +5,7 @@ import system
 import server/http { Request, Response, SignedIn, Staff, WithSlashes }
 import server/store
 import server/verbs { Verbs }
+import ./crate_contents { CrateChoice, tracks_in }
 import ./state { database, State }
 import ./tracks { Album, Credits, Name, Seconds, Tags, Track, TrackId, name_key }
 
@@ -73,14 +74,20 @@ data TrackSearch is http.Query {
 
 data Listings is Json { tracks: List<Listing>, next: Text? }
 
-fn list_tracks(_: SignedIn<Text>, request: Request, search: TrackSearch) -> Listings {
+fn list_tracks(
+  _: SignedIn<Text>,
+  request: Request,
+  search: TrackSearch,
+  choice: CrateChoice,
+) -> Listings {
   database.read(request, state => {
+    crate = choice.crate.map(id => tracks_in(state, id))
     if search.artist is some(artist) {
-      search.page_of(state.tracks.all_with_key(it => it.artist, name_key(artist)))
+      search.page_of(state.tracks.all_with_key(it => it.artist, name_key(artist)), crate)
     } else if search.tag is some(tag) {
-      search.page_of(state.tracks.all_with_key(it => it.tag, name_key(tag)))
+      search.page_of(state.tracks.all_with_key(it => it.tag, name_key(tag)), crate)
     } else {
-      search.page_of(state.tracks.all())
+      search.page_of(state.tracks.all(), crate)
     }
   })
 }
@@ -89,12 +96,14 @@ fn list_tracks(_: SignedIn<Text>, request: Request, search: TrackSearch) -> List
 fn TrackSearch.page_of<O: store.Order<Text, Track, store.InMemory>>(
   self,
   take rows: store.Iter<Text, Track, store.InMemory, O>,
+  crate: Set<Text>?,
 ) -> Listings {
   tag_key = @tag.map(tag => name_key(tag))
   page = rows.page(
     @cursor,
     @limit,
     (id, track) => {
+      if crate is some(ids) and not ids.has(id) { return none }
       if tag_key is some(key) and not track.tags.any(tag => name_key(tag) == key) { return none }
       some(listing_of(id, track))
     },

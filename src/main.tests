@@ -915,6 +915,50 @@ test "a crate that's replaced and deleted at once doesn't come back" with scenar
   })
 }
 
+test "a crate is browsed in pages, by the catalog as it is now" with scenarios {
+  with_server(() => {
+    JazzShow { dee, bob, jazz, .. } = set_up_jazz_show()
+    expect browse(bob, "crate={jazz}&limit=3") == "j1 j2 j3"
+    next = bob.get("/tracks?crate={jazz}&limit=3").text_at("next")
+    expect browse(bob, "crate={jazz}&limit=3&cursor={next}") == "j4"
+    expect not bob.get("/tracks?crate={jazz}&limit=4").contains("next")
+
+    expect browse(bob, "crate={jazz}&artist=anvil") == "j3"
+    expect browse(bob, "crate={jazz}&tag=be-bop") == "j2"
+    expect browse(bob, "crate={jazz}&tag=metal&artist=anvil") == ""
+    for unknown in ["crate=unknown", "crate=", "crate", "crate=%20", "crate={"x".repeat(9_000)}"] {
+      expect bob.get("/tracks?{unknown}").status() == 404
+    }
+
+    again = [track("j1", ["Reed"]), tagged("f1", ["Wren"], 180, ["jazz"])]
+    expect add_tracks(dee, again).status() == 200
+    expect browse(bob, "crate={jazz}") == "f1 j2 j3 j4"
+  })
+}
+
+test "a crate has what it names, unless it's by an excepted artist or the wrong length"
+    with scenarios {
+  crates = [
+    (
+      `,"tracks":["f1","m1"],"tags":["jazz"],"except_artists":["anvil"],"min_seconds":170`,
+      "f1 j1 j2",
+    ),
+    (`,"artists":["ANVIL"]`, "j3 m1"),
+    (`,"artists":["ANVIL"],"max_seconds":188`, "j3"),
+    (`,"artists":["Ｗren","jazz"],"tags":["Be\u2013bop","Forge"]`, "f1 j2"),
+    (`,"tracks":["j4","j2","j1"],"min_seconds":26,"max_seconds":199`, "j2"),
+    (`,"except_artists":["anvil"],"min_seconds":2`, ""),
+    ("", ""),
+  ]
+
+  with_server(() => {
+    JazzShow { ann, .. } = set_up_jazz_show()
+    for (fields, ids) in crates {
+      expect browse(ann, "crate={add_crate(ann, "\{\"name\":\"Mine\"{fields}}")}") == ids
+    }
+  })
+}
+
 fn crate_listing(ids: [Str]) -> Text {
   json.object().put("name", "Picks").put("tracks", ids).finish()
 }
