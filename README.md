@@ -3,7 +3,8 @@
 An HTTP service that checks a radio show's running order against repetition, language and quota
 rules, and suggests tracks that fit the time before the news. The music director keeps the catalog,
 the rules and the schedule. A presenter submits an order, sees which tracks offend, and asks for
-replacements or for a short set to fill the gap.
+replacements or for a short set to fill the gap, from the whole catalog or from a crate of their own
+music.
 
 ## Running it
 
@@ -27,8 +28,12 @@ api POST /tracks '{"tracks": [
   {"id": "k1", "title": "Updraft", "artists": ["Kite"], "seconds": 200, "explicit": false,
    "album": {"title": "Strings", "artist": "Kite"}},
   {"id": "m1", "title": "Porch Light", "artists": ["Moth", "Kite"], "seconds": 190, "explicit": false},
-  {"id": "h1", "title": "Low Tide", "artists": ["Harbor"], "seconds": 220, "explicit": false},
-  {"id": "w1", "title": "Paper Nest", "artists": ["Wasp"], "seconds": 150, "explicit": false}]}'
+  {"id": "h1", "title": "Low Tide", "artists": ["Harbor"], "seconds": 220, "explicit": false,
+   "tags": ["Folk"]},
+  {"id": "w1", "title": "Paper Nest", "artists": ["Wasp"], "seconds": 150, "explicit": false,
+   "tags": ["Metal"]},
+  {"id": "f1", "title": "Fiddlehead", "artists": ["Fern"], "seconds": 140, "explicit": false,
+   "tags": ["Folk"]}]}'
 api PUT /local-artists/Harbor
 ann=$(api POST /presenters '{"name": "ann", "password": "another password"}' | field id)
 show=$(api POST /shows '{"name": "Lunch", "presenter_id": "'$ann'",
@@ -36,9 +41,11 @@ show=$(api POST /shows '{"name": "Lunch", "presenter_id": "'$ann'",
 
 token=$(curl -s 127.0.0.1:8080/login --json '{"name": "ann", "password": "another password"}' | field token)
 api PUT /shows/$show/order '{"items": [{"track": "k1"}, {"talk": 30}, {"track": "m1"}]}'  # Kite twice
-api GET /shows/$show/order/3/replacements  # offers h1, which is local, and then w1
+api GET /shows/$show/order/3/replacements  # offers h1, which is local, and then w1 and f1
 api PUT /shows/$show/order '{"items": [{"track": "k1"}, {"talk": 30}, {"track": "h1"}]}'  # clean
-api GET /shows/$show/fills                 # w1 fills the last 150 seconds
+api GET /shows/$show/fills                 # w1 fills the last 150 seconds, but it's metal
+crate=$(api POST /crates '{"name": "Lunch", "tags": ["folk"]}' | field id)
+api GET "/shows/$show/fills?crate=$crate"  # only f1, which leaves 10 seconds
 ```
 
 ## Routes
@@ -67,8 +74,8 @@ Anyone who's logged in can read everything. An error is `{"error": code, "messag
 | `POST /shows`, `PUT`, `DELETE /shows/:id` | director | Schedules, changes or cancels a show |
 | `PUT /shows/:id/order` | its presenter, director | Saves the order, and returns its report |
 | `GET /shows/:id/order` | logged in | The report, as things stand now |
-| `GET /shows/:id/order/:position/replacements?limit=5` | logged in | Tracks to play in that one's place |
-| `GET /shows/:id/fills?max_tracks=4` | logged in | Up to three sets to add at the end, closest to the news first |
+| `GET /shows/:id/order/:position/replacements?limit=5&crate=` | logged in | Tracks to play in that one's place |
+| `GET /shows/:id/fills?max_tracks=4&crate=` | logged in | Up to three sets to add at the end, closest to the news first |
 | `GET /healthz` | public | Says that it's up |
 
 A report has the `items` with their start times, the `seconds_left` before the news, the local
@@ -80,7 +87,8 @@ which may be in other shows.
 A crate has a `name`, and may list `tracks` by id, `artists`, `tags` and `except_artists`. A track is
 in it if it's listed, or has one of those artists or tags. But it's out, even if it's listed, if it
 credits any of `except_artists`, or is shorter than `min_seconds` (1) or longer than `max_seconds`
-(7,200). That goes by the catalog as it is now, so new tracks join by themselves.
+(7,200). That goes by the catalog as it is now, so new tracks join by themselves. With `crate=ID`,
+the suggestions are the best of that crate, under every rule, or none if nothing in it is safe.
 
 The searches try only so many tracks. If `is_exhaustive` is false, one stopped there, and may have
 missed a suggestion or a closer fit. NOTES.md has the finer rules and the open questions.

@@ -29,12 +29,18 @@ fn local_keys(state: State) -> Set<Text> {
   Set.of(state.local_artists.all().values().map(name => name_key(name)))
 }
 
-// The whole catalog, except for the tracks that are withdrawn.
-pub fn suggestible_songs(state: State) -> List<Frozen<Song>> {
+// The tracks in `crate`, or else the whole catalog, except for those that are withdrawn.
+pub fn suggestible_songs(state: State, crate: Set<Text>? = none) -> List<Frozen<Song>> {
   claim every song in result { is_stored_song(state, song) }
   claim every song in result { state.withdrawn_tracks.row(song.id) is none }
+  claim if crate is some(ids) {
+    every song in result { ids.has(song.id) }
+  }
+
   claim every id: Text {
-    if state.tracks.row(id) is not none and state.withdrawn_tracks.row(id) is none {
+    if state.tracks.row(id) is not none
+        and state.withdrawn_tracks.row(id) is none
+        and (crate is not some(ids) or ids.has(id)) {
       result.any(song => song.id == id)
     }
   }
@@ -42,6 +48,7 @@ pub fn suggestible_songs(state: State) -> List<Frozen<Song>> {
   local_artists = local_keys(state)
   var songs = List<Frozen<Song>>()
   for row in state.tracks.all() {
+    if crate is some(ids) and not ids.has(row.key()) { continue }
     if state.withdrawn_tracks.has(row.key()) { continue }
     songs.push(Frozen.of(song_of(row.key(), row.value(), local_artists)))
   }

@@ -959,6 +959,65 @@ test "a crate has what it names, unless it's by an excepted artist or the wrong 
   })
 }
 
+fn first_two_replacements(client: TestClient, show_path: Str, query: Str) -> List<Text> {
+  ids_in(client.get("{show_path}/order/1/replacements?limit=2&{query}"), "replacements", "track.id")
+}
+
+test "the best of a crate are offered, even in place of a track that isn't in it" with scenarios {
+  with_server(() => {
+    JazzShow { ann, bob, b, jazz, .. } = set_up_jazz_show()
+    _ = submit(ann, b, "400")
+    expect sets_in(ann.get("{b}/fills")) == ["j1, 0 left", "m1, 1 left", "m2, 3 left"]
+    for client in [ann, bob] {
+      expect sets_in(client.get("{b}/fills?crate={jazz}"))
+        == ["j1, 0 left", "j2 j4, 5 left", "j3, 12 left"]
+    }
+
+    expect sets_in(ann.get("{b}/fills?crate={add_crate(ann, `{"name":"Empty"}`)}")).is_empty()
+
+    _ = submit(ann, b, "m2")
+    expect first_two_replacements(ann, b, "") == ["m1", "j1"]
+    expect first_two_replacements(ann, b, "crate={jazz}") == ["j1", "j3"]
+  })
+}
+
+test "plays from outside a crate count, and its withdrawn tracks are listed but not offered"
+    with scenarios {
+  with_server(() => {
+    JazzShow { dee, ann, bob, a, b, jazz } = set_up_jazz_show()
+    _ = submit(bob, a, "m1")
+    _ = submit(ann, b, "400")
+    expect dee.put("/withdrawn-tracks/j1", "").status() == 204
+    expect sets_in(ann.get("{b}/fills?crate={jazz}")) == ["j2 j4, 5 left"]
+    expect browse(ann, "crate={jazz}") == "j1 j2 j3 j4"
+  })
+}
+
+test "a crate with no local tracks doesn't loosen the local share" with scenarios {
+  with_server(() => {
+    JazzShow { dee, ann, b, jazz, .. } = set_up_jazz_show()
+    expect dee.put("/local-artists/Wren", "").status() == 204
+    expect dee.put("/rules", hourly_rules.replace(`percent":0`, `percent":50`)).status() == 200
+    _ = submit(ann, b, "f1 220")
+    expect first_two_replacements(ann, b, "crate={jazz}").is_empty()
+    expect sets_in(ann.get("{b}/fills?crate={jazz}"))
+      == ["j1, 0 left", "j3, 12 left", "j2, 30 left"]
+  })
+}
+
+test "there are no suggestions from a crate that isn't there" with scenarios {
+  with_server(() => {
+    JazzShow { dee, ann, bob, b, jazz, .. } = set_up_jazz_show()
+    _ = submit(ann, b, "m2 60")
+    expect dee.delete("/presenters/{id_of(dee, "ann")}").status() == 204
+    for path in ["fills", "order/1/replacements", "order/2/replacements"] {
+      for id in [jazz[..], "unknown", ""] {
+        expect bob.get("{b}/{path}?crate={id}").status() == 404
+      }
+    }
+  })
+}
+
 fn crate_listing(ids: [Str]) -> Text {
   json.object().put("name", "Picks").put("tracks", ids).finish()
 }

@@ -7,6 +7,7 @@ import server/verbs { Verbs }
 import ./broadcast { entries_of, entry_seconds, is_stored_song }
 import ./catalog { Listing, listing_of }
 import ./context { Context }
+import ./crate_contents { CrateChoice, tracks_in }
 import ./effort { usual_effort }
 import ./fills { fills }
 import ./lookup
@@ -36,8 +37,12 @@ fn suggest_replacements(
   id: Str,
   position: Int,
   search: ReplacementSearch,
+  choice: CrateChoice,
 ) -> ReplacementsView {
-  database.read(request, state => replacements_view(state, id, position, search.limit))
+  database.read(
+    request,
+    state => replacements_view(state, id, position, search.limit, choice.crate),
+  )
 }
 
 fn replacements_view(
@@ -45,6 +50,7 @@ fn replacements_view(
   show_id: Str,
   position: Int,
   limit: ReplacementCount,
+  crate_id: Text?,
 ) -> ReplacementsView {
   claim if succeeds { result.replacements.size <= limit }
   claim if succeeds {
@@ -66,6 +72,7 @@ fn replacements_view(
       }
   }
 
+  crate = crate_id.map(id => tracks_in(state, id))
   (context, items) = lookup.order_in_context(state, show_id)
   if not (1 <= position <= items.size) { fail error.not_found() }
   index = position - 1
@@ -73,7 +80,8 @@ fn replacements_view(
     fail error.conflict("that item is talk", code: "not_a_track")
   }
 
-  found = replacements(context, items, index, lookup.suggestible_songs(state), limit, usual_effort)
+  found =
+    replacements(context, items, index, lookup.suggestible_songs(state, crate), limit, usual_effort)
   views = found.songs.map(song => Replacement {
     track: listing_for(state, song),
     seconds_left: seconds_left(context.slot, with_swap(items, index, song)),
@@ -87,11 +95,17 @@ data FillSearch is http.Query { max_tracks: SetSize = 4 }
 data SetView { tracks: List<Listing>, seconds_left: Int }
 data FillsView is Json { gap_seconds: Int, sets: List<SetView>, is_exhaustive: Bool }
 
-fn suggest_fills(_: SignedIn<Text>, request: Request, id: Str, search: FillSearch) -> FillsView {
-  database.read(request, state => fills_view(state, id, search.max_tracks))
+fn suggest_fills(
+  _: SignedIn<Text>,
+  request: Request,
+  id: Str,
+  search: FillSearch,
+  choice: CrateChoice,
+) -> FillsView {
+  database.read(request, state => fills_view(state, id, search.max_tracks, choice.crate))
 }
 
-fn fills_view(state: State, show_id: Str, wanted: SetSize) -> FillsView {
+fn fills_view(state: State, show_id: Str, wanted: SetSize, crate_id: Text?) -> FillsView {
   // By the stored order and the lengths that are sent, each set ends by the news.
   claim if succeeds and state.shows.row(show_id) is some(show) {
     show.slot.start
@@ -122,11 +136,12 @@ fn fills_view(state: State, show_id: Str, wanted: SetSize) -> FillsView {
     }
   }
 
+  crate = crate_id.map(id => tracks_in(state, id))
   (context, items) = lookup.order_in_context(state, show_id)
 
   // The order has to be small enough to submit with the set in it.
   max_tracks = min(wanted, max_entries - items.size)
-  found = fills(context, items, lookup.suggestible_songs(state), max_tracks, usual_effort)
+  found = fills(context, items, lookup.suggestible_songs(state, crate), max_tracks, usual_effort)
   FillsView {
     gap_seconds: seconds_left(context.slot, items),
     sets: found.sets.map(set => set_view(state, context, items, set)),
