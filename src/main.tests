@@ -1432,19 +1432,26 @@ fn store_station(director: TestClient, station: State) -> (State, List<Text>) {
 
 type Few = Int where 1 <= it <= 3
 
-fn check_suggestions(client: TestClient, state: State, id: Str, limit: Few, max_tracks: Few) {
+// Returns the replies' bodies.
+fn check_suggestions(
+  client: TestClient,
+  state: State,
+  id: Str,
+  limit: Few,
+  max_tracks: Few,
+  query: Str = "",
+) -> List<Text> {
+  var bodies = List<Text>()
   for index, entry in model.entries_of(state, id) {
     if entry is :talk(_) { continue }
-    reply = client.get("/shows/{id}/order/{index + 1}/replacements?limit={limit}")
+    reply = client.get("/shows/{id}/order/{index + 1}/replacements?limit={limit}{query}")
     replies.check_replacements(state, id, index + 1, limit, reply.body)
+    bodies.push(reply.body)
   }
 
-  replies.check_fills(
-    state,
-    id,
-    max_tracks,
-    client.get("/shows/{id}/fills?max_tracks={max_tracks}").body,
-  )
+  sets = client.get("/shows/{id}/fills?max_tracks={max_tracks}{query}")
+  replies.check_fills(state, id, max_tracks, sets.body)
+  bodies + [sets.body]
 }
 
 test "every show's report and suggestions are sent as the model says" (
@@ -1458,7 +1465,65 @@ test "every show's report and suggestions are sent as the model says" (
     (state, ids) = store_station(dee, stations.some_station(seed))
     for id in ids {
       replies.check_report(state, id, dee.get("/shows/{id}/order").body)
-      check_suggestions(dee, state, id, limit, max_tracks)
+      _ = check_suggestions(dee, state, id, limit, max_tracks)
+    }
+  })
+}
+
+test "suggestions from a crate are just what they'd be with the other tracks withdrawn" (
+  seed: u64,
+  crate_seed: u64,
+  limit: Few,
+  max_tracks: Few,
+) with scenarios {
+  set_time_limit(120s)
+  with_server(() => {
+    (dee, crate) = (log_in("dee"), stations.some_crate(crate_seed))
+    (state, ids) = store_station(dee, stations.some_station(seed))
+    query = "&crate={add_crate(dee, json.encode(crate))}"
+    narrowed = model.with_the_rest_withdrawn(state, crate)
+    from_crate = ids.map(id => check_suggestions(dee, narrowed, id, limit, max_tracks, query))
+
+    for id in narrowed.withdrawn_tracks.all().keys() {
+      expect dee.put("/withdrawn-tracks/{id}", "").status() == 204
+    }
+
+    expect from_crate == ids.map(id => check_suggestions(dee, narrowed, id, limit, max_tracks))
+  })
+}
+
+// The ids on every page. Only the last may be short, and only the first may be empty.
+fn browse_all(client: TestClient, query: Str, limit: Few) -> List<Text> {
+  var ids = List<Text>(), cursor = ""
+  loop {
+    reply = client.get("/tracks?{query}&limit={limit}&cursor={cursor}")
+    page = ids_in(reply, "tracks", "id")
+    expect page.size <= limit and (cursor.is_empty() or not page.is_empty())
+    ids.extend(page)
+    cursor = json.parse(reply.body).at("next").opt_text() else return ids
+    expect page.size == limit
+  }
+}
+
+test "the pages of a crate have just the tracks that the model says, by any artist and tag" (
+  seed: u64,
+  crate_seed: u64,
+  limit: Few,
+) with scenarios {
+  set_time_limit(120s)
+  with_server(() => {
+    (dee, crate) = (log_in("dee"), stations.some_crate(crate_seed))
+    (state, _) = store_station(dee, stations.some_station(seed))
+    crate_id = add_crate(dee, json.encode(crate))
+    for (artist, tag) in [("", ""), ("ash", ""), ("", "Jazz"), ("ash", "Jazz"), ("oak", "oak")] {
+      expected = state.tracks.all().to_list().filter(((id, facts)) => {
+        crate.has(id, facts)
+          and (artist.is_empty() or model.is_among(artist, facts.artists))
+          and (tag.is_empty() or model.is_among(tag, facts.tags))
+      })
+
+      expect browse_all(dee, "crate={crate_id}&artist={artist}&tag={tag}", limit)
+        == expected.map(((id, _)) => copy id)
     }
   })
 }

@@ -1,6 +1,7 @@
 // A slow, plain version of the rules, which shares no logic with the real one. It listens to the
 // whole schedule, as a licensor would, and writes down what's wrong. Its stations spell names in
 // ASCII.
+import json { Json }
 import ./policy { Policy }
 import ./state { Entry, Order, State }
 import ./tracks { Track }
@@ -156,6 +157,41 @@ pub fn on_offer(state: State, show_id: Str) -> List<Entry> {
   (entries, withdrawn) = (entries_of(state, show_id), state.withdrawn_tracks.all().keys())
   ids = state.tracks.all().keys().filter(id => not withdrawn.has(id))
   ids.map(id => Entry.track(id)).filter(entry => not entries.has(entry))
+}
+
+// A crate as a presenter sends it.
+pub data Crate {
+  name: Text,
+  tracks: List<Text>,
+  artists: List<Text>,
+  tags: List<Text>,
+  except_artists: List<Text>,
+  min_seconds: Int,
+  max_seconds: Int,
+}
+
+pub Crate is Json
+
+pub fn is_among(name: Str, names: [Text]) -> Bool {
+  names.any(other => other.lower_ascii() == name.lower_ascii())
+}
+
+pub fn Crate.has(self, id: Str, track: Track) -> Bool {
+  if track.artists.any(name => is_among(name, @except_artists)) { return false }
+  if track.seconds < @min_seconds or track.seconds > @max_seconds { return false }
+  @tracks.has(id)
+    or track.artists.any(name => is_among(name, @artists))
+    or track.tags.any(name => is_among(name, @tags))
+}
+
+// Suggestions from a crate are those that this station gives without one.
+pub fn with_the_rest_withdrawn(state: State, crate: Crate) -> State {
+  var after = copy state
+  for (id, track) in state.tracks.all().to_list() {
+    if not crate.has(id, track) { after.withdrawn_tracks.put(id, ()) }
+  }
+
+  after
 }
 
 // Whether a harmless set of up to `max_tracks` begins with `chosen`, and lasts over `seconds`.

@@ -7,6 +7,7 @@ import ./state { Entry, Order, Show, State }
 import ./tracks { Album, Name, Track }
 
 const names: List<Name> = ["Ash", "ASH", "Birch", "Cedar", "Elm", "Fir", "Home", "Oak"]
+const tags: List<Name> = ["jazz", "JAZZ", "folk", "metal", "Oak"]
 pub const own = "show2"
 
 // At `turn`, the station's clock passes midnight or is changed.
@@ -30,6 +31,12 @@ fn pick<T: Copy>(edit rng: Rng, choices: [T]) -> T { copy choices[rng.below(choi
 // Lengths are near to half minutes, so that things often meet or miss by a second.
 fn some_length(edit rng: Rng) -> Int { 30 * (1 + rng.below(3)) + pick(edit rng, [0, 0, 1, -1]) }
 
+fn up_to(edit rng: Rng, most: Int, choices: [Name]) -> List<Name> {
+  var picked = List<Name>()
+  for _ in 0..rng.below(most + 1) { picked.push(pick(edit rng, choices)) }
+  picked
+}
+
 fn some_track(edit rng: Rng) -> Track {
   var artists: List<Name> = [pick(edit rng, names)]
   if rng.below(4) == 0 { artists.push(pick(edit rng, names)) }
@@ -40,6 +47,7 @@ fn some_track(edit rng: Rng) -> Track {
     album: if rng.below(2) == 0 { some(album) } else { none },
     seconds: some_length(edit rng),
     explicit: rng.below(4) == 0,
+    tags: up_to(edit rng, 2, tags),
   }
 }
 
@@ -110,6 +118,23 @@ pub fn some_station(seed: u64) -> State {
 
   for _ in 0..pick(edit rng, [0, 0, 1, 3]) { state.withdrawn_tracks.put("t{rng.below(9)}", ()) }
   state
+}
+
+// A crate for any of those stations.
+pub fn some_crate(seed: u64) -> model.Crate {
+  var rng = random.new(seed), tracks = List.filled_by(9, i => "t{i}")
+  rng.shuffle(edit tracks)
+  tracks.truncate(rng.below(7))
+  (one_length, other_length) = (some_length(edit rng), some_length(edit rng))
+  model.Crate {
+    name: "Crate",
+    tracks,
+    artists: up_to(edit rng, 3, names),
+    tags: up_to(edit rng, 3, tags),
+    except_artists: up_to(edit rng, 2, names),
+    min_seconds: pick(edit rng, [1, 1, min(one_length, other_length)]),
+    max_seconds: pick(edit rng, [7_200, 7_200, max(one_length, other_length)]),
+  }
 }
 
 // Gives the first show an order of that many seconds of talk, each an item, and starts it earlier
