@@ -14,7 +14,11 @@ import ./state { database, director_role }
 pub fn add_routes(edit router: http.Router<Text>) {
   router.write("POST /logout", log_out)
   router.read("GET /presenters", list_presenters)
-  router.write("DELETE /presenters/:id", remove_presenter)
+
+  // The account's crates may list 40,000 tracks, and they all go in the same change.
+  router.with(http.Options { cpu: 10s }, group => {
+    group.write("DELETE /presenters/:id", remove_presenter)
+  })
 
   // These hash a password, so they get a longer time limit.
   router.with(members.slow, group => {

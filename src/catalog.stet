@@ -10,7 +10,7 @@ import ./state { database, State }
 import ./tracks { Album, Credits, Name, Seconds, Tags, Track, TrackId, name_key }
 
 pub fn add_routes(edit router: http.Router<Text>) {
-  router.read("GET /tracks", list_tracks)
+  router.with(http.Options { cpu: 10s }, group => group.read("GET /tracks", list_tracks))
   router.read("GET /tracks/:id", show_track)
   router.write("DELETE /tracks/:id", delete_track)
   router.read("GET /withdrawn-tracks", list_withdrawn_tracks)

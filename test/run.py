@@ -24,8 +24,9 @@ def start():
 
 
 def call(method, path, body=None, label=None):
+    """`body` is a value to send as JSON, or the bytes of one."""
     headers = {"content-type": "application/json"} | ({"authorization": f"Bearer {token}"} if token else {})
-    data = None if body is None else json.dumps(body).encode()
+    data = body if body is None or isinstance(body, bytes) else json.dumps(body).encode()
     began = time.monotonic()
     with urllib.request.urlopen(urllib.request.Request(os.environ["URL"] + path, data, headers, method=method)) as reply:
         text = reply.read()
@@ -65,11 +66,11 @@ def faults(report):
     return {(found["rule"], found.get("position")) for found in report["violations"]}
 
 
-def take_suggestions(name, path, order):
+def take_suggestions(name, path, order, query=""):
     """Takes the first suggestion of each kind, and checks that it adds no violation."""
     before = faults(submit(path, order, f"{name}, check"))
-    swaps = call("GET", f"{path}/order/1/replacements?limit=20", label=f"{name}, replacements")
-    sets = call("GET", f"{path}/fills?max_tracks=8", label=f"{name}, sets")["sets"]
+    swaps = call("GET", f"{path}/order/1/replacements?limit=20{query}", label=f"{name}, replacements")
+    sets = call("GET", f"{path}/fills?max_tracks=8{query}", label=f"{name}, sets")["sets"]
     swapped = [swaps["replacements"][0]["track"]["id"]] + order[1:]
     assert faults(submit(path, swapped)) <= before
     filled = submit(path, order + [track["id"] for track in sets[0]["tracks"]])
@@ -102,6 +103,7 @@ def busy_station():
     set_rules(limits + [{"per": "artist", "max_plays": 1, "minutes": WEEK}], 20)
     assert take_suggestions("weekly limit", path, order[:10])["seconds_left"] == 0
     withdraw_suggestions(path, order[:10])
+    return tracks, path, order[:10]
 
 
 def withdraw_suggestions(path, order):
@@ -155,19 +157,20 @@ def crowded_station():
     return path, report
 
 
-server = start()
-try:
-    token = call("POST", "/login", {"name": "dee", "password": "a long password"})["token"]
-    busy_station()
-    dense_station()
-    long_names()
-    last_path, last_report = crowded_station()
-
-    server.kill()
-    server.wait()
+if __name__ == "__main__":
     server = start()
-    assert call("GET", f"{last_path}/order") == last_report
-    server.terminate()
-    assert server.wait(30) == 0
-finally:
-    server.kill()
+    try:
+        token = call("POST", "/login", {"name": "dee", "password": "a long password"})["token"]
+        busy_station()
+        dense_station()
+        long_names()
+        last_path, last_report = crowded_station()
+
+        server.kill()
+        server.wait()
+        server = start()
+        assert call("GET", f"{last_path}/order") == last_report
+        server.terminate()
+        assert server.wait(30) == 0
+    finally:
+        server.kill()
