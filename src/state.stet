@@ -14,6 +14,15 @@ pub data TrackIndexes { artist: store.Index<Text>, tag: store.Index<Text> }
 
 pub TrackIndexes is store.Indexes<Text, Track> {
   fn add_keys(edit self, _id: Text, track: Track) {
+    claim every key: Text {
+      @artist.has(key)
+        == ((old @artist).has(key) or track.artists.any(name => name_key(name) == key))
+    }
+
+    claim every key: Text {
+      @tag.has(key) == ((old @tag).has(key) or track.tags.any(name => name_key(name) == key))
+    }
+
     for artist in track.artists { @artist.add(name_key(artist)) }
     for tag in track.tags { @tag.add(name_key(tag)) }
   }

@@ -7,7 +7,7 @@ import server/verbs { Verbs }
 import ./broadcast { entries_of, entry_seconds, is_stored_song }
 import ./catalog { Listing, listing_of }
 import ./context { Context }
-import ./crate_contents { CrateChoice, tracks_in }
+import ./crate_contents { CrateChoice, is_in_crate, tracks_in }
 import ./effort { usual_effort }
 import ./fills { fills }
 import ./lookup
@@ -55,6 +55,11 @@ fn replacements_view(
   claim if succeeds { result.replacements.size <= limit }
   claim if succeeds {
     every offered in result.replacements { state.withdrawn_tracks.row(offered.track.id) is none }
+  }
+
+  claim if succeeds and crate_id is some(id) {
+    state.crates.row(id) is not none
+      and every offered in result.replacements { is_in_crate(state, id, offered.track.id) }
   }
 
   claim if succeeds and lookup.order_in_context(state, show_id) returns (context, items) {
@@ -126,6 +131,11 @@ fn fills_view(state: State, show_id: Str, wanted: SetSize, crate_id: Text?) -> F
     every offered in result.sets, track in offered.tracks {
       state.withdrawn_tracks.row(track.id) is none
     }
+  }
+
+  claim if succeeds and crate_id is some(id) {
+    state.crates.row(id) is not none
+      and every offered in result.sets, track in offered.tracks { is_in_crate(state, id, track.id) }
   }
 
   claim if succeeds and lookup.order_in_context(state, show_id) returns (context, items) {
