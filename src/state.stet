@@ -270,7 +270,8 @@ pub State is saved_state.Stored {
       crate => crate.owner_id,
       owner_id => crates.count_by(it => it.owner, owner_id) <= max_crates,
     )
-    tx.guard_rule("an account has up to 20 crates", has_few_crates)
+    kept_has_few_crates = tx.keeps_rule("an account has up to 20 crates", has_few_crates)
+    proved require kept_has_few_crates
 
     listed_exist = listed_tracks.all_changes(before.listed_tracks, ((crate_id, id), _, place) => {
       place is none or (crates.has(crate_id) and tracks.has(id))
