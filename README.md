@@ -110,6 +110,9 @@ reports and replacements ran out of memory and got 507, and no set was found. Wi
 minutes, sets took 16 seconds. An order is saved before it's checked, so it's kept even if its report
 fails. The reply is then a 500, with the code `unsure`.
 
+test/crates.py gives each track of the first station ten tags. Suggestions from a crate of 2,000
+tracks take 0.1 s. From one whose 200 tags match every track, they take 0.7 s, and a page takes 0.3 s.
+
 ## What's proved, and what's tested
 
 Proved of a report, from the stored data:
@@ -130,6 +133,8 @@ Proved of a report, from the stored data:
 Proved of each replacement and set in a reply:
 - Its tracks are from the catalog, none is withdrawn, in a breach of a limit, past the news or
   explicit out of hours, and its `seconds_left` is exact.
+- If it's from a crate, each of its tracks is in that crate, by the crate and the catalog as they're
+  stored now. All the rest of this list holds with a crate too, and plays from outside it count.
 - It makes no breach, in the show or in those that a limit reaches, that the same plays didn't
   already make. Any breach in the whole schedule that spans an item of a show is within that reach.
 - A show that met the local share still does, and one that was short gets no shorter.
@@ -143,14 +148,15 @@ fail the request.
 Proved of every route, and checked on every write too: only a director changes the rules, the
 catalog, the withdrawn tracks and the schedule, only they and its presenter change an order, an
 order is saved only with tracks from the catalog, no change leaves a withdrawn track out of the
-catalog, and none makes two shows overlap. These take the server library's word for who is a
-director as the write is saved.
+catalog, and none makes two shows overlap. Only its owner or a director changes a crate, it keeps its
+owner, and no account gets more than 20. These take the server library's word for who is a director
+as the write is saved.
 
 It's also proved that the route for roles makes its write only after a password check has passed.
 
-Checked at run time, and not proved: on every write, that a track in an order isn't deleted, and
-that whoever changes a role is a director and stays one. And on every check, that the neighbouring
-shows come in time order.
+Checked at run time, and not proved: on every write, that a track in an order isn't deleted, that
+a crate lists only tracks that are in the catalog, and that whoever changes a role is a director and
+stays one. And on every check, that the neighbouring shows come in time order.
 
 Where the proofs stop:
 - They begin with the stored rows and end with the reply as a value, for the calls that return. They
@@ -163,9 +169,11 @@ Where the proofs stop:
 Only tested, against a plain model on random stations, through the real routes:
 - That the searches find what there is, put the best first, and offer no track twice or that's
   already in the show.
+- That the suggestions from a crate are just those with every other track withdrawn.
+- That a crate's pages have just its tracks, by any artist and tag, and only the last is short.
 - How many of a breach's tracks are blamed, and the names and plays in a `clash`.
-- That a route saves what it was sent, reads its position and limits rightly, and sends the right
-  JSON.
+- That a route saves what it was sent, reads its position, limits and crate rightly, and sends the
+  right JSON.
 
 Those stations are in three time zones, and are on the air at midnight or as the clocks change.
 
@@ -176,5 +184,6 @@ Only tested, on random runs of promotions, removals and restarts: that just the 
 moment do a director's work, that there's always one, and that a restart brings no former one back.
 
 Only tested, by examples and simulation: the wording of messages, logging in, who may add or remove
-an account or reset a password, that a write under way is refused once its director is demoted,
-requests at the same time, and surviving crashes, power losses and disk faults.
+an account or reset a password, that an account's crates go with it, that a write under way is
+refused once its director is demoted, requests at the same time, and surviving crashes, power losses
+and disk faults.
