@@ -30,6 +30,8 @@ SPEC.md leaves these open. Each has the answer that the program gives today.
 11. If I ask for suggestions from a crate, every track I'm offered is in that crate now.
 12. A crate never loosens a rule, and plays from outside it still count.
 13. Only I and a director change my crate.
+14. A set that I ask for before an item is made for that place, and its `seconds_left` is what my
+    report says once I've put it there.
 
 ## Other rules
 - Two plays share a period if less than its length passes from the end of one to the start of the
@@ -52,6 +54,11 @@ SPEC.md leaves these open. Each has the answer that the program gives today.
   and the local share, as if it were cut off there.
 - A violation is new unless the same plays already broke the same rule. A suggestion also never makes
   an overrun longer, or a show that's short of local tracks any shorter of them.
+- A set that goes before an item makes the rest of the order later. It isn't offered if that takes an
+  explicit track out of its hours, or brings a track too near a play in a later show, so the best set
+  may end well short of the news. A violation that was there already may move with its tracks.
+- A `before` that's an integer but no place in the order gets 404, however many digits it has. One
+  that's empty or isn't an integer gets 400.
 - Each suggestion is for the order as it's stored, and is meant to be taken alone. Nothing is held
   for the presenter, so the report on their next submission has the last word.
 - A track that's already in the show isn't suggested, and the sets in one reply share no tracks.
