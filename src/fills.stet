@@ -22,7 +22,7 @@ pub fn fills(
   max_tracks: Size,
   effort: Size,
 ) -> Fills {
-  claim every set in result.sets { is_safe_set(context, items, set) }
+  claim every set in result.sets { is_safe_set(context, items, items.size, set) }
   claim every set in result.sets { set.size <= max_tracks and are_from(set, catalog) }
 
   gap = seconds_left(context.slot, items)
@@ -56,7 +56,10 @@ pub fn fills(
     }
 
     if best.set.is_empty() { break }
-    if not is_safe_set(context, items, best.set) { panic("the search checks each track of a set") }
+    if not is_safe_set(context, items, items.size, best.set) {
+      panic("the search checks each track of a set")
+    }
+
     pool.retain(song => not has_song(best.set, song))
     sets.push(best.set)
   }
@@ -149,7 +152,7 @@ fn Problem.extend(
 // Whether the last of `chosen` takes part in no violation. If more tracks are to come, one stands
 // in for them, or it would seem to be in a row with the next show's first.
 fn Problem.ends_clear(self, chosen: [Frozen<Song>], rest: Lack) -> Bool {
-  var after = with_set(@items, chosen)
+  var after = with_set(@items, @items.size, chosen)
   index = after.size - 1
   if rest.tracks > 0 { after.push(:song(Frozen.of(stand_in))) }
   is_clear(@context, after, index)

@@ -138,8 +138,13 @@ fn is_explicit_time(policy: Policy, second: Int) -> Bool {
 }
 
 // Whether the show's order can become `entries` with no new violation. A fault is new unless the
-// same plays broke the same rule before.
-pub fn is_harmless(state: State, show_id: Str, entries: [Entry]) -> Bool {
+// same plays broke the same rule before. `old_names` is for the plays that change position.
+pub fn is_harmless(
+  state: State,
+  show_id: Str,
+  entries: [Entry],
+  old_names: Map<Text, Text> = Map(),
+) -> Bool {
   var after = copy state
   after.orders.put(show_id, Order { entries: copy entries })
   if seconds_left(after, show_id) < min(seconds_left(state, show_id), 0) { return false }
@@ -148,8 +153,20 @@ pub fn is_harmless(state: State, show_id: Str, entries: [Entry]) -> Bool {
   old_faults = faults(state)
   faults(after).all(fault => old_faults.any(known => {
     (known.rule, known.limit, known.about) == (fault.rule, fault.limit, fault.about)
-      and fault.plays.all(play => known.plays.has(play))
+      and fault.plays.all(play => known.plays.has(old_names.get(play) else play))
   }))
+}
+
+// The same for a set that's put just before the item at `position`, or at the end if there's none.
+pub fn is_harmless_set(state: State, show_id: Str, position: Int, set: [Entry]) -> Bool {
+  entries = entries_of(state, show_id)
+  var old_names = Map<Text, Text>()
+  for moved in position..=entries.size {
+    entry = entries[moved - 1]
+    old_names[play_name(show_id, moved + set.size, entry)] = play_name(show_id, moved, entry)
+  }
+
+  is_harmless(state, show_id, entries[..position - 1] + set + entries[position - 1..], old_names)
 }
 
 // The tracks that aren't withdrawn, and aren't in the show.

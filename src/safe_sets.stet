@@ -1,21 +1,29 @@
-// Decides whether a set of tracks may be suggested for the gap before the news.
+// Decides whether a set of tracks may be suggested for a place in a running order. Any items after
+// that place are pushed back, so they have to be checked again too.
 import ./context { Context }
-import ./plays { Item, Play, Song, Subject, seconds_left }
+import ./plays { Item, Play, Song, Subject, Timeline, seconds_left, subjects_in }
 import ./policy { Limit }
 import ./quota { share_is_no_worse }
 import ./repeats { applies_to, is_breach }
+import ./safe_swaps { brings_plays_together }
 import ./safety { is_clear, is_in_breach, keeps_local_share }
 
-pub fn with_set(items: [Item], set: [Frozen<Song>]) -> List<Item> {
-  claim result.size == items.size + set.size and result[..items.size] == items
-  claim every i, song in set { result[items.size + i] == :song(song) }
+// Puts the set before the item at `index`, or at the end if that's `items.size`.
+pub fn with_set(items: [Item], index: Size, set: [Frozen<Song>]) -> List<Item> {
+  require index <= items.size
 
-  items + set.map(song => Item.song(song))
+  claim result.size == items.size + set.size and result[..index] == items[..index]
+  claim every i, song in set { result[index + i] == :song(song) }
+  claim result[index + set.size..] == items[index..]
+
+  items[..index] + set.map(song => Item.song(song)) + items[index..]
 }
 
-// Whether `set` may be played after `items`.
-pub fn is_safe_set(context: Context, items: [Item], set: [Frozen<Song>]) -> Bool {
-  // It ends by the news, to the second.
+// Whether `set` may be played after the first `index` items, and before the rest.
+pub fn is_safe_set(context: Context, items: [Item], index: Size, set: [Frozen<Song>]) -> Bool {
+  require index <= items.size
+
+  // The whole order ends by the news, to the second.
   claim if result {
     context.slot.start + items.sum(item => item.seconds()) + set.sum(song => song.seconds)
       <= context.slot.news
@@ -23,37 +31,70 @@ pub fn is_safe_set(context: Context, items: [Item], set: [Frozen<Song>]) -> Bool
 
   // Its tracks take part in no violation, and the local share is no worse.
   claim if result {
-    every index in items.size..items.size + set.size {
-      is_clear(context, with_set(items, set), index)
-    }
+    every i in index..index + set.size { is_clear(context, with_set(items, index, set), i) }
   }
 
   claim if result {
-    share_is_no_worse(items, with_set(items, set), context.policy.min_local_percent)
+    share_is_no_worse(items, with_set(items, index, set), context.policy.min_local_percent)
+  }
+
+  // No item is pushed out of the explicit hours.
+  claim if result {
+    every i in 0..items.size {
+      if context.is_out_of_hours(
+        with_set(items, index, set),
+        if i < index { i } else { i + set.size },
+      ) {
+        context.is_out_of_hours(items, i)
+      }
+    }
   }
 
   // Any breach, in any show, is one that was there without the set.
   claim if result
       and context.timeline(items) returns old_timeline
-      and context.timeline(with_set(items, set)) returns new_timeline {
+      and context.timeline(with_set(items, index, set)) returns new_timeline {
     only_old_breaches(
       old_timeline.plays,
       new_timeline.plays,
       context.policy.limits,
-      context.place_of(items.size),
+      context.place_of(index),
       set.size,
     )
   }
 
-  after = with_set(items, set)
+  after = with_set(items, index, set)
   if seconds_left(context.slot, after) < 0 { return false }
   if not keeps_local_share(context, items, after) { return false }
-  for index in items.size..after.size {
-    if not is_clear(context, after, index) { return false }
+  for i in index..index + set.size {
+    if not is_clear(context, after, i) { return false }
   }
 
-  proof clear_set_adds_no_breach(context, items, after)
-  true
+  for i in index..items.size {
+    if context.is_out_of_hours(after, i + set.size) and not context.is_out_of_hours(items, i) {
+      return false
+    }
+  }
+
+  not pushes_plays_together(context, items, index, set)
+}
+
+// Whether the set pushes the items after it into a new breach, with the plays of a later show. Only
+// its length matters.
+pub fn pushes_plays_together(
+  context: Context,
+  items: [Item],
+  index: Size,
+  set: [Frozen<Song>],
+) -> Bool {
+  require index <= items.size
+
+  subjects = subjects_in(items[index..])
+  if subjects.is_empty() { return false }
+
+  (plays, at) = (context.timeline(with_set(items, index, set)).plays, context.place_of(index))
+  pushed = Timeline { plays: plays[..at] + plays[at + set.size..] }
+  brings_plays_together(context.timeline(items), pushed, context.policy.limits, subjects)
 }
 
 // Where a play was, before `added` others were put in at `at`.
@@ -72,32 +113,6 @@ pub spec fn only_old_breaches(
     if applies_to(limit, subject) and is_breach(after, subject, limit, first, last) {
       is_breach(before, subject, limit, old_place(first, at, added), old_place(last, at, added))
     }
-  }
-}
-
-proof fn clear_set_adds_no_breach(context: Context, items: [Item], after: [Item]) {
-  require items.size <= after.size and after[..items.size] == items
-  require every index in items.size..after.size { is_clear(context, after, index) }
-
-  claim only_old_breaches(
-    context.timeline(items).plays,
-    context.timeline(after).plays,
-    context.policy.limits,
-    context.place_of(items.size),
-    after.size - items.size,
-  )
-
-  if context.timeline(items) returns old_timeline and context.timeline(after) returns new_timeline {
-    (at, added, limits) =
-      (context.earlier.size + items.size, after.size - items.size, context.policy.limits)
-
-    // The set goes in without moving any other play.
-    prove is_insertion(old_timeline.plays, new_timeline.plays, at, added)
-    prove every place in at..at + added { not is_in_breach(new_timeline.plays, limits, place) } by {
-      prove is_clear(context, after, place - context.earlier.size)
-    }
-
-    insertion_adds_no_breach(old_timeline.plays, new_timeline.plays, limits, at, added)
   }
 }
 

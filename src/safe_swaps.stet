@@ -96,7 +96,7 @@ pub fn judge_swap(context: Context, items: [Item], index: Size, song: Frozen<Son
 }
 
 // Whether one of these subjects has a breach in `after` whose plays were too far apart in `before`.
-fn brings_plays_together(
+pub fn brings_plays_together(
   before: Timeline,
   after: Timeline,
   limits: [Limit],

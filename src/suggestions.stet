@@ -141,7 +141,7 @@ fn fills_view(state: State, show_id: Str, wanted: SetSize, crate_id: Text?) -> F
   claim if succeeds and lookup.order_in_context(state, show_id) returns (context, items) {
     every offered in result.sets {
       any set: List<Frozen<Song>> {
-        are_listings_of(state, offered.tracks, set) and is_safe_set(context, items, set)
+        are_listings_of(state, offered.tracks, set) and is_safe_set(context, items, items.size, set)
       }
     }
   }
@@ -167,7 +167,7 @@ fn set_view(state: State, context: Context, items: [Item], set: [Frozen<Song>]) 
 
   SetView {
     tracks: set.map(song => listing_for(state, song)),
-    seconds_left: seconds_left(context.slot, with_set(items, set)),
+    seconds_left: seconds_left(context.slot, with_set(items, items.size, set)),
   }
 }
 

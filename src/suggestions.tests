@@ -57,6 +57,21 @@ test "the replacements are just the tracks that do no harm" (seed: u64) {
   }
 }
 
+test "a set of one or two tracks is safe in just the places where it does no harm" (seed: u64) {
+  state = some_station(seed)
+  (context, items) = lookup.order_in_context(state, own)
+  pool = model.on_offer(state, own)
+  songs = lookup.suggestible_songs(state).filter(song => pool.has(:track(song.id)))
+  for index in 0..=items.size {
+    for i in 0..songs.size {
+      for set in [songs[i..i + 1], songs[i..].first_items(2)] {
+        expect is_safe_set(context, items, index, set)
+          == model.is_harmless_set(state, own, index + 1, set.map(song => Entry.track(song.id)))
+      }
+    }
+  }
+}
+
 test "each set does no harm, and no harmless one ends closer to the news" (seed: u64) {
   state = some_station(seed)
   (context, items) = lookup.order_in_context(state, own)
