@@ -1,6 +1,6 @@
 // A running order as the checks see it, and when each of its items is on the air.
 import ./slots { Instant, Slot }
-import ./tracks { Album, Seconds, Track, TrackId, name_key }
+import ./tracks { Album, Seconds, Track, TrackId, longest_item, name_key }
 
 // What a repetition limit counts. The texts are keys from `name_key`.
 pub type Subject = artist(Text) | album(title: Text, artist: Text)
@@ -63,6 +63,17 @@ pub const stand_in = Song {
   seconds: 1,
   is_explicit: false,
   is_local: false,
+}
+
+// Takes the place of that many seconds of them. That may need several, as a track is only so long.
+pub fn stand_ins(seconds: Size) -> List<Frozen<Song>> {
+  count = seconds.ceil_div(longest_item)
+  List.filled_by(count, i => Frozen.of(Song { ..stand_in, seconds: (seconds + i) / count }))
+}
+
+test "stand-ins last as long as they're asked to" {
+  seconds = each(0, 1, 7_200, 7_201, 86_399, 86_400)
+  expect stand_ins(seconds).sum(song => song.seconds) == seconds
 }
 
 pub type Item = song(Frozen<Song>) | talk(Seconds)

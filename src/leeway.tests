@@ -1,0 +1,39 @@
+import ./lookup
+import ./policy { ClockTime, Hours, Limit }
+import ./safe_sets { is_safe_set }
+import ./samples { between, order }
+import ./stations { own, some_station }
+
+test "a set may take what time there is, up to where it would push a track into a breach" {
+  context = between("", "a2", [Limit { per: :artist, max_plays: 1, minutes: 5 }])
+  expect Leeway(context, order("200 a1"), each(0, 1)).longest() == 40
+  expect Leeway(context, order("200 a1"), 2).longest() == 340
+  expect Leeway(context, order(each("240 a1", "600 b", "540 b")), 0).longest() == 0
+}
+
+test "an explicit track may be pushed over the end of its hours, into the next ones" {
+  var context = between("", "", [])
+  context.policy.explicit_hours = [
+    Hours { from: ClockTime { minute: 0 }, until: ClockTime { minute: 12 } },
+    Hours { from: ClockTime { minute: 14 }, until: ClockTime { minute: 17 } },
+  ]
+
+  leeway = Leeway(context, order("aX"), 0)
+  expect [59, 60, 61, 239, 240, 360, 361].map(seconds => leeway.longest_up_to(seconds))
+    == [59, 60, 60, 60, 240, 360, 360]
+}
+
+test "a length is allowed just if a set that long, of tracks that break no rule, is safe" (
+  seed: u64,
+) {
+  var (context, items) = lookup.order_in_context(some_station(seed), own)
+  context.policy.min_local_percent = 0
+  for index in 0..=items.size {
+    leeway = Leeway(context, items, index)
+    var longest = 0
+    for length in 1..=301 {
+      if is_safe_set(context, items, index, stand_ins(length)) { longest = length }
+      expect leeway.longest_up_to(length) == longest
+    }
+  }
+}
