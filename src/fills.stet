@@ -1,7 +1,8 @@
-// Searches for short sets that fill the gap between the end of a running order and the news.
+// Searches for short sets that fill the time that a running order leaves before the news.
 import ./context { Context }
 import ./effort { Effort, cost_of_check }
-import ./plays { Item, Song, seconds_left, stand_in }
+import ./leeway { Leeway }
+import ./plays { Item, Song, Subject, stand_ins, start_of, subjects_in }
 import ./quota { locals_needed, share_of }
 import ./safe_sets { is_safe_set, with_set }
 import ./safety { is_clear }
@@ -13,21 +14,24 @@ pub const set_count = 3
 // fit.
 pub data Fills { sets: List<List<Frozen<Song>>>, is_exhaustive: Bool }
 
-// Returns the set that ends closest to the news, then the closest of the tracks that are left, and
-// so on. Of two that end together, the one with fewer tracks wins.
+// Returns sets to go after the first `index` items: the one that ends the order closest to the
+// news, then the closest of the tracks that are left, and so on. In a tie, fewer tracks win.
 pub fn fills(
   context: Context,
   items: [Item],
+  index: Size,
   catalog: [Frozen<Song>],
   max_tracks: Size,
   effort: Size,
 ) -> Fills {
-  claim every set in result.sets { is_safe_set(context, items, items.size, set) }
+  require index <= items.size
+
+  claim every set in result.sets { is_safe_set(context, items, index, set) }
   claim every set in result.sets { set.size <= max_tracks and are_from(set, catalog) }
 
-  gap = seconds_left(context.slot, items)
-  var pool = shortlist(context, items, items.size, context.slot.news - 1, catalog)
-  pool.retain(song => song.seconds <= gap)
+  (start, leeway) = (start_of(context.slot, items, index), Leeway(context, items, index))
+  var pool = shortlist(context, items, index, start + leeway.longest() - 1, catalog)
+  pool.retain(song => song.seconds <= leeway.longest())
   pool.sort_by_int(song => -song.seconds)
 
   var sets = List<List<Frozen<Song>>>(), is_exhaustive = true
@@ -38,7 +42,10 @@ pub fn fills(
     problem = Problem {
       context,
       items,
-      gap,
+      index,
+      start,
+      leeway,
+      pushed: Set.of(subjects_in(items[index..])),
       pool,
       locals,
       check_cost: cost_of_check(context, items),
@@ -56,7 +63,7 @@ pub fn fills(
     }
 
     if best.set.is_empty() { break }
-    if not is_safe_set(context, items, items.size, best.set) {
+    if not is_safe_set(context, items, index, best.set) {
       panic("the search checks each track of a set")
     }
 
@@ -72,11 +79,15 @@ spec fn are_from(songs: [Frozen<Song>], catalog: [Frozen<Song>]) -> Bool {
   every song in songs { catalog.has(song) }
 }
 
-// `pool` has the longest tracks first, and `locals` is the local ones among them.
+// The set begins at `start`, and `pushed` has the artists and albums of the items after it. `pool`
+// has the longest tracks first, and `locals` is the local ones among them.
 type Problem {
   context: read Context,
   items: [Item],
-  gap: Int,
+  index: Size,
+  start: Int,
+  leeway: read Leeway,
+  pushed: Set<Subject>,
   pool: [Frozen<Song>],
   locals: [Frozen<Song>],
   check_cost: Int,
@@ -121,13 +132,15 @@ fn Problem.extend(
     return
   }
 
-  room = @gap - filled
+  room = @leeway.longest() - filled
   longest_rest = length_of(@pool.first_items(lack.tracks - 1))
   shortest_rest = length_of(@pool.last_items(lack.tracks - 1))
   choices = if lack.locals == lack.tracks { @locals } else { @pool }
   for song in choices[choices.partition_point(song => song.seconds + shortest_rest > room)..] {
-    can_improve = min(filled + song.seconds + longest_rest, @gap) > best.seconds
-    if not can_improve or not effort.spend(1) { return }
+    // The longest that the set could be. It only falls, as the tracks get shorter.
+    reach = @leeway.longest_up_to(filled + song.seconds + longest_rest)
+    if reach <= best.seconds or not effort.spend(1) { return }
+    if reach < filled + song.seconds + shortest_rest { continue }
 
     rest = Lack {
       tracks: lack.tracks - 1,
@@ -135,12 +148,11 @@ fn Problem.extend(
     }
 
     if song.seconds + length_of(@locals.last_items(rest.locals)) > room { continue }
-    if has_song(chosen, song) or @context.is_out_of_hours_at(song, @context.slot.news - room) {
-      continue
-    }
+    if has_song(chosen, song) or @context.is_out_of_hours_at(song, @start + filled) { continue }
+    if not @stay_clear(chosen, reach, edit effort) { return }
 
     chosen.push(song)
-    if effort.spend(@check_cost) and @ends_clear(chosen, rest) {
+    if effort.spend(@check_cost) and @is_clear_in(chosen, chosen.size - 1, reach) {
       // allow(deep-input): there's one level for each track of a short set
       @extend(edit chosen, rest, edit best, edit effort)
     }
@@ -149,13 +161,22 @@ fn Problem.extend(
   }
 }
 
-// Whether the last of `chosen` takes part in no violation. If more tracks are to come, one stands
-// in for them, or it would seem to be in a row with the next show's first.
-fn Problem.ends_clear(self, chosen: [Frozen<Song>], rest: Lack) -> Bool {
-  var after = with_set(@items, @items.size, chosen)
-  index = after.size - 1
-  if rest.tracks > 0 { after.push(:song(Frozen.of(stand_in))) }
-  is_clear(@context, after, index)
+// Whether the tracks that were chosen are still clear if the set lasts only `seconds`. A shorter
+// set leaves them nearer to the items after it, which matters only if they share a subject.
+fn Problem.stay_clear(self, chosen: [Frozen<Song>], seconds: Int, edit effort: Effort) -> Bool {
+  for i, song in chosen {
+    if not song.subjects.any(subject => @pushed.has(subject)) { continue }
+    if not effort.spend(@check_cost) or not @is_clear_in(chosen, i, seconds) { return false }
+  }
+
+  true
+}
+
+// Whether `chosen[i]` takes part in no violation, in a set that lasts `seconds`. Any tracks that
+// are to come have stand-ins, or it would seem to be in a row with whatever follows the set.
+fn Problem.is_clear_in(self, chosen: [Frozen<Song>], i: Size, seconds: Int) -> Bool {
+  set = chosen + stand_ins(seconds - length_of(chosen))
+  is_clear(@context, with_set(@items, @index, set), @index + i)
 }
 
 pub fn length_of(set: [Frozen<Song>]) -> Int { set.sum(song => song.seconds) }

@@ -2,9 +2,10 @@ import ./effort { usual_effort }
 import ./policy { ClockTime, Hours, Limit }
 import ./samples { between, order, songs }
 
-// Each set as its tracks' ids.
+// Each set as its tracks' ids. They go at the "^" in `own`, or else at its end.
 fn sets_for(context: Context, own: Str, catalog: Str, max_tracks: Size = 4) -> List<Text> {
-  found = fills(context, order(own), songs(catalog), max_tracks, usual_effort)
+  (items, index) = (order(own.replace("^", "")), order(own.cut('^').0).size)
+  found = fills(context, items, index, songs(catalog), max_tracks, usual_effort)
   expect found.is_exhaustive
   found.sets.map(set => set.map(song => song.id).join(" "))
 }
@@ -41,7 +42,7 @@ test "a set brings the local tracks that it needs" {
 }
 
 test "a search that runs out of effort says so" {
-  found = fills(between("", "", []), [], songs("a:300 b:200 c:100"), 3, 9 * 60)
+  found = fills(between("", "", []), [], 0, songs("a:300 b:200 c:100"), 3, 9 * 60)
   expect found.sets.size == 3 and not found.is_exhaustive
 }
 
@@ -49,6 +50,29 @@ test "a track that fits by itself is still found when longer sets are allowed" {
   // The longer tracks are all by an artist who's played on both sides of the gap.
   context = between("", "a2", [Limit { per: :artist, max_plays: 2, minutes: 60 }])
   catalog = songs("a3:90 a4:80 a5:70 b:55")
-  found = fills(context, order("a1 450"), catalog, each(1..=8), 900)
+  found = fills(context, order("a1 450"), 2, catalog, each(1..=8), 900)
   expect found.sets == [songs("b:55")]
+}
+
+test "an artist who follows the set is kept far enough from it, however long it turns out" {
+  context = between("", "", [Limit { per: :artist, max_plays: 1, minutes: 3 }])
+  expect sets_for(context, "200 ^ a1:100", "a2:100 b:180") == ["a2 b"]
+
+  // The longest track would be enough to keep them apart, but it's explicit.
+  expect sets_for(context, "200 ^ a1:100", "a2:100 bX:200 c:179") == ["c"]
+}
+
+test "a set ends short of the news if the tracks after it can't be pushed that far" {
+  context = between("", "a2", [Limit { per: :artist, max_plays: 1, minutes: 5 }])
+  expect sets_for(context, "^ a1:100", "b:500 c:201 d:120 e:80 f:150") == ["d e", "f"]
+}
+
+test "a set has a length that keeps an explicit track after it in its hours" {
+  var context = between("", "", [])
+  context.policy.explicit_hours = [
+    Hours { from: ClockTime { minute: 0 }, until: ClockTime { minute: 12 } },
+    Hours { from: ClockTime { minute: 15 }, until: ClockTime { minute: 17 } },
+  ]
+  expect sets_for(context, "^ aX", "b:361 c:200 d:150 e:100 f:55") == ["c e f"]
+  expect sets_for(context, "^ aX", "b:361 c:200 d:150 e:100 f:55", max_tracks: 2) == ["c d", "f"]
 }

@@ -211,10 +211,12 @@ pub fn with_the_rest_withdrawn(state: State, crate: Crate) -> State {
   after
 }
 
-// Whether a harmless set of up to `max_tracks` begins with `chosen`, and lasts over `seconds`.
+// Whether a set of up to `max_tracks` that's harmless at `position` begins with `chosen`, and lasts
+// over `seconds`.
 pub fn can_beat(
   state: State,
   show_id: Str,
+  position: Int,
   pool: [Entry],
   max_tracks: Int,
   chosen: [Entry],
@@ -222,11 +224,10 @@ pub fn can_beat(
 ) -> Bool {
   length = chosen.sum(entry => length_of(state, entry))
   if length > seconds_left(state, show_id) { return false }
-  if length > seconds and is_harmless(state, show_id, entries_of(state, show_id) + chosen) {
-    return true
-  }
+  if length > seconds and is_harmless_set(state, show_id, position, chosen) { return true }
 
   chosen.size < max_tracks and pool.any(entry => {
-    not chosen.has(entry) and can_beat(state, show_id, pool, max_tracks, chosen + [entry], seconds)
+    not chosen.has(entry)
+      and can_beat(state, show_id, position, pool, max_tracks, chosen + [entry], seconds)
   })
 }

@@ -141,6 +141,7 @@ fn rank(state: State, show_id: Str, replaced: Entry, entry: Entry) -> (Bool, Boo
 
 // Each set does no harm, and no harmless one of the tracks that are left ends closer to the news.
 pub fn check_fills(state: State, show_id: Str, max_tracks: Int, body: Str) {
+  position = model.entries_of(state, show_id).size + 1
   (reply, gap) = (json.parse(body), model.seconds_left(state, show_id))
   expect reply.at("gap_seconds").int() == gap and reply.at("is_exhaustive").bool()
 
@@ -151,11 +152,12 @@ pub fn check_fills(state: State, show_id: Str, max_tracks: Int, body: Str) {
     expect 1 <= set.size <= max_tracks
     expect set.all(entry => pool.has(entry) and set.count(other => other == entry) == 1)
     expect length <= gap and offered.at("seconds_left").int() == gap - length
-    expect model.is_harmless(state, show_id, model.entries_of(state, show_id) + set)
-    expect not model.can_beat(state, show_id, pool, max_tracks, [], length)
+    expect model.is_harmless_set(state, show_id, position, set)
+    expect not model.can_beat(state, show_id, position, pool, max_tracks, [], length)
     pool.retain(entry => not set.has(entry))
     count += 1
   }
 
-  expect count <= 3 and (count == 3 or not model.can_beat(state, show_id, pool, max_tracks, [], 0))
+  expect count <= 3
+    and (count == 3 or not model.can_beat(state, show_id, position, pool, max_tracks, [], 0))
 }

@@ -150,3 +150,15 @@ pub fn with_long_order(take station: State, items: Size) -> State {
   state.orders.put("show0", Order { entries: List.filled(items, Entry.talk(1)) })
   state
 }
+
+// Makes the news after `own` that many seconds later, and the shows that follow it too.
+pub fn with_more_time(take station: State, seconds: Size) -> State {
+  var state = station
+  for (id, show) in state.shows.all().to_list() {
+    if id < own { continue }
+    start = if id == own { show.slot.start } else { show.slot.start + seconds }
+    state.shows.put(id, Show { ..show, slot: Slot { start, news: show.slot.news + seconds } })
+  }
+
+  state
+}

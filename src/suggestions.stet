@@ -151,7 +151,14 @@ fn fills_view(state: State, show_id: Str, wanted: SetSize, crate_id: Text?) -> F
 
   // The order has to be small enough to submit with the set in it.
   max_tracks = min(wanted, max_entries - items.size)
-  found = fills(context, items, lookup.suggestible_songs(state, crate), max_tracks, usual_effort)
+  found = fills(
+    context,
+    items,
+    items.size,
+    lookup.suggestible_songs(state, crate),
+    max_tracks,
+    usual_effort,
+  )
   FillsView {
     gap_seconds: seconds_left(context.slot, items),
     sets: found.sets.map(set => set_view(state, context, items, set)),

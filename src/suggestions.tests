@@ -72,27 +72,36 @@ test "a set of one or two tracks is safe in just the places where it does no har
   }
 }
 
-test "each set does no harm, and no harmless one ends closer to the news" (seed: u64) {
-  state = some_station(seed)
+// No harmless set of the tracks that are left ends closer to the news, or as close with fewer.
+fn check_sets(state: State, position: Int) {
   (context, items) = lookup.order_in_context(state, own)
-  found = fills(context, items, lookup.suggestible_songs(state), 3, usual_effort)
+  found = fills(context, items, position - 1, lookup.suggestible_songs(state), 3, usual_effort)
   var pool = model.on_offer(state, own)
   for songs in found.sets {
     set = songs.map(song => Entry.track(song.id))
-    expect model.is_harmless(state, own, model.entries_of(state, own) + set)
+    length = set.sum(entry => model.length_of(state, entry))
+    expect model.is_harmless_set(state, own, position, set)
     expect set.all(entry => pool.has(entry) and set.count(other => other == entry) == 1)
-    expect not model.can_beat(
-      state,
-      own,
-      pool,
-      3,
-      [],
-      set.sum(entry => model.length_of(state, entry)),
-    )
+    expect not model.can_beat(state, own, position, pool, 3, [], length)
+    expect not model.can_beat(state, own, position, pool, set.size - 1, [], length - 1)
     pool.retain(entry => not set.has(entry))
   }
 
-  expect found.sets.size == 3 or not model.can_beat(state, own, pool, 3, [], 0)
+  expect found.sets.size == 3 or not model.can_beat(state, own, position, pool, 3, [], 0)
+}
+
+test "each set does no harm in its place, and no harmless one ends closer to the news" (seed: u64) {
+  state = some_station(seed)
+  for position in 1..=model.entries_of(state, own).size + 1 { check_sets(state, position) }
+}
+
+// Those stations' orders seldom leave time to push anything far.
+test "the sets are the best at each place in a show that has time to spare" {
+  set_time_limit(120s)
+  for seed in 0..300 {
+    state = stations.with_more_time(some_station(u64(seed)), 180)
+    for position in 1..=model.entries_of(state, own).size { check_sets(state, position) }
+  }
 }
 
 test "however little effort there is, allowing longer sets never leaves a gap unfilled" (
@@ -100,9 +109,13 @@ test "however little effort there is, allowing longer sets never leaves a gap un
 ) {
   state = some_station(seed)
   ((context, items), songs) = (lookup.order_in_context(state, own), lookup.suggestible_songs(state))
-  for effort in [300, 1_000, 3_000] {
-    has_sets =
-      List.filled_by(8, i => not fills(context, items, songs, i + 1, effort).sets.is_empty())
-    expect has_sets.is_sorted()
+  for index in 0..=items.size {
+    for effort in [300, 1_000, 3_000] {
+      has_sets = List.filled_by(
+        8,
+        i => not fills(context, items, index, songs, i + 1, effort).sets.is_empty(),
+      )
+      expect has_sets.is_sorted()
+    }
   }
 }
