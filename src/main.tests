@@ -1234,6 +1234,109 @@ test "only a track in the order can be replaced, and a full order gets no sets" 
   })
 }
 
+// Ann's show is from 18:10 to 18:20 UTC, and explicit tracks have to end by 18:15. Its order is f1,
+// 120 seconds of talk, and the theme t1.
+data ThemeShow { dee: TestClient, ann: TestClient, path: Text }
+
+fn set_up_theme_show() -> ThemeShow {
+  dee = log_in("dee")
+  (ann, ann_id) = add_presenter(dee, "ann")
+  tracks = [
+    track("f1", ["Wren"], seconds: 180),
+    track("t1", ["Owl"], seconds: 100),
+    tagged("j1", ["Reed"], 200, ["jazz"]),
+    tagged("j2", ["Horn"], 170, ["jazz"]),
+    tagged("j3", ["Drum"], 25, ["jazz"]),
+    track("m1", ["Anvil"], seconds: 199),
+    track("m2", ["Forge"], seconds: 197),
+    track("x1", ["Burr"], seconds: 198, explicit: true),
+  ]
+
+  expect add_tracks(dee, tracks).status() == 200
+  rules = hourly_rules
+    .replace("America/Chicago", "UTC")
+    .replace("[]", `[{"from":"17:00","until":"18:15"}]`)
+  expect dee.put("/rules", rules).status() == 200
+  booking = show(ann_id, "18:10:00", "18:20:00").replace("-06:00", "Z")
+  path = "/shows/{dee.post("/shows", booking).text_at("id")}"
+  expect submit(ann, path, "f1 120 t1").status() == 200
+  ThemeShow { dee, ann, path }
+}
+
+test "a presenter takes a set that goes before the theme, which then ends at the news"
+    with scenarios {
+  with_server(() => {
+    ThemeShow { ann, path, .. } = set_up_theme_show()
+    stored = ann.get("{path}/order").body
+    sets = ann.get("{path}/fills?before=3")
+    expect sets.int_at("gap_seconds") == 200
+    expect sets_in(sets) == ["j1, 0 left", "m1, 1 left", "m2, 3 left"]
+    expect ann.get("{path}/order").body == stored
+
+    report = submit(ann, path, "f1 120 j1 t1")
+    expect violations_in(report).is_empty() and report.int_at("seconds_left") == 0
+    expect report.text_at("items.3.starts_at") == "2027-03-02T18:18:20.000Z"
+  })
+}
+
+test "an explicit track is offered for a place that's in its hours" with scenarios {
+  with_server(() => {
+    ThemeShow { ann, path, .. } = set_up_theme_show()
+    expect sets_in(ann.get("{path}/fills?before=1")) == ["j1, 0 left", "m1, 1 left", "x1, 2 left"]
+  })
+}
+
+test "one more than the last position is the end, even of an empty order" with scenarios {
+  with_server(() => {
+    ThemeShow { ann, path, .. } = set_up_theme_show()
+    sets = ann.get("{path}/fills?before=4")
+    expect sets_in(sets) == ["j1, 0 left", "m1, 1 left", "m2, 3 left"]
+    expect sets.body == ann.get("{path}/fills").body
+
+    expect submit(ann, path, "").status() == 200
+    expect ann.get("{path}/fills?before=1").body == ann.get("{path}/fills").body
+    expect ann.get("{path}/fills?before=2").status() == 404
+  })
+}
+
+test "a set before an item may be from a crate, and of fewer tracks" with scenarios {
+  with_server(() => {
+    ThemeShow { dee, ann, path } = set_up_theme_show()
+    from_crate = "{path}/fills?before=2&crate={add_crate(ann, jazz_crate)}"
+    expect sets_in(ann.get(from_crate)) == ["j1, 0 left", "j2 j3, 5 left"]
+    expect sets_in(ann.get("{from_crate}&max_tracks=1"))
+      == ["j1, 0 left", "j2, 30 left", "j3, 175 left"]
+
+    expect dee.put("/withdrawn-tracks/j1", "").status() == 204
+    expect sets_in(ann.get(from_crate)) == ["j2 j3, 5 left"]
+  })
+}
+
+test "an order that leaves no time gets no sets before its theme" with scenarios {
+  with_server(() => {
+    ThemeShow { ann, path, .. } = set_up_theme_show()
+    for (talk, gap) in [(320, 0), (330, -10)] {
+      expect submit(ann, path, "f1 {talk} t1").status() == 200
+      sets = ann.get("{path}/fills?before=3")
+      expect sets.status() == 200 and sets.int_at("gap_seconds") == gap and sets_in(sets).is_empty()
+    }
+  })
+}
+
+test "a set can only go before a position that's in the order" with scenarios {
+  with_server(() => {
+    ThemeShow { ann, path, .. } = set_up_theme_show()
+    huge = "9".repeat(30)
+    for before in ["5", "0", "-1", "{Int.min_value()}", "{Int.max_value()}", huge, "-{huge}"] {
+      expect ann.get("{path}/fills?before={before}").status() == 404
+    }
+
+    for before in ["", "last", "1.5", "-", "{huge}.5"] {
+      expect ann.get("{path}/fills?before={before}").status() == 400
+    }
+  })
+}
+
 test "when two presenters submit clashing orders at once, at least one is told" with scenarios {
   with_server(() => {
     Evening { ann, bo, anns, bos, .. } = set_up_evening()
@@ -1449,9 +1552,15 @@ fn check_suggestions(
     bodies.push(reply.body)
   }
 
-  sets = client.get("/shows/{id}/fills?max_tracks={max_tracks}{query}")
-  replies.check_fills(state, id, max_tracks, sets.body)
-  bodies + [sets.body]
+  fills_path = "/shows/{id}/fills?max_tracks={max_tracks}{query}"
+  for position in 1..=model.entries_of(state, id).size + 1 {
+    sets = client.get("{fills_path}&before={position}")
+    replies.check_fills(state, id, position, max_tracks, sets.body)
+    bodies.push(sets.body)
+  }
+
+  expect bodies.last() == client.get(fills_path).body
+  bodies
 }
 
 test "every show's report and suggestions are sent as the model says" (
@@ -1539,7 +1648,8 @@ test "the sets for an order that's nearly full are the best that it has room for
     dee = log_in("dee")
     (state, ids) =
       store_station(dee, stations.with_long_order(stations.some_station(seed), 500 - room))
-    replies.check_fills(state, ids[0], room, dee.get("/shows/{ids[0]}/fills").body)
+    replies.check_fills(state, ids[0], 501 - room, room, dee.get("/shows/{ids[0]}/fills").body)
+    replies.check_fills(state, ids[0], 9, room, dee.get("/shows/{ids[0]}/fills?before=9").body)
   })
 }
 

@@ -139,9 +139,9 @@ fn rank(state: State, show_id: Str, replaced: Entry, entry: Entry) -> (Bool, Boo
   )
 }
 
-// Each set does no harm, and no harmless one of the tracks that are left ends closer to the news.
-pub fn check_fills(state: State, show_id: Str, max_tracks: Int, body: Str) {
-  position = model.entries_of(state, show_id).size + 1
+// Each set does no harm at `position`, and no harmless one of the tracks that are left ends closer
+// to the news.
+pub fn check_fills(state: State, show_id: Str, position: Int, max_tracks: Int, body: Str) {
   (reply, gap) = (json.parse(body), model.seconds_left(state, show_id))
   expect reply.at("gap_seconds").int() == gap and reply.at("is_exhaustive").bool()
 

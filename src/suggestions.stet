@@ -97,6 +97,18 @@ fn replacements_view(
 
 type SetSize = Int where 1 <= it <= 8
 data FillSearch is http.Query { max_tracks: SetSize = 4 }
+
+// `before` is read as text, so that an integer of any size can be told from what isn't one.
+data SetPlace { before: Text? }
+SetPlace is http.Query { null_is_none = false }
+
+fn position_in(text: Str) -> Int {
+  text.parse_int() catch e {
+    if e is :malformed { fail error.bad_request("before must be an integer") }
+    fail error.not_found()
+  }
+}
+
 data SetView { tracks: List<Listing>, seconds_left: Int }
 data FillsView is Json { gap_seconds: Int, sets: List<SetView>, is_exhaustive: Bool }
 
@@ -105,12 +117,21 @@ fn suggest_fills(
   request: Request,
   id: Str,
   search: FillSearch,
+  place: SetPlace,
   choice: CrateChoice,
 ) -> FillsView {
-  database.read(request, state => fills_view(state, id, search.max_tracks, choice.crate))
+  position = place.before.map(text => position_in(text))
+  database.read(request, state => fills_view(state, id, position, search.max_tracks, choice.crate))
 }
 
-fn fills_view(state: State, show_id: Str, wanted: SetSize, crate_id: Text?) -> FillsView {
+// The sets go just before the item at `position`, or else at the end.
+fn fills_view(
+  state: State,
+  show_id: Str,
+  position: Int?,
+  wanted: SetSize,
+  crate_id: Text?,
+) -> FillsView {
   // By the stored order and the lengths that are sent, each set ends by the news.
   claim if succeeds and state.shows.row(show_id) is some(show) {
     show.slot.start
@@ -139,34 +160,39 @@ fn fills_view(state: State, show_id: Str, wanted: SetSize, crate_id: Text?) -> F
   }
 
   claim if succeeds and lookup.order_in_context(state, show_id) returns (context, items) {
-    every offered in result.sets {
+    at = if position is some(asked) { asked - 1 } else { items.size }
+    0 <= at <= items.size and every offered in result.sets {
       any set: List<Frozen<Song>> {
-        are_listings_of(state, offered.tracks, set) and is_safe_set(context, items, items.size, set)
+        are_listings_of(state, offered.tracks, set) and is_safe_set(context, items, at, set)
       }
     }
   }
 
   crate = crate_id.map(id => tracks_in(state, id))
   (context, items) = lookup.order_in_context(state, show_id)
+  place = position else (items.size + 1)
+  if not (1 <= place <= items.size + 1) { fail error.not_found() }
+  index = place - 1
 
   // The order has to be small enough to submit with the set in it.
   max_tracks = min(wanted, max_entries - items.size)
-  found = fills(
-    context,
-    items,
-    items.size,
-    lookup.suggestible_songs(state, crate),
-    max_tracks,
-    usual_effort,
-  )
+  found =
+    fills(context, items, index, lookup.suggestible_songs(state, crate), max_tracks, usual_effort)
   FillsView {
     gap_seconds: seconds_left(context.slot, items),
-    sets: found.sets.map(set => set_view(state, context, items, set)),
+    sets: found.sets.map(set => set_view(state, context, items, index, set)),
     is_exhaustive: found.is_exhaustive,
   }
 }
 
-fn set_view(state: State, context: Context, items: [Item], set: [Frozen<Song>]) -> SetView {
+fn set_view(
+  state: State,
+  context: Context,
+  items: [Item],
+  index: Size,
+  set: [Frozen<Song>],
+) -> SetView {
+  require index <= items.size
   proved require every song in set { is_stored_song(state, song) }
   claim are_listings_of(state, result.tracks, set)
   claim result.tracks.sum(track => track.seconds) == set.sum(song => song.seconds)
@@ -174,7 +200,7 @@ fn set_view(state: State, context: Context, items: [Item], set: [Frozen<Song>]) 
 
   SetView {
     tracks: set.map(song => listing_for(state, song)),
-    seconds_left: seconds_left(context.slot, with_set(items, items.size, set)),
+    seconds_left: seconds_left(context.slot, with_set(items, index, set)),
   }
 }
 
