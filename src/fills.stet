@@ -6,7 +6,7 @@ import ./plays { Item, Song, Subject, stand_ins, start_of, subjects_in }
 import ./quota { locals_needed, share_of }
 import ./safe_sets { is_safe_set, with_set }
 import ./safety { is_clear }
-import ./shortlist { shortlist }
+import ./shortlist { shortlist, used_up_by_rest }
 
 pub const set_count = 3
 
@@ -31,7 +31,11 @@ pub fn fills(
 
   (start, leeway) = (start_of(context.slot, items, index), Leeway(context, items, index))
   var pool = shortlist(context, items, index, start + leeway.longest() - 1, catalog)
-  pool.retain(song => song.seconds <= leeway.longest())
+  used_up = used_up_by_rest(context, items, index, leeway.longest())
+  pool.retain(song => {
+    song.seconds <= leeway.longest() and not song.subjects.any(subject => used_up.has(subject))
+  })
+
   pool.sort_by_int(song => -song.seconds)
 
   var sets = List<List<Frozen<Song>>>(), is_exhaustive = true

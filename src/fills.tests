@@ -76,3 +76,10 @@ test "a set has a length that keeps an explicit track after it in its hours" {
   expect sets_for(context, "^ aX", "b:361 c:200 d:150 e:100 f:55") == ["c e f"]
   expect sets_for(context, "^ aX", "b:361 c:200 d:150 e:100 f:55", max_tracks: 2) == ["c d", "f"]
 }
+
+test "no effort goes on the tracks of an artist who's at the limit after the set" {
+  context = between("", "", [Limit { per: :artist, max_plays: 1, minutes: 60 }])
+  catalog = songs(List.filled_by(50, i => "a{i}:{200 + i}").join(" ") + " b:150 c:100")
+  found = fills(context, order("290 a"), 1, catalog, 2, 900)
+  expect found.sets == [songs("b:150 c:100")] and found.is_exhaustive
+}

@@ -39,6 +39,38 @@ pub fn shortlist(
   )
 }
 
+// The subjects that the items from `index` on leave no room for, in a set that goes before them and
+// pushes them back by up to `longest` seconds.
+pub fn used_up_by_rest(
+  context: Context,
+  items: [Item],
+  index: Size,
+  longest: Size,
+) -> Set<Subject> {
+  require index <= items.size
+
+  var used_up = Set<Subject>()
+  if index == items.size { return used_up }
+
+  (plays, at) = (context.timeline(items).plays, context.place_of(index))
+  earliest_end = start_of(context.slot, items, index) + 1
+  for limit in context.policy.limits {
+    if limit.in_a_row { continue }
+    rest = plays[at..context.place_of(items.size)].filter(
+      play => play.start + longest - earliest_end < limit.seconds()
+    )
+    latest_start = (rest.last() else continue).start + longest
+
+    // They share a period with the set, and with the nearest plays on one side or the other.
+    before = plays[..at].filter(play => latest_start - play.end < limit.seconds())
+    later = context.later.filter(play => play.start - earliest_end < limit.seconds())
+    used_up.extend(at_limit(before + rest, limit))
+    used_up.extend(at_limit(rest + later, limit))
+  }
+
+  used_up
+}
+
 // The subjects that these plays leave no room for.
 fn at_limit(plays: [Play], limit: Limit) -> List<Subject> {
   var counts = Map<Subject, Int>()
