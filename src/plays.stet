@@ -1,6 +1,6 @@
 // A running order as the checks see it, and when each of its items is on the air.
 import ./slots { Instant, Slot }
-import ./tracks { Album, Seconds, Track, TrackId, longest_item, name_key }
+import ./tracks { Album, Seconds, Track, TrackId, name_key }
 
 // What a repetition limit counts. The texts are keys from `name_key`.
 pub type Subject = artist(Text) | album(title: Text, artist: Text)
@@ -65,9 +65,9 @@ pub const stand_in = Song {
   is_local: false,
 }
 
-// Takes the place of that many seconds of them. That may need several, as a track is only so long.
+// Takes the place of that many seconds of them. That may need several, as a track is up to 2 hours.
 pub fn stand_ins(seconds: Size) -> List<Frozen<Song>> {
-  count = seconds.ceil_div(longest_item)
+  count = seconds.ceil_div(7_200)
   List.filled_by(count, i => Frozen.of(Song { ..stand_in, seconds: (seconds + i) / count }))
 }
 

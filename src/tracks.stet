@@ -15,10 +15,8 @@ pub type Name = Text
 pub type Credits = List<Name> where 1 <= it.size <= 20, "must name 1 to 20 artists"
 pub type Tags = List<Name> where it.size <= 10, "can't have more than 10 tags"
 
-pub const longest_item = 7_200
-
 // The length of a track, or of a presenter's talk.
-pub type Seconds = Int where 1 <= it <= longest_item
+pub type Seconds = Int where 1 <= it <= 7_200
 
 // `artist` is who the whole album is filed under, such as "Various Artists". It tells one
 // "Greatest Hits" from another, and keeps a compilation together.
