@@ -5,7 +5,7 @@ import random
 import re
 
 import run
-from run import add_tracks, busy_station, call, start, take_suggestions
+from run import add_tracks, busy_station, call, start, take_early_sets, take_suggestions
 
 LONGEST_NAMES = [f"{n:0300}" for n in range(200)]
 IDS = [f"{n:064}" for n in range(2000)]
@@ -40,6 +40,7 @@ def suggest_from_crates(tracks, path, order):
         assert [track["id"] for track in page] == sorted(expected)[:200]
         filled = take_suggestions(name, path, order, query)
         assert {item["track"]["id"] for item in filled["items"][len(order):]} <= expected
+        assert take_early_sets(name, path, order, query) == [0, 0]
 
 
 def many_crates():

@@ -78,6 +78,21 @@ def take_suggestions(name, path, order, query=""):
     return filled
 
 
+def take_early_sets(name, path, order, query=""):
+    """Takes any first set before the first item and before the last, and returns the time that each leaves."""
+    left = []
+    for position in (1, len(order)):
+        before = faults(submit(path, order))
+        sets = call("GET", f"{path}/fills?max_tracks=8&before={position}{query}", label=f"{name}, sets before {position}")
+        for found in sets["sets"][:1]:
+            ids = [track["id"] for track in found["tracks"]]
+            report = submit(path, order[:position - 1] + ids + order[position - 1:])
+            assert faults(report) <= {(rule, at + len(ids) if at and at >= position else at) for rule, at in before}
+            assert report["seconds_left"] == found["seconds_left"]
+            left.append(found["seconds_left"])
+    return left
+
+
 def busy_station():
     """100,000 tracks, and two weeks of hourly shows under the license and then a weekly limit."""
     rng = random.Random(1)
@@ -100,8 +115,10 @@ def busy_station():
     set_rules(limits, 20)
     path, order = add_shows(2027, 1, [[track["id"] for track in rng.sample(tracks, 14)] for _ in range(337)])
     assert take_suggestions("license", path, order[:10])["seconds_left"] == 0
+    assert take_early_sets("license", path, order[:10]) == [0, 0]
     set_rules(limits + [{"per": "artist", "max_plays": 1, "minutes": WEEK}], 20)
     assert take_suggestions("weekly limit", path, order[:10])["seconds_left"] == 0
+    assert take_early_sets("weekly limit", path, order[:10]) == [0, 0]
     withdraw_suggestions(path, order[:10])
     return tracks, path, order[:10]
 
@@ -128,7 +145,7 @@ def dense_station():
     set_rules([], 0)  # Each order is checked as it's stored, which would take minutes under the limits.
     path, order = add_shows(2030, 1, [[f"short{n}" for n in range(499)]] * 337)
     set_rules(MOST_LIMITS, 0)
-    take_suggestions("dense schedule", path, order)
+    return path, order
 
 
 def long_names():
@@ -153,6 +170,8 @@ def crowded_station():
     set_rules(MOST_LIMITS, 0)
     for year, kind in [(2028, "same"), (2029, "own")]:
         path, order = add_shows(year, 24, [[f"{kind}{n}" for n in range(499)]] * 15)
+        # The same order is on a week later, and can't be pushed any nearer to it. Only its last track can.
+        assert len(take_early_sets(f"{kind} artists", path, order)) == 1
         report = take_suggestions(f"{kind} artists", path, order)
     return path, report
 
@@ -162,7 +181,7 @@ if __name__ == "__main__":
     try:
         token = call("POST", "/login", {"name": "dee", "password": "a long password"})["token"]
         busy_station()
-        dense_station()
+        take_suggestions("dense schedule", *dense_station())
         long_names()
         last_path, last_report = crowded_station()
 
