@@ -5,7 +5,7 @@ import ./plays { Item, Play, Song, Subject, Timeline, seconds_left, subjects_in 
 import ./policy { Limit }
 import ./quota { share_is_no_worse }
 import ./repeats { applies_to, is_breach }
-import ./safe_swaps { brings_plays_together }
+import ./safe_swaps { brings_plays_together, same_breaches, were_close }
 import ./safety { is_clear, is_in_breach, keeps_local_share }
 
 // Puts the set before the item at `index`, or at the end if that's `items.size`.
@@ -15,6 +15,8 @@ pub fn with_set(items: [Item], index: Size, set: [Frozen<Song>]) -> List<Item> {
   claim result.size == items.size + set.size and result[..index] == items[..index]
   claim every i, song in set { result[index + i] == :song(song) }
   claim result[index + set.size..] == items[index..]
+  claim result.sum(item => item.seconds())
+    == items.sum(item => item.seconds()) + set.sum(song => song.seconds)
 
   items[..index] + set.map(song => Item.song(song)) + items[index..]
 }
@@ -76,7 +78,10 @@ pub fn is_safe_set(context: Context, items: [Item], index: Size, set: [Frozen<So
     }
   }
 
-  not pushes_plays_together(context, items, index, set)
+  if pushes_plays_together(context, items, index, set) { return false }
+
+  proof clear_set_adds_no_breach(context, items, after, index)
+  true
 }
 
 // Whether the set pushes the items after it into a new breach, with the plays of a later show. Only
@@ -89,12 +94,37 @@ pub fn pushes_plays_together(
 ) -> Bool {
   require index <= items.size
 
+  claim if not result
+      and context.timeline(items) returns old_timeline
+      and context.timeline(with_set(items, index, set)) returns new_timeline {
+    stay_apart(
+      old_timeline.plays,
+      without(new_timeline.plays, context.place_of(index), set.size),
+      context.policy.limits,
+      items[index..],
+    )
+  }
+
   subjects = subjects_in(items[index..])
   if subjects.is_empty() { return false }
 
   (plays, at) = (context.timeline(with_set(items, index, set)).plays, context.place_of(index))
   pushed = Timeline { plays: plays[..at] + plays[at + set.size..] }
   brings_plays_together(context.timeline(items), pushed, context.policy.limits, subjects)
+}
+
+// The plays without the `added` ones at `at`, and with the others' times as they are.
+spec fn without(plays: [Play], at: Int, added: Int) -> [Play] {
+  if 0 <= at <= at + added <= plays.size { plays[..at] + plays[at + added..] } else { plays }
+}
+
+// Any breach by an artist or album of the items in `rest` is of plays that were close before.
+spec fn stay_apart(before: [Play], pushed: [Play], limits: [Limit], rest: [Item]) -> Bool {
+  every item in rest, limit in limits, subject: Subject {
+    if item.counts_for(subject) and applies_to(limit, subject) {
+      were_close(before, pushed, subject, limit)
+    }
+  }
 }
 
 // Where a play was, before `added` others were put in at `at`.
@@ -114,6 +144,70 @@ pub spec fn only_old_breaches(
       is_breach(before, subject, limit, old_place(first, at, added), old_place(last, at, added))
     }
   }
+}
+
+// A set first pushes the rest of the order back, and then goes in without moving any other play.
+proof fn clear_set_adds_no_breach(context: Context, items: [Item], after: [Item], index: Size) {
+  require index <= items.size <= after.size
+
+  spec added = after.size - items.size
+  spec at = context.earlier.size + index
+
+  require after[..index] == items[..index] and after[index + added..] == items[index..]
+  require every i in index..index + added { is_clear(context, after, i) }
+  require if context.timeline(items) returns old_timeline
+      and context.timeline(after) returns new_timeline {
+    stay_apart(
+      old_timeline.plays,
+      without(new_timeline.plays, at, added),
+      context.policy.limits,
+      items[index..],
+    )
+  }
+
+  claim only_old_breaches(
+    context.timeline(items).plays,
+    context.timeline(after).plays,
+    context.policy.limits,
+    at,
+    added,
+  )
+
+  if context.timeline(items) returns old_timeline and context.timeline(after) returns new_timeline {
+    (pushed, limits) = (without(new_timeline.plays, at, added), context.policy.limits)
+    prove is_push(old_timeline.plays, pushed, at, items[index..])
+    push_adds_no_breach(old_timeline.plays, pushed, limits, at, items[index..])
+
+    prove is_insertion(pushed, new_timeline.plays, at, added)
+    prove every place in at..at + added { not is_in_breach(new_timeline.plays, limits, place) } by {
+      prove is_clear(context, after, place - context.earlier.size)
+    }
+
+    insertion_adds_no_breach(pushed, new_timeline.plays, limits, at, added)
+  }
+}
+
+// The plays are the same, but for the times of `rest`, which begins at `at`.
+spec fn is_push(before: [Play], pushed: [Play], at: Int, rest: [Item]) -> Bool {
+  0 <= at
+    and at + rest.size <= before.size
+    and pushed.size == before.size
+    and (every i in 0..before.size { pushed[i].item == before[i].item })
+    and (every i in 0..before.size {
+      if at <= i < at + rest.size { pushed[i].item == rest[i - at] } else { pushed[i] == before[i] }
+    })
+}
+
+proof fn push_adds_no_breach(
+  before: [Play],
+  pushed: [Play],
+  limits: [Limit],
+  at: Int,
+  rest: [Item],
+) {
+  require is_push(before, pushed, at, rest), stay_apart(before, pushed, limits, rest)
+
+  claim same_breaches(before, pushed, limits)
 }
 
 spec fn is_insertion(before: [Play], after: [Play], at: Int, added: Int) -> Bool {

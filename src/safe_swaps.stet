@@ -136,7 +136,7 @@ pub fn brings_plays_together(
   false
 }
 
-spec fn were_close(before: [Play], after: [Play], subject: Subject, limit: Limit) -> Bool {
+pub spec fn were_close(before: [Play], after: [Play], subject: Subject, limit: Limit) -> Bool {
   every first: Int, last: Int {
     if is_breach(after, subject, limit, first, last) {
       last < before.size and before[last].start - before[first].end < limit.minutes * 60
