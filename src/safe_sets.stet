@@ -175,10 +175,8 @@ proof fn clear_set_adds_no_breach(context: Context, items: [Item], after: [Item]
 
   if context.timeline(items) returns old_timeline and context.timeline(after) returns new_timeline {
     (pushed, limits) = (without(new_timeline.plays, at, added), context.policy.limits)
-    prove is_push(old_timeline.plays, pushed, at, items[index..])
     push_adds_no_breach(old_timeline.plays, pushed, limits, at, items[index..])
 
-    prove is_insertion(pushed, new_timeline.plays, at, added)
     prove every place in at..at + added { not is_in_breach(new_timeline.plays, limits, place) } by {
       prove is_clear(context, after, place - context.earlier.size)
     }
