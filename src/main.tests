@@ -1332,7 +1332,8 @@ test "a set can only go before a position that's in the order" with scenarios {
     }
 
     for before in ["", "last", "1.5", "-", "{huge}.5"] {
-      expect ann.get("{path}/fills?before={before}").status() == 400
+      reply = ann.get("{path}/fills?before={before}")
+      expect reply.status() == 400 and reply.text_at("field") == "before"
     }
   })
 }

@@ -98,16 +98,16 @@ fn replacements_view(
 type SetSize = Int where 1 <= it <= 8
 data FillSearch is http.Query { max_tracks: SetSize = 4 }
 
-// `before` is read as text, so that an integer of any size can be told from what isn't one.
-data SetPlace { before: Text? }
-SetPlace is http.Query { null_is_none = false }
+// This is kept as text, since one that's too large for an Int gets 404 and not 400.
+type Integer = Text where is_integer(it), "must be an integer"
 
-fn position_in(text: Str) -> Int {
-  text.parse_int() catch e {
-    if e is :malformed { fail error.bad_request("before must be an integer") }
-    fail error.not_found()
-  }
+fn is_integer(text: Str) -> Bool {
+  _ = text.parse_int() catch e { return e is :too_large }
+  true
 }
+
+data SetPlace { before: Integer? }
+SetPlace is http.Query { null_is_none = false }
 
 data SetView { tracks: List<Listing>, seconds_left: Int }
 data FillsView is Json { gap_seconds: Int, sets: List<SetView>, is_exhaustive: Bool }
@@ -120,7 +120,7 @@ fn suggest_fills(
   place: SetPlace,
   choice: CrateChoice,
 ) -> FillsView {
-  position = place.before.map(text => position_in(text))
+  position = place.before.map(text => error.found(text.to_int()))
   database.read(request, state => fills_view(state, id, position, search.max_tracks, choice.crate))
 }
 
