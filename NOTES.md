@@ -17,7 +17,7 @@ SPEC.md leaves these open. Each has the answer that the program gives today.
 1. If my order breaks a repetition limit, I'm told, even when the other plays are in another show.
 2. A collaboration counts for every artist who's credited on it.
 3. If I take a suggestion, it creates no new violation, in my show or in anyone else's.
-4. A suggested set ends by the news, to the second.
+4. A suggested set ends by the news, to the second, and so does whatever follows it in the order.
 5. An explicit track is flagged if any second of it is outside the allowed hours, and a show is
    flagged if it has too few local tracks.
 6. Only the music director changes the catalog, the rules and the schedule. Only they and I change my
@@ -57,8 +57,7 @@ SPEC.md leaves these open. Each has the answer that the program gives today.
 - A set that goes before an item makes the rest of the order later. It isn't offered if that takes an
   explicit track out of its hours, or brings a track too near a play in a later show, so the best set
   may end well short of the news. A violation that was there already may move with its tracks.
-- A `before` that's an integer but no place in the order gets 404, however many digits it has. One
-  that's empty or isn't an integer gets 400.
+- A `before` that's an integer but no place in the order gets 404, however many digits it has.
 - Each suggestion is for the order as it's stored, and is meant to be taken alone. Nothing is held
   for the presenter, so the report on their next submission has the last word.
 - A track that's already in the show isn't suggested, and the sets in one reply share no tracks.

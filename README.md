@@ -4,7 +4,7 @@ An HTTP service that checks a radio show's running order against repetition, lan
 rules, and suggests tracks that fit the time before the news. The music director keeps the catalog,
 the rules and the schedule. A presenter submits an order, sees which tracks offend, and asks for
 replacements or for a short set to fill the gap, from the whole catalog or from a crate of their own
-music.
+music. A set can go at the end, or before any item, such as the sign-off.
 
 ## Running it
 
@@ -46,6 +46,7 @@ api PUT /shows/$show/order '{"items": [{"track": "k1"}, {"talk": 30}, {"track": 
 api GET /shows/$show/fills                 # w1 fills the last 150 seconds, but it's metal
 crate=$(api POST /crates '{"name": "Lunch", "tags": ["folk"]}' | field id)
 api GET "/shows/$show/fills?crate=$crate"  # only f1, which leaves 10 seconds
+api GET "/shows/$show/fills?before=3"      # w1 and f1 again, but to go before h1
 ```
 
 ## Routes
@@ -75,7 +76,7 @@ Anyone who's logged in can read everything. An error is `{"error": code, "messag
 | `PUT /shows/:id/order` | its presenter, director | Saves the order, and returns its report |
 | `GET /shows/:id/order` | logged in | The report, as things stand now |
 | `GET /shows/:id/order/:position/replacements?limit=5&crate=` | logged in | Tracks to play in that one's place |
-| `GET /shows/:id/fills?max_tracks=4&crate=` | logged in | Up to three sets to add at the end, closest to the news first |
+| `GET /shows/:id/fills?max_tracks=4&before=&crate=` | logged in | Up to three sets to add at the end, or `before` a position, closest to the news first |
 | `GET /healthz` | public | Says that it's up |
 
 A report has the `items` with their start times, the `seconds_left` before the news, the local
@@ -89,6 +90,12 @@ in it if it's listed, or has one of those artists or tags. But it's out, even if
 credits any of `except_artists`, or is shorter than `min_seconds` (1) or longer than `max_seconds`
 (7,200). That goes by the catalog as it is now, so new tracks join by themselves. With `crate=ID`,
 the suggestions are the best of that crate, under every rule, or none if nothing in it is safe.
+
+With `before=N`, each set is one to put just before the track or talk at position N, with its tracks
+in the order given. Nothing is taken out, and nothing is saved. `gap_seconds` and `seconds_left` are
+for the whole order. The items from N on then start later, so a set isn't offered if it would push
+one of them into a new violation. One more than the last position means the end, as no `before` does.
+Any other integer that isn't a position gets 404, and an empty value or any other text gets 400.
 
 The searches try only so many tracks. If `is_exhaustive` is false, one stopped there, and may have
 missed a suggestion or a closer fit. NOTES.md has the finer rules and the open questions.
@@ -109,6 +116,10 @@ That isn't the worst that can be stored. Tried by hand with such a show every qu
 reports and replacements ran out of memory and got 507, and no set was found. With one every five
 minutes, sets took 16 seconds. An order is saved before it's checked, so it's kept even if its report
 fails. The reply is then a 500, with the code `unsure`.
+
+Sets that go `before` an item take 0.3 s on the first station, 0.6 s on the second, and 5 to 8 s on
+the third, which test/early_sets.py runs. By hand, that took 11 s where a later show limited how far
+the order could be pushed.
 
 test/crates.py gives each track of the first station ten tags. Suggestions from a crate of 2,000
 tracks take 0.1 s. From one whose 200 tags match every track, they take 0.7 s, and a page takes 0.3 s.
@@ -138,7 +149,9 @@ Proved of each replacement and set in a reply:
 - It makes no breach, in the show or in those that a limit reaches, that the same plays didn't
   already make. Any breach in the whole schedule that spans an item of a show is within that reach.
 - A show that met the local share still does, and one that was short gets no shorter.
-- A set ends by the news, to the second, and leaves the order with no more than 500 items.
+- A set is checked in the place that was asked for, with the order's items all kept and in sequence.
+  With it, the whole order ends by the news, to the second, and has no more than 500 items.
+- A set pushes no explicit track out of its hours.
 - A replacement makes no overrun longer, and makes no other item run past the news or be explicit
   out of hours.
 
@@ -167,8 +180,9 @@ Where the proofs stop:
   that they will. That's tested for every zone, in three sample years.
 
 Only tested, against a plain model on random stations, through the real routes:
-- That the searches find what there is, put the best first, and offer no track twice or that's
-  already in the show.
+- That the searches find what there is, at each place in an order, put the best first, and offer no
+  track twice or that's already in the show.
+- That a `before` that means the end gives the same reply as none.
 - That the suggestions from a crate are just those with every other track withdrawn.
 - That a crate's pages have just its tracks, by any artist and tag, and only the last is short.
 - How many of a breach's tracks are blamed, and the names and plays in a `clash`.
