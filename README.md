@@ -126,56 +126,67 @@ tracks take 0.1 s. From one whose 200 tags match every track, they take 0.7 s, a
 
 ## What's proved, and what's tested
 
+A breach is a group of plays, by one artist or from one album, that's more than a limit allows.
+
 Proved of a report, from the stored data:
 - If a track of the show is in a breach of a limit, the report flags it or a later track for that
   limit, wherever in the schedule the other plays are. A track that's in no breach of a limit isn't
   flagged for it.
-- The plays that an order is checked against are just those of the stored shows that the longest
-  limit reaches, each once, in order and at its right time.
-- The search for repetitions misses no breach and reports no false one. If it finds none of a limit
-  that isn't `in_a_row`, then no period of that length has too many plays.
+- An order is checked against every show within the longest limit's period, on either side. Each of
+  their plays counts once, in order and at its right time.
+- The search for breaches misses none and makes none up. If it finds none for a limit that isn't
+  `in_a_row`, then no period of that length has too many plays.
 - A track counts for every artist it credits and for its album, and for nothing else, even if it's
-  withdrawn. It's local just if one of those artists is.
-- An item is flagged just if it ends after the news begins, or if it's explicit and any second of it
-  is outside the hours by the station's clock. `seconds_left` is exact.
-- A show is flagged just if it has too few local tracks. The number that it lacks is worked out as
-  the least that meets the share.
+  withdrawn. It's local if one of those artists is, and not otherwise.
+- An item is flagged `past_news` if it ends after the news begins, and `explicit_hours` if it's
+  explicit and any second of it is outside the hours, by the station's clock. No other item gets
+  those flags. `seconds_left` is exact.
+- A show is flagged `local_share` if it has too few local tracks, and not otherwise. The number that
+  it lacks is worked out as the least that meets the share.
 
 Proved of each replacement and set in a reply:
-- Its tracks are from the catalog, none is withdrawn, in a breach of a limit, past the news or
-  explicit out of hours, and its `seconds_left` is exact.
-- If it's from a crate, each of its tracks is in that crate, by the crate and the catalog as they're
-  stored now. All the rest of this list holds with a crate too, and plays from outside it count.
-- It makes no breach, in the show or in those that a limit reaches, that the same plays didn't
-  already make. Any breach in the whole schedule that spans an item of a show is within that reach.
+- Its tracks are from the catalog. None of them is withdrawn, in a breach, past the news, or explicit
+  out of hours. Its `seconds_left` is exact.
+- If it's from a crate, each of its tracks is in that crate now. All the rest of this list holds with
+  a crate too, and plays from outside it count.
+- It makes no new breach, in this show or in any other.
 - A show that met the local share still does, and one that was short gets no shorter.
+- It takes no explicit track that was within its hours out of them.
 - A set is checked in the place that was asked for, with the order's items all kept and in sequence.
   With it, the whole order ends by the news, to the second, and has no more than 500 items.
-- A set pushes no explicit track out of its hours.
-- A replacement makes no overrun longer, and makes no other item run past the news or be explicit
-  out of hours.
+- A replacement makes no overrun longer, and no other item newly runs past the news.
+
+A suggestion may leave a violation that was there already. It may even move an explicit track that
+was partly out of its hours wholly out of them.
 
 That a set is safe holds because the search's answer is checked on every call, and a bad one would
 fail the request.
 
-Proved of every route, and checked on every write too: only a director changes the rules, the
-catalog, the withdrawn tracks and the schedule, only they and its presenter change an order, an
-order is saved only with tracks from the catalog, no change leaves a withdrawn track out of the
-catalog, and none makes two shows overlap. Only its owner or a director changes a crate, it keeps its
-owner, and no account gets more than 20. These take the server library's word for who is a director
-as the write is saved.
+Proved of every route, and checked on every write too:
+- Only a director changes the rules, the catalog, the withdrawn tracks and the schedule.
+- Only a director or the show's presenter changes its order.
+- An order is saved only with tracks from the catalog, and every withdrawn track is in the catalog.
+- No two shows overlap.
+- Only its owner or a director changes a crate. It keeps its owner, and no account gets more than 20.
 
-It's also proved that the route for roles makes its write only after a password check has passed.
+These trust the server library to say who the caller is, and whether they're a director as the write
+is saved.
+
+It's also proved that the route for roles saves nothing until a password check has passed. That it
+checks the caller's own password is only tested.
 
 Checked at run time, and not proved: on every write, that a track in an order isn't deleted, that
 a crate lists only tracks that are in the catalog, and that whoever changes a role is a director and
 stays one. And on every check, that the neighbouring shows come in time order.
 
 Where the proofs stop:
-- They begin with the stored rows and end with the reply as a value, for the calls that return. They
-  take the store's word for which rows it holds.
+- They count every track in an order as played, even one that would start after the news and so never
+  airs. It counts toward the local share, and it ends a run of tracks `in_a_row`, so it can hide a
+  run that listeners hear across the news.
+- They cover working out a reply from the stored data, and trust the store to say what that data is.
+  They don't cover reading the request or writing the JSON, or say that a request gets an answer.
 - They don't say that a search finds anything, so one that offered nothing would pass them.
-- Two names are the same to them if `name_key` says so.
+- They don't say which spellings are the same name.
 - The one on explicit hours assumes that a time zone's clocks change only when the zone library says
   that they will. That's tested for every zone, in three sample years.
 
@@ -186,10 +197,13 @@ Only tested, against a plain model on random stations, through the real routes:
 - That the suggestions from a crate are just those with every other track withdrawn.
 - That a crate's pages have just its tracks, by any artist and tag, and only the last is short.
 - How many of a breach's tracks are blamed, and the names and plays in a `clash`.
+- The start times and the `share` that a report shows.
 - That a route saves what it was sent, reads its position, limits and crate rightly, and sends the
   right JSON.
 
 Those stations are in three time zones, and are on the air at midnight or as the clocks change.
+They're small, so every search in those tests runs to its end. When `is_exhaustive` is false, what's
+offered is still proved safe, but it may not be the best, or in the best order.
 
 Matching the spellings of a name is only tested, on every space, invisible character and letter in
 Unicode, on ten styles of apostrophe, and on each hyphen and full-width form that NOTES.md lists.
