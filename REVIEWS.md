@@ -1,5 +1,66 @@
 # Reviews
 
+## 7 January 2027, a second look, at d3ef1dc
+
+One new bug, in matching names. No code has changed since the review below, so its bug and its
+questions are still open.
+
+### Bug: an invisible control character hides a repetition
+
+Input:
+- The rules allow one track by an artist in 60 minutes.
+- The catalog has `a` by `"Kite"` and `b` by `"Kite\u0000"`, each 200 s. An import can give that,
+  since the text in an MP3's tags often ends in a NUL.
+- A 400 s show has the order `a`. Ask for its `/fills`, and then submit `a b`.
+
+The right answer is no sets, and then `artist_limit` at position 2. NOTES.md says that names match
+without regard to invisible characters, and README.md that this is tested on every one. With
+`"Kite\u200b"`, the repetition is flagged. Refusing the name with 400 would also do.
+
+The program saved the track, offered `b` as a set, and reported no violations. So a presenter who
+takes the suggestion breaks the license, and isn't told. U+0001, U+001A, U+001F, U+007F, U+008D and
+U+009D hide the repetition too.
+
+`b` is also left out of `/tracks?artist=Kite`, stays in a crate that excepts Kite, and isn't local
+when Kite is. It can't be made local by its own spelling, since `PUT /local-artists/Kite%00` gets 400.
+
+### For the owner to decide
+
+Each was seen on the built server.
+
+1. **Do other apostrophes, and Greek capitals, make a second artist?** They do, though NOTES.md says
+   that case and the style of apostrophe don't matter. The Armenian apostrophe (U+055A), the Hebrew
+   geresh (U+05F3) and U+02BD don't match `'`. `Νίκος` doesn't match `ΝΙΚΟΣ`, which is how Greek
+   writes it in capitals. This goes with question 5 below.
+2. **Is a daytime show at a mostly explicit station "ordinary"?** If so, it just misses the ticket's
+   one second. Take 100,000 tracks of 215 ± 50 s, and an empty hour outside the explicit hours. With
+   `max_tracks=8`, sets took about 1.0 s if two tracks in three were explicit, and 1.2 s if nine in
+   ten were. The worst that was seen, with 99 in 100, was 2 s.
+3. **Should `/shows?from=` find the show that's on now?** From 00:05, it leaves out a show from 00:00
+   to 00:10. A time with a fraction of a second, as a browser's clock gives, gets 400.
+
+### What was tried
+
+These found nothing else.
+
+- Shows of 2 to 24 hours, with tracks of up to 2 hours and limits of up to a week: 2,416 random
+  stations against a separate brute-force model, with sets of up to three at every place, and every
+  track's replacements. All agreed.
+- Explicit hours in 598 time zones, on each day that the clocks change in 2027 and 2041, against
+  Python's zoneinfo. All agreed but for 13 names in Canada, Morocco, Western Sahara and Cuba. Python's
+  data is 2025b and the program's is 2026f, which probably explains those, but that wasn't confirmed.
+- Starting on data saved by 250689b, 07607a7 and ccabfd1, with names that match only now. Going back
+  to those builds is refused, and loses nothing.
+- A year of hourly shows, 6,000 local artists, 60,000 withdrawn tracks and 301 accounts. Deleting a
+  track that's in 6,000 crates. Paging through tracks and shows across a kill.
+- 60 callers asking for sets while the best tracks were added and deleted.
+- Writes that fail at a limit on file size, and a flipped bit in the log. The first get 507 and save
+  nothing, and the second stops the server from starting.
+- Sets from crates that are mostly explicit, or with long tracks all by one artist, and for day-long
+  shows, with 100,000 tracks.
+- Nulls, repeated and unknown fields, repeated query fields, leap seconds, cursors from another list,
+  names whose keys grow, and accounts whose names look alike.
+
 ## 7 January 2027, of 0aee063
 
 One small bug. No suggestion made a new violation or ran past the news, and no data was lost.
