@@ -660,6 +660,41 @@ test "a local artist is local in full-width characters too" with scenarios {
   })
 }
 
+// The same rules in UTC, with explicit hours.
+fn utc_rules(from: Str = "17:00", until: Str = "18:05") -> Text {
+  hours = json.object().put("from", from).put("until", until).finish()
+  hourly_rules.replace("America/Chicago", "UTC").replace("[]", "[{hours}]")
+}
+
+// Books one of the director's own shows, on 2 March in UTC, and returns its path.
+fn book_utc(director: TestClient, starts_at: Str, news_at: Str) -> Text {
+  booking = show(id_of(director, director.name), starts_at, news_at).replace("-06:00", "Z")
+  "/shows/{director.post("/shows", booking).text_at("id")}"
+}
+
+fn set_up_station(rules: Str, tracks: [Text]) -> TestClient {
+  dee = log_in("dee")
+  expect dee.put("/rules", rules).status() == 200 and add_tracks(dee, tracks).status() == 200
+  dee
+}
+
+test "a control character doesn't hide a repetition, or make a second artist" with scenarios {
+  tracks = [track("a", ["Kite"]), track("b", [each("Kite\u{0}", "Ki\u{7f}te", "\u{9d}Kite")])]
+  with_server(() => {
+    dee = set_up_station(utc_rules(), tracks)
+    path = book_utc(dee, "18:00:00", "18:06:40")
+    _ = submit(dee, path, "a")
+    expect sets_in(dee.get("{path}/fills")).is_empty()
+    expect violations_in(submit(dee, path, "a b")) == ["artist_limit at 2"]
+    expect dee.get("/tracks?artist=Kite").json_at("tracks") == "[{tracks.join(",")}]"
+
+    crate = add_crate(dee, `{"name":"Mine","tracks":["a","b"],"except_artists":["Kite"]}`)
+    expect browse(dee, "crate={crate}") == ""
+    expect dee.put("/local-artists/Kite", "").status() == 204
+    expect dee.get("{path}/order").json_at("share") == `{"local":2,"tracks":2}`
+  })
+}
+
 fn small_catalog() -> List<Text> {
   [
     track("k1", ["Kite"]),
