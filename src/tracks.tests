@@ -6,17 +6,22 @@ fn for_each_character(check: fn(Char)) {
   }
 }
 
-test "no kind of space, and nothing invisible, makes a second artist" {
+test "every space is a space, all that's invisible is ignored, and anything else counts" {
   set_time_limit(120s)
   for_each_character(c => {
     if c.is_space() {
       expect name_key("{c}Low{c}{c}Tide{c}") == name_key("Low Tide")
-    }
-
-    if unicode.is_default_ignorable(c) {
+    } else if unicode.is_default_ignorable(c) or unicode.category(c) is :control {
       expect name_key("{c} Bjo{c}\u{308}rk {c}") == name_key("Björk")
+    } else {
+      expect name_key("a{c}b") is not "ab" | "a b"
     }
   })
+}
+
+test "a control character that's a space keeps words apart" {
+  key = name_key("Kite{each('\t', '\n', '\u{b}', '\u{c}', '\r', '\u{85}')}Club")
+  expect key == name_key("Kite Club") and key != name_key("KiteClub")
 }
 
 test "no letter's case, or way of encoding its accent, makes a second artist" {
@@ -60,12 +65,16 @@ test "no character's width makes a second artist, whatever accent follows it" {
   }
 }
 
-test "every letter and digit counts, so different artists stay apart" {
-  set_time_limit(120s)
-  for_each_character(c => {
-    is_seen = (unicode.is_letter(c) or unicode.is_digit(c)) and not unicode.is_default_ignorable(c)
-    if is_seen { expect name_key("a{c}b") is not "ab" | "a b" }
-  })
-
-  expect name_key("Björk") != name_key("Bjork")
+test "accents, double quotes, ellipses and other apostrophes make a different name" {
+  (name, other) = each(
+    ("Björk", "Bjork"),
+    ("Νίκος", "ΝΙΚΟΣ"),
+    ("Ștefan", "Ştefan"),
+    ("\"Weird Al\"", "“Weird Al”"),
+    ("...And Oceans", "…And Oceans"),
+    ("B'z", "B\u{55a}z"),
+    ("B'z", "B\u{5f3}z"),
+    ("B'z", "B\u{2bd}z"),
+  )
+  expect name_key(name) != name_key(other)
 }
