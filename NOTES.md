@@ -25,8 +25,8 @@ SPEC.md leaves these open. Each has the answer that the program gives today.
 7. What the service said it saved is still there after a crash.
 8. Only someone who is a director now does a director's work, and the station always has one.
 9. A withdrawn track is never suggested, and its plays still count.
-10. The hyphens and full-width forms that are listed below never hide a repetition. This covers just
-    those characters.
+10. The control characters, hyphens and full-width forms that are listed below never hide a
+    repetition. This covers just those characters.
 11. If I ask for suggestions from a crate, every track I'm offered is in that crate now.
 12. A crate never loosens a rule, and plays from outside it still count.
 13. Only I and a director change my crate.
@@ -36,9 +36,12 @@ SPEC.md leaves these open. Each has the answer that the program gives today.
 ## Other rules
 - Two plays share a period if less than its length passes from the end of one to the start of the
   other. Every show within that reach counts, and not just the nearest.
-- Names match without regard to case, the kind or number of spaces, invisible characters, the style
-  of apostrophe or the dot on an i. Other spellings, such as "The Kites" and "Kites", are different
-  artists, and "A feat. B" has to be entered as two.
+- Names match without regard to case, the kind or number of spaces, invisible characters, ten styles
+  of apostrophe (‘ ’ ‛ ʼ ʻ ʹ ′ ´ ＇ and the backtick) or the dot on an i. Accents, double quotes,
+  ellipses and any other apostrophes stay distinct, so "Νίκος" isn't "ΝΙΚΟΣ". Other spellings, such
+  as "The Kites" and "Kites", are different artists, and "A feat. B" has to be entered as two.
+- The invisible characters are Unicode's default-ignorable ones, such as a zero-width space, and the
+  control characters U+0000 to U+001F and U+007F to U+009F. But U+0009 to U+000D and U+0085 are spaces.
 - In artists, albums and tags, U+2010 to U+2015, U+2212, U+FE58 and U+FE63 count as the plain hyphen,
   and the full-width forms U+FF01 to U+FF5E as their plain characters. Half-width katakana and rarer
   dashes, such as U+2043 and U+2E3A, stay distinct. A hyphen isn't a space. Names are shown as they

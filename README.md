@@ -205,8 +205,8 @@ Those stations are in three time zones, and are on the air at midnight or as the
 They're small, so every search in those tests runs to its end. When `is_exhaustive` is false, what's
 offered is still proved safe, but it may not be the best, or in the best order.
 
-Matching the spellings of a name is only tested, on every space, invisible character and letter in
-Unicode, on ten styles of apostrophe, and on each hyphen and full-width form that NOTES.md lists.
+Matching the spellings of a name is only tested, on every character in Unicode, and on each
+apostrophe, hyphen and full-width form that NOTES.md lists.
 
 Only tested, on random runs of promotions, removals and restarts: that just the directors of the
 moment do a director's work, that there's always one, and that a restart brings no former one back.

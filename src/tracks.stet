@@ -31,6 +31,14 @@ pub data Track {
   tags: Tags = [],
 }
 
+// Whether a character is invisible, and isn't a space.
+fn is_ignored(c: Char) -> Bool {
+  match c {
+    '\u{0}'..='\u{1f}' | '\u{7f}'..='\u{9f}' => not c.is_space()  // the control characters
+    else => unicode.is_default_ignorable(c)
+  }
+}
+
 // Two names are the same if their keys are. A stray space, a curly apostrophe or a typeset hyphen
 // would otherwise make a second artist, with a limit of their own.
 pub fn name_key(name: Str) -> Text {
@@ -39,7 +47,7 @@ pub fn name_key(name: Str) -> Text {
   for c in name.chars {
     match c {
       '\u{ff01}'..='\u{ff5e}' => plain.push(u8(Int(c) - 0xff01) + '!')  // the full-width forms
-      else => if not unicode.is_default_ignorable(c) { plain.push_char(c) }
+      else => if not is_ignored(c) { plain.push_char(c) }
     }
   }
 
