@@ -695,6 +695,49 @@ test "a control character doesn't hide a repetition, or make a second artist" wi
   })
 }
 
+// The only limit is two by an artist in a row. Returns the director, and the paths of two shows of
+// 400 seconds, one after the other.
+fn set_up_runs(a2_seconds: Int) -> (TestClient, Text, Text) {
+  rules = utc_rules().replace(`"max_plays":1`, `"in_a_row":true,"max_plays":2`)
+  dee = set_up_station(rules, [
+    track("a1", ["A"]),
+    track("a2", ["A"], seconds: a2_seconds),
+    track("a3", ["A"]),
+    track("a4", ["A"]),
+    track("b", ["B"]),
+    track("c", ["C"]),
+  ])
+
+  (dee, book_utc(dee, "18:00:00", "18:06:40"), book_utc(dee, "18:06:40", "18:13:20"))
+}
+
+test "a track that never airs doesn't end a run" with scenarios {
+  with_server(() => {
+    (dee, one, two) = set_up_runs(a2_seconds: 200)
+    _ = submit(dee, one, "a1 a2 b")
+    expect violations_in(submit(dee, two, "a3")) == ["artist_limit at 1"]
+    expect first_replacements(dee, two) == ["b", "c"]
+    expect violations_in(dee.get("{one}/order")) == ["artist_limit at 2", "past_news at 3"]
+
+    _ = submit(dee, two, "")
+    expect sets_in(dee.get("{two}/fills?max_tracks=1")) == ["b, 200 left", "c, 200 left"]
+  })
+}
+
+test "a track that airs for a second ends a run, and one that never airs still counts"
+    with scenarios {
+  with_server(() => {
+    (dee, one, two) = set_up_runs(a2_seconds: 199)
+    _ = submit(dee, one, "a1 a2 b")
+    expect violations_in(submit(dee, two, "a3")).is_empty()
+    expect violations_in(dee.get("{one}/order")) == ["past_news at 3"]
+
+    expect dee.put("/local-artists/A", "").status() == 204
+    expect submit(dee, one, "b c a1").json_at("share") == `{"local":1,"tracks":3}`
+    expect violations_in(submit(dee, two, "a3 a4")) == ["artist_limit at 2"]
+  })
+}
+
 fn small_catalog() -> List<Text> {
   [
     track("k1", ["Kite"]),
