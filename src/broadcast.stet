@@ -2,8 +2,8 @@
 import tzdata
 import ./context { Context }
 import ./policy { Limit, Policy }
-import ./repeats { applies_to }
-import ./plays { Item, Play, Song, is_song_of }
+import ./repeats { applies_to, ends_run }
+import ./plays { Item, Play, Song, Subject, is_song_of }
 import ./state { Entry, State }
 import ./tracks { Track, TrackId, name_key }
 
@@ -77,6 +77,16 @@ pub proof fn limits_count_just_who_is_credited(
         and name_key(album.title) == title
         and name_key(album.artist) == artist)
   }
+}
+
+// By the stored order, another track ends a run just if it starts before its show's news.
+pub proof fn only_tracks_that_air_end_a_run(state: State, play: Play, subject: Subject) {
+  require is_stored_play(state, play), play.item is :song(_), not play.item.counts_for(subject)
+
+  spec before = entries_of(state, play.show_id.value)[..play.index]
+  claim state.shows.row(play.show_id.value) is some(show)
+    and ends_run(play, subject)
+      == (show.slot.start + before.sum(entry => entry_seconds(state, entry)) < show.slot.news)
 }
 
 pub spec fn comes_before(state: State, first: Play, second: Play) -> Bool {

@@ -9,7 +9,7 @@ import ./tracks { Track }
 // A rule, and the plays that break it together. A play is named by its show, position and entry.
 pub data Fault { rule: Text, limit: Int = 0, about: Text = "", plays: List<Text> }
 
-data Heard { name: Text, track: Track, start: Int, end: Int }
+data Heard { name: Text, track: Track, start: Int, end: Int, airs: Bool }
 
 pub fn play_name(show_id: Str, position: Int, entry: Entry) -> Text {
   "{show_id} {position} {entry}"
@@ -73,6 +73,7 @@ pub fn faults(state: State) -> List<Fault> {
           track,
           start: min(now, show.slot.news),
           end: min(end, show.slot.news),
+          airs: now < show.slot.news,
         })
 
         if track.explicit and any second in now..end { not is_explicit_time(policy, second) } {
@@ -97,7 +98,7 @@ pub fn faults(state: State) -> List<Fault> {
             if plays.size > limit.max_plays {
               found.push(Fault { rule: "{limit.per.name}_limit", limit: number, about, plays })
             }
-          } else if limit.in_a_row {
+          } else if limit.in_a_row and play.airs {
             plays.clear()
           }
         }

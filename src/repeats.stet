@@ -1,7 +1,7 @@
 // Finds where an artist or an album is played too often. A timeline has no boundaries between its
 // shows, so a limit carries across them.
 import ./airings { are_airings, tally }
-import ./plays { Item, Play, Subject, Timeline }
+import ./plays { Play, Subject, Timeline }
 import ./policy { Limit }
 
 pub fn applies_to(limit: Limit, subject: Subject) -> Bool {
@@ -29,7 +29,7 @@ pub spec fn is_breach(
     and plays[last].item.counts_for(subject)
     and plays[last].start - plays[first].end < limit.minutes * 60
     and plays[first..last + 1].count(play => play.item.counts_for(subject)) > limit.max_plays
-    and (not limit.in_a_row or every i in first..last { not ends_run(plays[i].item, subject) })
+    and (not limit.in_a_row or every i in first..last { not ends_run(plays[i], subject) })
 }
 
 // The play at `place` is one of the plays of that breach.
@@ -47,9 +47,10 @@ pub spec fn is_part_of_breach(
     and plays[place].item.counts_for(subject)
 }
 
-// Only another track ends a run. Talk doesn't, and nor does the news between two shows.
-pub spec fn ends_run(item: Item, subject: Subject) -> Bool {
-  item is :song(_) and not item.counts_for(subject)
+// Only another track that's on the air for some time ends a run. Talk doesn't, and nor does the
+// news between two shows.
+pub spec fn ends_run(play: Play, subject: Subject) -> Bool {
+  play.item is :song(_) and not play.item.counts_for(subject) and play.start < play.end
 }
 
 // `first` and `last` are indexes into a timeline, and `count` is the subject's plays in that range.
@@ -100,7 +101,7 @@ pub fn breaches(
 
     while oldest < newest and not share_a_period(limit, plays[airings[oldest]], plays[last]) {
       invariant if limit.in_a_row {
-        every i in airings[oldest]..last { not ends_run(plays[i].item, subject) }
+        every i in airings[oldest]..last { not ends_run(plays[i], subject) }
       }
 
       invariant every i: Int, j: Int {
