@@ -9,7 +9,7 @@ SPEC.md leaves these open. Each has the answer that the program gives today.
 - **Does a track count if only part of it falls in a limit's period?** Yes. That's the stricter
   reading, so it's the safer one for the license.
 - **Does talk or the news end a run of tracks "in a row"?** No, for the same reason. Only another
-  track does, or the end of the limit's period.
+  track that airs does, or the end of the limit's period.
 - **Is a running order with violations saved?** Yes, so that it can be mended a track at a time. It
   counts against the shows around it meanwhile, and they're told of the clash too.
 
@@ -32,6 +32,7 @@ SPEC.md leaves these open. Each has the answer that the program gives today.
 13. Only I and a director change my crate.
 14. A set that I ask for before an item is made for that place, and its `seconds_left` is what my
     report says once I've put it there.
+15. A track that never airs never hides a repetition.
 
 ## Other rules
 - Two plays share a period if less than its length passes from the end of one to the start of the
@@ -54,7 +55,8 @@ SPEC.md leaves these open. Each has the answer that the program gives today.
   00:00 to 24:00 means always.
 - A breach is blamed on the last of the show's tracks in it, and on as many as it's over the limit.
 - The news starts on time. A track that would run past it is flagged, and still counts toward limits
-  and the local share, as if it were cut off there.
+  and the local share, as if it were cut off there. That's so even if it would start at or after the
+  news, and so never airs. But then it doesn't end a run, as one that airs for even a second does.
 - A violation is new unless the same plays already broke the same rule. A suggestion also never makes
   an overrun longer, or a show that's short of local tracks any shorter of them.
 - A set that goes before an item makes the rest of the order later. It isn't offered if that takes an

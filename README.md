@@ -136,6 +136,7 @@ Proved of a report, from the stored data:
   their plays counts once, in order and at its right time.
 - The search for breaches misses none and makes none up. If it finds none for a limit that isn't
   `in_a_row`, then no period of that length has too many plays.
+- Another track ends a run `in_a_row` just if it starts before its show's news.
 - A track counts for every artist it credits and for its album, and for nothing else, even if it's
   withdrawn. It's local if one of those artists is, and not otherwise.
 - An item is flagged `past_news` if it ends after the news begins, and `explicit_hours` if it's
@@ -181,8 +182,8 @@ stays one. And on every check, that the neighbouring shows come in time order.
 
 Where the proofs stop:
 - They count every track in an order as played, even one that would start after the news and so never
-  airs. It counts toward the local share, and it ends a run of tracks `in_a_row`, so it can hide a
-  run that listeners hear across the news.
+  airs. So a local one that nobody hears counts toward the share, and its presenter is told only of
+  the overrun.
 - They cover working out a reply from the stored data, and trust the store to say what that data is.
   They don't cover reading the request or writing the JSON, or say that a request gets an answer.
 - They don't say that a search finds anything, so one that offered nothing would pass them.

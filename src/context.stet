@@ -28,7 +28,7 @@ pub fn Context.timeline(self, items: [Item]) -> Timeline {
   claim never panics
   claim terminates
 
-  Timeline { plays: @earlier + lay_out(@show_id, @slot, items) + @later }
+  Timeline(@earlier + lay_out(@show_id, @slot, items) + @later)
 }
 
 // Where the show's item at `index` is in its timeline.

@@ -131,6 +131,9 @@ pub fn runs_past_news(slot: Slot, items: [Item], index: Size) -> Bool {
 // An item on the air. `index` is its place in its own show's order.
 pub data Play { item: Item, show_id: Frozen<Text>, index: Size, start: Instant, end: Instant }
 
+// A track that would start at or after the news is cut to nothing.
+fn Play.is_aired_song(self) -> Bool { @item is :song(_) and @start < @end }
+
 // Each item has its time. The news starts on time, so whatever would run past it is cut there, but
 // it still counts as played.
 pub spec fn is_laid_out(plays: [Play], show_id: Frozen<Text>, slot: Slot, items: [Item]) -> Bool {
@@ -166,4 +169,34 @@ pub fn is_in_time_order(plays: [Play]) -> Bool {
 }
 
 // The plays of several shows, in the order that a listener hears them.
-pub data Timeline { plays: List<Play> } where is_in_time_order(plays)
+// `songs_aired` is how many tracks have aired before each one. Without it, every artist's search
+// for a run would go through all the tracks that never air.
+pub type Timeline { pub readonly plays: List<Play>, songs_aired: List<Size> }
+  where is_in_time_order(plays)
+  claim @songs_aired.size == @plays.size
+  claim every at, count in @songs_aired {
+    count == @plays[..at].count(play => play.is_aired_song())
+  }
+
+pub fn Timeline.new(take plays: List<Play>) -> Timeline {
+  require is_in_time_order(plays)
+
+  claim identical(result.plays, old plays)
+
+  var songs_aired = List<Size>(), count: Size = 0
+  for play in plays {
+    songs_aired.push(count)
+    if play.is_aired_song() { count += 1 }
+  }
+
+  Timeline { plays, songs_aired }
+}
+
+// Whether any track airs from the play at `from` up to the one at `until`.
+pub fn Timeline.airs_a_song(self, from: Size, until: Size) -> Bool {
+  require from <= until < @plays.size
+
+  claim result == any at in from..until { @plays[at].is_aired_song() }
+
+  @songs_aired[from] < @songs_aired[until]
+}

@@ -95,7 +95,7 @@ pub fn breaches(
       }
     }
 
-    if limit.in_a_row and newest > 0 and has_song(plays[airings[newest - 1] + 1..last]) {
+    if limit.in_a_row and newest > 0 and timeline.airs_a_song(airings[newest - 1] + 1, last) {
       oldest = newest
     }
 
@@ -119,8 +119,6 @@ pub fn breaches(
 
   found
 }
-
-fn has_song(plays: [Play]) -> Bool { plays.any(play => play.item is :song(_)) }
 
 // What the licensor would look for: whenever they start listening, and for as long as the limit
 // says, they hear no more of the subject than it allows, unless a breach was found.

@@ -8,10 +8,7 @@ const two_running = Limit { ..two_in_ten, in_a_row: true }
 
 // The breaches by artist "a", each as its first index, its last and its count.
 fn found_in(words: Str, limit: Limit) -> List<(Size, Size, Size)> {
-  timeline = Timeline {
-    plays: lay_out(Frozen.of("s"), Slot { start: 0, news: 3_600 }, order(words)),
-  }
-
+  timeline = Timeline(lay_out(Frozen.of("s"), Slot { start: 0, news: 3_600 }, order(words)))
   subject = artist_subject("a")
   at = airings_of(timeline.plays, [subject]).get(subject) else panic("it was asked for")
   breaches(timeline, subject, at, limit).map(found => (found.first, found.last, found.count))

@@ -5,7 +5,7 @@ import ./plays { Item, Play, Song, Subject, Timeline, seconds_left, subjects_in 
 import ./policy { Limit }
 import ./quota { share_is_no_worse }
 import ./repeats { applies_to, is_breach }
-import ./safe_swaps { brings_plays_together, same_breaches, were_close }
+import ./safe_swaps { brings_plays_together, same_breaches, still_air, were_close }
 import ./safety { is_clear, is_in_breach, keeps_local_share }
 
 // Puts the set before the item at `index`, or at the end if that's `items.size`.
@@ -109,7 +109,7 @@ pub fn pushes_plays_together(
   if subjects.is_empty() { return false }
 
   (plays, at) = (context.timeline(with_set(items, index, set)).plays, context.place_of(index))
-  pushed = Timeline { plays: plays[..at] + plays[at + set.size..] }
+  pushed = Timeline(plays[..at] + plays[at + set.size..])
   brings_plays_together(context.timeline(items), pushed, context.policy.limits, subjects)
 }
 
@@ -155,6 +155,7 @@ proof fn clear_set_adds_no_breach(context: Context, items: [Item], after: [Item]
 
   require after[..index] == items[..index] and after[index + added..] == items[index..]
   require every i in index..index + added { is_clear(context, after, i) }
+  require seconds_left(context.slot, after) >= 0
   require if context.timeline(items) returns old_timeline
       and context.timeline(after) returns new_timeline {
     stay_apart(
@@ -203,7 +204,8 @@ proof fn push_adds_no_breach(
   at: Int,
   rest: [Item],
 ) {
-  require is_push(before, pushed, at, rest), stay_apart(before, pushed, limits, rest)
+  require is_push(before, pushed, at, rest), still_air(before, pushed)
+  require stay_apart(before, pushed, limits, rest)
 
   claim same_breaches(before, pushed, limits)
 }

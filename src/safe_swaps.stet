@@ -88,6 +88,7 @@ pub fn judge_swap(context: Context, items: [Item], index: Size, song: Frozen<Son
   if brings_plays_together(old_timeline, new_timeline, limits, subjects) { return :wrong_length }
 
   proof swap_keeps_the_news(context.slot, items, after, index)
+  proof swap_silences_nothing(context, items, after, index)
   proof swap_adds_no_breach(
     old_timeline.plays, new_timeline.plays, limits, subjects, context.earlier.size, items.size,
     index,
@@ -162,6 +163,21 @@ proof fn swap_keeps_the_news(slot: Slot, items: [Item], after: [Item], index: Si
   }
 }
 
+// Whatever aired before still does, so it still ends any run that it did.
+pub spec fn still_air(before: [Play], after: [Play]) -> Bool {
+  after.size == before.size and every i in 0..before.size {
+    if before[i].start < before[i].end { after[i].start < after[i].end }
+  }
+}
+
+proof fn swap_silences_nothing(context: Context, items: [Item], after: [Item], index: Size) {
+  require index < items.size and after.size == items.size
+  require every i in 0..items.size { i == index or after[i] == items[i] }
+  require seconds_left(context.slot, after) >= min(seconds_left(context.slot, items), 0)
+
+  claim still_air(context.timeline(items).plays, context.timeline(after).plays)
+}
+
 // The show's `size` plays begin at `from`, and the one at `from + index` was swapped.
 proof fn swap_adds_no_breach(
   before: [Play],
@@ -178,6 +194,7 @@ proof fn swap_adds_no_breach(
     and from + size <= after.size
   require every i in 0..after.size { from <= i < from + size or after[i] == before[i] }
   require every i in 0..after.size { i == from + index or after[i].item == before[i].item }
+  require still_air(before, after)
   require after[from + index].item is :song(_) and not is_in_breach(after, limits, from + index)
   require every i in from..from + size, subject: Subject {
     if after[i].item.counts_for(subject) { subjects.has(subject) }

@@ -138,14 +138,26 @@ def withdraw_suggestions(path, order):
     assert call("GET", "/withdrawn-tracks")["tracks"] == sorted(withdrawn)
 
 
+def add_dense_tracks(seconds):
+    facts = {"title": "Song", "seconds": seconds, "explicit": False}
+    add_tracks([{"id": f"short{n}", "artists": [f"Short {n} {k}" for k in range(20)]} | facts for n in range(600)])
+
+
 def dense_station():
     """Two weeks of hourly shows of 499 short tracks, which puts 168,000 plays in a limit's reach."""
-    facts = {"title": "Song", "seconds": 7, "explicit": False}
-    add_tracks([{"id": f"short{n}", "artists": [f"Short {n} {k}" for k in range(20)]} | facts for n in range(600)])
+    add_dense_tracks(7)
     set_rules([], 0)  # Each order is checked as it's stored, which would take minutes under the limits.
     path, order = add_shows(2030, 1, [[f"short{n}" for n in range(499)]] * 337)
     set_rules(MOST_LIMITS, 0)
     return path, order
+
+
+def overrun_dense_station(path):
+    """Makes its tracks so long that only 18 of each show's air. A search for runs mustn't go through the rest."""
+    add_dense_tracks(200)
+    assert ("past_news", 19) in faults(call("GET", f"{path}/order", label="overruns, check"))
+    swaps = call("GET", f"{path}/order/1/replacements?limit=3", label="overruns, replacements")
+    assert len(swaps["replacements"]) == 3
 
 
 def long_names():
@@ -181,7 +193,9 @@ if __name__ == "__main__":
     try:
         token = call("POST", "/login", {"name": "dee", "password": "a long password"})["token"]
         busy_station()
-        take_suggestions("dense schedule", *dense_station())
+        dense_path, dense_order = dense_station()
+        take_suggestions("dense schedule", dense_path, dense_order)
+        overrun_dense_station(dense_path)
         long_names()
         last_path, last_report = crowded_station()
 
