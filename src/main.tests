@@ -738,6 +738,44 @@ test "a track that airs for a second ends a run, and one that never airs still c
   })
 }
 
+test "a set doesn't put more of an explicit track outside its hours" with scenarios {
+  with_server(() => {
+    tracks = [track("x", ["X"], seconds: 100, explicit: true), track("f", ["F"], seconds: 99)]
+    dee = set_up_station(utc_rules(), tracks)
+    path = book_utc(dee, "18:00:00", "18:06:40")
+    _ = submit(dee, path, "201 x")
+    for before in [1, 2] {
+      expect sets_in(dee.get("{path}/fills?before={before}")).is_empty()
+    }
+
+    expect sets_in(dee.get("{path}/fills")) == ["f, 0 left"]
+
+    // One that's wholly out of them can't get any worse.
+    expect dee.delete(path).status() == 204
+    longer = book_utc(dee, "18:00:00", "18:08:20")
+    _ = submit(dee, longer, "300 x")
+    expect sets_in(dee.get("{longer}/fills?before=2")) == ["f, 1 left"]
+  })
+}
+
+test "a replacement doesn't put more of an explicit track outside its hours" with scenarios {
+  with_server(() => {
+    dee = set_up_station(utc_rules(), [
+      track("x", ["X"], seconds: 100, explicit: true),
+      track("m", ["M"], seconds: 201),
+      track("p", ["P"], seconds: 200),
+      track("q", ["Q"], seconds: 201),
+      track("r", ["R"], seconds: 202),
+    ])
+
+    path = book_utc(dee, "18:00:00", "18:10:00")
+    _ = submit(dee, path, "m x")
+    expect first_replacements(dee, path) == ["q", "p"]
+    expect dee.put("/rules", utc_rules("18:04", "19:00")).status() == 200
+    expect first_replacements(dee, path) == ["q", "r"]
+  })
+}
+
 fn small_catalog() -> List<Text> {
   [
     track("k1", ["Kite"]),
