@@ -1,6 +1,8 @@
 // Everything that a running order is checked against.
 import zone { Zone }
-import ./explicit { allows_explicit, announces_changes, is_all_explicit_time }
+import ./explicit {
+  allows_explicit, announces_changes, barred_seconds, is_all_explicit_time, seconds_outside,
+}
 import ./plays { Item, Play, Song, Timeline, is_in_time_order, is_laid_out, lay_out, start_of }
 import ./policy { Policy }
 import ./slots { Slot, last_instant }
@@ -47,10 +49,31 @@ pub fn Context.is_out_of_hours(self, items: [Item], index: Size) -> Bool {
         and not is_all_explicit_time(@policy.explicit_hours, @zone, start, end))
   }
 
-  items[index] is :song(song) and @is_out_of_hours_at(song, start_of(@slot, items, index))
+  @seconds_out_of_hours(items, index) > 0
 }
 
-// The same for a song that would begin at `start`.
+// How many of its seconds are. Any that would be after the news count too.
+pub fn Context.seconds_out_of_hours(self, items: [Item], index: Size) -> Size {
+  require index < items.size
+
+  spec start = @slot.start + items[..index].sum(item => item.seconds())
+  spec end = start + items[index].seconds()
+  claim if announces_changes(@zone) and end <= last_instant {
+    result
+      == if items[index] is :song(song) and song.is_explicit {
+        barred_seconds(@policy.explicit_hours, @zone, start, end)
+      } else {
+        0
+      }
+  }
+
+  :song(song) = items[index] else return 0
+  if not song.is_explicit { return 0 }
+  from = start_of(@slot, items, index)
+  seconds_outside(@policy.explicit_hours, @zone, from, from + song.seconds)
+}
+
+// Whether a song that would begin at `start` is explicit outside the hours.
 pub fn Context.is_out_of_hours_at(self, song: Song, start: Int) -> Bool {
   song.is_explicit
     and not allows_explicit(@policy.explicit_hours, @zone, start, start + song.seconds)

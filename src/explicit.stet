@@ -17,6 +17,17 @@ fn seconds_to_go(hours: Hours, clock: Int) -> Int {
   if until < from <= clock { until + day - clock } else { 0 }
 }
 
+// How many seconds there are until these hours next begin.
+fn seconds_to_wait(hours: Hours, clock: Int) -> Int {
+  require 0 <= clock < day
+
+  claim if not is_during(hours, clock) {
+    result > 0 and every later in 0..result { not is_during(hours, (clock + later) % day) }
+  }
+
+  (hours.from.minute * 60 - clock).floor_mod(day)
+}
+
 spec fn is_during(hours: Hours, clock: Int) -> Bool {
   (from, until) = (hours.from.minute * 60, hours.until.minute * 60)
   if from < until { from <= clock < until } else { clock >= from or clock < until }
@@ -72,4 +83,87 @@ pub fn allows_explicit(all_hours: [Hours], station: Zone, start: Int, end: Int) 
   }
 
   true
+}
+
+// How many of the seconds from `start` up to `end` are in none of the hours.
+pub spec fn barred_seconds(all_hours: [Hours], station: Zone, start: Int, end: Int) -> Int {
+  decreases end - start
+
+  claim result >= 0 and (result == 0) == is_all_explicit_time(all_hours, station, start, end)
+
+  if end <= start { return 0 }
+  is_barred = Instant.of(end - 1) is some(last) and not is_explicit_time(all_hours, station, last)
+  barred_seconds(all_hours, station, start, end - 1) + Int(is_barred)
+}
+
+// Counts those a stretch at a time. `allows_explicit` is quicker, where the number doesn't matter.
+pub fn seconds_outside(all_hours: [Hours], station: Zone, start: Int, end: Int) -> Size {
+  claim if announces_changes(station) and 0 <= start and end <= last_instant {
+    result == barred_seconds(all_hours, station, start, end)
+  }
+
+  var now = start, outside: Size = 0
+  while now < end {
+    invariant if announces_changes(station) and 0 <= start and end <= last_instant {
+      start <= now <= max(start, end) and outside == barred_seconds(all_hours, station, start, now)
+    }
+
+    (is_allowed, until) = stretch_from(all_hours, station, now)
+    next = min(until, end)
+    proof if announces_changes(station) and 0 <= start and end <= last_instant {
+      count_stretch(all_hours, station, start, now, next, is_allowed)
+    }
+
+    if not is_allowed { outside += next - now }
+    now = next
+  }
+
+  outside
+}
+
+// Whether `now` is in one of the hours, and the first second at which that may change.
+fn stretch_from(all_hours: [Hours], station: Zone, now: Int) -> (Bool, Int) {
+  claim if announces_changes(station) and 0 <= now <= last_instant {
+    now <= result.1 and is_stretch(all_hours, station, now, result.1, result.0)
+  }
+
+  moment = Moment.from_seconds(now)
+  clock = (now + station.offset_at(moment).seconds).floor_mod(day)
+  to_go = all_hours.map(hours => seconds_to_go(hours, clock)).max() else 0
+  to_wait = all_hours.map(hours => seconds_to_wait(hours, clock)).min() else day
+  var until = now + if to_go > 0 { to_go } else { to_wait }
+  if station.next_change(moment) is some(change) { until = min(until, change.seconds()) }
+  (to_go > 0, until)
+}
+
+spec fn is_stretch(
+  all_hours: [Hours],
+  station: Zone,
+  from: Int,
+  until: Int,
+  is_allowed: Bool,
+) -> Bool {
+  every second: Instant {
+    if from <= second < until { is_explicit_time(all_hours, station, second) == is_allowed }
+  }
+}
+
+proof fn count_stretch(
+  all_hours: [Hours],
+  station: Zone,
+  start: Int,
+  from: Int,
+  until: Int,
+  is_allowed: Bool,
+) {
+  require 0 <= start <= from <= until <= last_instant
+  require is_stretch(all_hours, station, from, until, is_allowed)
+  decreases until - from
+
+  claim barred_seconds(all_hours, station, start, until)
+    == barred_seconds(all_hours, station, start, from) + if is_allowed { 0 } else { until - from }
+
+  if from < until {
+    count_stretch(all_hours, station, start, from, until - 1, is_allowed)
+  }
 }

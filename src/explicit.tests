@@ -64,19 +64,20 @@ test "it agrees with looking at the clock each minute" (
   change = seconds_at(if is_spring { "2027-03-14T08:00:00Z" } else { "2027-11-07T07:00:00Z" })
   start = change + minutes_after * 60
 
-  var expected = true
+  var outside = 0
   for minute in 0..minutes {
     clock = station.to_local(Moment.from_seconds(start + minute * 60)).time
     now = clock.hour * 2 + clock.minute / 30
     if not kept.any(((from, until)) => (now - from).floor_mod(48) < (until - from).floor_mod(48)) {
-      expected = false
+      outside += 60
     }
   }
 
-  expect allows_explicit(all_hours, station, start, start + minutes * 60) == expected
+  expect allows_explicit(all_hours, station, start, start + minutes * 60) == (outside == 0)
+  expect seconds_outside(all_hours, station, start, start + minutes * 60) == outside
 }
 
-// The proof of `allows_explicit` takes `announces_changes` for granted. This tries it each week,
+// The proofs about the hours take `announces_changes` for granted. This tries it each week,
 // and on the last second before each change, in a year that's listed and in years that follow a
 // rule.
 test "every zone's clocks change only when it says that they will" {

@@ -7,7 +7,8 @@ import ./state { Entry, Order, State }
 import ./tracks { Track }
 
 // A rule, and the plays that break it together. A play is named by its show, position and entry.
-pub data Fault { rule: Text, limit: Int = 0, about: Text = "", plays: List<Text> }
+// `seconds` is how much of an explicit track is out of hours.
+pub data Fault { rule: Text, limit: Int = 0, about: Text = "", plays: List<Text>, seconds: Int = 0 }
 
 data Heard { name: Text, track: Track, start: Int, end: Int, airs: Bool }
 
@@ -76,8 +77,9 @@ pub fn faults(state: State) -> List<Fault> {
           airs: now < show.slot.news,
         })
 
-        if track.explicit and any second in now..end { not is_explicit_time(policy, second) } {
-          found.push(Fault { rule: "explicit_hours", plays: [name] })
+        seconds = if track.explicit { seconds_out_of_hours(policy, now, end) } else { 0 }
+        if seconds > 0 {
+          found.push(Fault { rule: "explicit_hours", plays: [name], seconds })
         }
       }
 
@@ -138,8 +140,18 @@ fn is_explicit_time(policy: Policy, second: Int) -> Bool {
   })
 }
 
+fn seconds_out_of_hours(policy: Policy, start: Int, end: Int) -> Int {
+  var count = 0
+  for second in start..end {
+    if not is_explicit_time(policy, second) { count += 1 }
+  }
+
+  count
+}
+
 // Whether the show's order can become `entries` with no new violation. A fault is new unless the
-// same plays broke the same rule before. `old_names` is for the plays that change position.
+// same plays broke the same rule before, by at least as many seconds. `old_names` is for the plays
+// that change position.
 pub fn is_harmless(
   state: State,
   show_id: Str,
@@ -154,6 +166,7 @@ pub fn is_harmless(
   old_faults = faults(state)
   faults(after).all(fault => old_faults.any(known => {
     (known.rule, known.limit, known.about) == (fault.rule, fault.limit, fault.about)
+      and fault.seconds <= known.seconds
       and fault.plays.all(play => known.plays.has(old_names.get(play) else play))
   }))
 }

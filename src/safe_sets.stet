@@ -40,15 +40,13 @@ pub fn is_safe_set(context: Context, items: [Item], index: Size, set: [Frozen<So
     share_is_no_worse(items, with_set(items, index, set), context.policy.min_local_percent)
   }
 
-  // No item is pushed out of the explicit hours.
+  // No item has more seconds outside the explicit hours than it had.
   claim if result {
     every i in 0..items.size {
-      if context.is_out_of_hours(
+      context.seconds_out_of_hours(
         with_set(items, index, set),
         if i < index { i } else { i + set.size },
-      ) {
-        context.is_out_of_hours(items, i)
-      }
+      ) <= context.seconds_out_of_hours(items, i)
     }
   }
 
