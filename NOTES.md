@@ -12,6 +12,9 @@ SPEC.md leaves these open. Each has the answer that the program gives today.
   track that airs does, or the end of the limit's period.
 - **Is a running order with violations saved?** Yes, so that it can be mended a track at a time. It
   counts against the shows around it meanwhile, and they're told of the clash too.
+- **Do an explicit track's seconds after the news count as outside its hours?** Yes, if the clock
+  says so, as they do in a report. So a shorter replacement may bring more of an overrunning explicit
+  track on the air out of hours, so long as its whole length has no more such seconds.
 
 ## Rules that must always hold
 1. If my order breaks a repetition limit, I'm told, even when the other plays are in another show.
@@ -33,6 +36,7 @@ SPEC.md leaves these open. Each has the answer that the program gives today.
 14. A set that I ask for before an item is made for that place, and its `seconds_left` is what my
     report says once I've put it there.
 15. A track that never airs never hides a repetition.
+16. A suggestion never puts more of an explicit track outside its hours.
 
 ## Other rules
 - Two plays share a period if less than its length passes from the end of one to the start of the
@@ -59,9 +63,9 @@ SPEC.md leaves these open. Each has the answer that the program gives today.
   news, and so never airs. But then it doesn't end a run, as one that airs for even a second does.
 - A violation is new unless the same plays already broke the same rule. A suggestion also never makes
   an overrun longer, or a show that's short of local tracks any shorter of them.
-- A set that goes before an item makes the rest of the order later. It isn't offered if that takes an
-  explicit track out of its hours, or brings a track too near a play in a later show, so the best set
-  may end well short of the news. A violation that was there already may move with its tracks.
+- A set that goes before an item makes the rest of the order later. It isn't offered if that puts more of
+  an explicit track outside its hours, or brings a track too near a play in a later show, so the best
+  set may end well short of the news. A violation that was there already may move with its tracks.
 - A `before` that's an integer but no place in the order gets 404, however many digits it has.
 - Each suggestion is for the order as it's stored, and is meant to be taken alone. Nothing is held
   for the presenter, so the report on their next submission has the last word.

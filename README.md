@@ -94,8 +94,9 @@ the suggestions are the best of that crate, under every rule, or none if nothing
 With `before=N`, each set is one to put just before the track or talk at position N, with its tracks
 in the order given. Nothing is taken out, and nothing is saved. `gap_seconds` and `seconds_left` are
 for the whole order. The items from N on then start later, so a set isn't offered if it would push
-one of them into a new violation. One more than the last position means the end, as no `before` does.
-Any other integer that isn't a position gets 404, and an empty value or any other text gets 400.
+one of them into a new violation, or more of an explicit one out of its hours. One more than the last
+position means the end, as no `before` does. Any other integer that isn't a position gets 404, and an
+empty value or any other text gets 400.
 
 The searches try only so many tracks. If `is_exhaustive` is false, one stopped there, and may have
 missed a suggestion or a closer fit. NOTES.md has the finer rules and the open questions.
@@ -152,13 +153,12 @@ Proved of each replacement and set in a reply:
   a crate too, and plays from outside it count.
 - It makes no new breach, in this show or in any other.
 - A show that met the local share still does, and one that was short gets no shorter.
-- It takes no explicit track that was within its hours out of them.
+- No explicit track that stays in the order has more seconds outside its hours than it had.
 - A set is checked in the place that was asked for, with the order's items all kept and in sequence.
   With it, the whole order ends by the news, to the second, and has no more than 500 items.
 - A replacement makes no overrun longer, and no other item newly runs past the news.
 
-A suggestion may leave a violation that was there already. It may even move an explicit track that
-was partly out of its hours wholly out of them.
+A suggestion may leave a violation that was there already.
 
 That a set is safe holds because the search's answer is checked on every call, and a bad one would
 fail the request.
@@ -188,7 +188,7 @@ Where the proofs stop:
   They don't cover reading the request or writing the JSON, or say that a request gets an answer.
 - They don't say that a search finds anything, so one that offered nothing would pass them.
 - They don't say which spellings are the same name.
-- The one on explicit hours assumes that a time zone's clocks change only when the zone library says
+- Those on explicit hours assume that a time zone's clocks change only when the zone library says
   that they will. That's tested for every zone, in three sample years.
 
 Only tested, against a plain model on random stations, through the real routes:

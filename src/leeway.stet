@@ -40,7 +40,7 @@ fn longest_without_a_breach(context: Context, items: [Item], index: Size) -> Siz
     .partition_point(length => not pushes_plays_together(context, items, index, stand_ins(length)))
 }
 
-// The lengths from 1 to `longest` that push no explicit track out of its hours.
+// The lengths from 1 to `longest` that put no more of any explicit track outside its hours.
 fn keeping_to_the_hours(context: Context, items: [Item], index: Size, longest: Size) -> List<Int> {
   require index <= items.size
 
@@ -63,8 +63,9 @@ fn keeping_to_the_hours(context: Context, items: [Item], index: Size, longest: S
   var start = 0
   for item in rest {
     end = start + item.seconds()
-    if item is :song(song) and song.is_explicit and barred[start] == barred[end] {
-      lengths.retain(length => barred[start + length] == barred[end + length])
+    if item is :song(song) and song.is_explicit {
+      outside = barred[end] - barred[start]
+      lengths.retain(length => barred[end + length] - barred[start + length] <= outside)
     }
 
     start = end

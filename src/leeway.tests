@@ -23,6 +23,18 @@ test "an explicit track may be pushed over the end of its hours, into the next o
     == [59, 60, 60, 60, 240, 360, 360]
 }
 
+test "an explicit track that's partly out of its hours may be pushed to where no more of it is" {
+  var context = between("", "", [])
+  context.policy.explicit_hours = [
+    Hours { from: ClockTime { minute: 0 }, until: ClockTime { minute: 12 } },
+    Hours { from: ClockTime { minute: 14 }, until: ClockTime { minute: 17 } },
+  ]
+
+  leeway = Leeway(context, order("70 aX"), 0)
+  expect [1, 159, 160, 300, 301].map(seconds => leeway.longest_up_to(seconds))
+    == [0, 0, 160, 300, 300]
+}
+
 test "a length is allowed just if a set that long, of tracks that break no rule, is safe" (
   seed: u64,
 ) {

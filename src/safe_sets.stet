@@ -71,7 +71,7 @@ pub fn is_safe_set(context: Context, items: [Item], index: Size, set: [Frozen<So
   }
 
   for i in index..items.size {
-    if context.is_out_of_hours(after, i + set.size) and not context.is_out_of_hours(items, i) {
+    if context.seconds_out_of_hours(after, i + set.size) > context.seconds_out_of_hours(items, i) {
       return false
     }
   }

@@ -67,12 +67,13 @@ test "a set may push a clash along, but can't draw another track into it" {
   expect not may_go(context, "100 a1 100 a2", 0, "b:141")
 }
 
-test "a set can't push an explicit track out of its hours, but may move one that's out already" {
+test "a set can't push an explicit track out of its hours, or any further out" {
   var context = between("", "", [])
   context.policy.explicit_hours = [
     Hours { from: ClockTime { minute: 0 }, until: ClockTime { minute: 12 } },
   ]
   expect may_go(context, "aX", 0, "b:60")
   expect not may_go(context, "aX", 0, "b:61")
-  expect may_go(context, "61 aX", 0, "b:61")
+  expect not may_go(context, "61 aX", 0, each("b:1", "b:61"))
+  expect may_go(context, "120 aX", 0, "b:61")
 }

@@ -77,7 +77,7 @@ pub fn judge_swap(context: Context, items: [Item], index: Size, song: Frozen<Son
   }
 
   for i in 0..items.size {
-    if context.is_out_of_hours(after, i) and not context.is_out_of_hours(items, i) {
+    if context.seconds_out_of_hours(after, i) > context.seconds_out_of_hours(items, i) {
       return :wrong_length
     }
   }

@@ -45,6 +45,17 @@ test "a shorter track can't pull an explicit one out of its hours" {
   expect verdict(context, "a bX", 0, "c:59") == :wrong_length
 }
 
+test "an explicit track's seconds after the news count as out of hours too" {
+  var context = between("", "", [])
+  context.policy.explicit_hours = [
+    Hours { from: ClockTime { minute: 20 }, until: ClockTime { minute: 60 } },
+  ]
+  expect verdict(context, "a:590 bX", 0, "c:589") == :wrong_length
+
+  context.policy.explicit_hours = []
+  expect verdict(context, "a:590 bX", 0, "c:540") == :safe
+}
+
 test "a local track that the show needs is only replaced by another" {
   var context = between("", "", [])
   context.policy.min_local_percent = 50
