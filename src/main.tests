@@ -776,6 +776,31 @@ test "a replacement doesn't put more of an explicit track outside its hours" wit
   })
 }
 
+test "fewer tracks win a tie, even if the search stopped early" with scenarios {
+  set_time_limit(120s)
+  with_server(() => {
+    tracks = [
+      track("long", ["A"], seconds: 400),
+      track("b", ["B"], seconds: 300),
+      track("c", ["C"], seconds: 300),
+      track("d", ["D"], seconds: 100),
+      track("e", ["E"], seconds: 100),
+    ]
+
+    dee = set_up_station(utc_rules().replace(`"minutes":60`, `"minutes":1440`), tracks)
+    expect add_tracks(dee, List.filled_by(600, i => track("a{i}", ["A"], 150))).status() == 200
+    times = List.filled_by(12, i => "{18 + i / 6}:{i % 6}0:00")
+    paths = List.filled_by(11, i => book_utc(dee, times[i], times[i + 1]))
+    for path in paths[1..] { expect submit(dee, path, "1 ".repeat(500)).status() == 200 }
+
+    for query in ["", "?before=1"] {
+      reply = dee.get("{paths[0]}/fills{query}")
+      expect reply.json_at("is_exhaustive") == "false"
+      expect sets_in(reply) == ["b c, 0 left", "long d e, 0 left", "a0, 450 left"]
+    }
+  })
+}
+
 fn small_catalog() -> List<Text> {
   [
     track("k1", ["Kite"]),
