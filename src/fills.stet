@@ -29,6 +29,9 @@ pub fn fills(
   claim every set in result.sets { is_safe_set(context, items, index, set) }
   claim every set in result.sets { set.size <= max_tracks and are_from(set, catalog) }
 
+  // They're in that order however early the search stopped.
+  claim every j in 0..result.sets.size, i in 0..j { goes_before(result.sets[i], result.sets[j]) }
+
   (start, leeway) = (start_of(context.slot, items, index), Leeway(context, items, index))
   var pool = shortlist(context, items, index, start + leeway.longest() - 1, catalog)
   used_up = used_up_by_rest(context, items, index, leeway.longest())
@@ -77,6 +80,11 @@ pub fn fills(
 
   // A search that was cut short may have been beaten by a later one.
   Fills { sets: sets.sorted_by(set => -length_of(set)), is_exhaustive }
+}
+
+spec fn goes_before(first: [Frozen<Song>], second: [Frozen<Song>]) -> Bool {
+  lead = first.sum(song => song.seconds) - second.sum(song => song.seconds)
+  lead > 0 or (lead == 0 and first.size <= second.size)
 }
 
 spec fn are_from(songs: [Frozen<Song>], catalog: [Frozen<Song>]) -> Bool {

@@ -148,6 +148,15 @@ fn fills_view(
     }
   }
 
+  // The closest to the news come first, and fewer tracks win a tie.
+  claim if succeeds {
+    every j in 0..result.sets.size, i in 0..j {
+      (first, second) = (result.sets[i], result.sets[j])
+      first.seconds_left < second.seconds_left
+        or (first.seconds_left == second.seconds_left and first.tracks.size <= second.tracks.size)
+    }
+  }
+
   claim if succeeds {
     every offered in result.sets, track in offered.tracks {
       state.withdrawn_tracks.row(track.id) is none
