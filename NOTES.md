@@ -37,6 +37,7 @@ SPEC.md leaves these open. Each has the answer that the program gives today.
     report says once I've put it there.
 15. A track that never airs never hides a repetition.
 16. A suggestion never puts more of an explicit track outside its hours.
+17. The sets in a reply are closest to the news first, and fewer tracks win a tie.
 
 ## Other rules
 - Two plays share a period if less than its length passes from the end of one to the start of the

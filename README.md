@@ -99,7 +99,8 @@ position means the end, as no `before` does. Any other integer that isn't a posi
 empty value or any other text gets 400.
 
 The searches try only so many tracks. If `is_exhaustive` is false, one stopped there, and may have
-missed a suggestion or a closer fit. NOTES.md has the finer rules and the open questions.
+missed a suggestion or a closer fit. It may even offer nothing. Either way, the sets go by fewest
+`seconds_left`, and then by fewest tracks. NOTES.md has the finer rules and the open questions.
 
 ## How long it takes
 
@@ -160,6 +161,8 @@ Proved of each replacement and set in a reply:
 
 A suggestion may leave a violation that was there already.
 
+It's proved too that the sets in a reply go by fewest `seconds_left`, and then by fewest tracks.
+
 That a set is safe holds because the search's answer is checked on every call, and a bad one would
 fail the request.
 
@@ -192,8 +195,8 @@ Where the proofs stop:
   that they will. That's tested for every zone, in three sample years.
 
 Only tested, against a plain model on random stations, through the real routes:
-- That the searches find what there is, at each place in an order, put the best first, and offer no
-  track twice or that's already in the show.
+- That the searches find what there is, at each place in an order, put the best replacement first,
+  and offer no track twice or that's already in the show.
 - That a `before` that means the end gives the same reply as none.
 - That the suggestions from a crate are just those with every other track withdrawn.
 - That a crate's pages have just its tracks, by any artist and tag, and only the last is short.
@@ -204,7 +207,7 @@ Only tested, against a plain model on random stations, through the real routes:
 
 Those stations are in three time zones, and are on the air at midnight or as the clocks change.
 They're small, so every search in those tests runs to its end. When `is_exhaustive` is false, what's
-offered is still proved safe, but it may not be the best, or in the best order.
+offered is still proved safe, and the sets in order, but they may not be the best.
 
 Matching the spellings of a name is only tested, on every character in Unicode, and on each
 apostrophe, hyphen and full-width form that NOTES.md lists.

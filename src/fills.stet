@@ -79,7 +79,7 @@ pub fn fills(
   }
 
   // A search that was cut short may have been beaten by a later one.
-  Fills { sets: sets.sorted_by(set => -length_of(set)), is_exhaustive }
+  Fills { sets: sets.sorted_by(set => (-length_of(set), set.size)), is_exhaustive }
 }
 
 spec fn goes_before(first: [Frozen<Song>], second: [Frozen<Song>]) -> Bool {
