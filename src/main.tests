@@ -801,6 +801,61 @@ test "fewer tracks win a tie, even if the search stopped early" with scenarios {
   })
 }
 
+// Sends `name` in each place that a name is saved, with good ones in the others. There has to be a
+// crate and a show to replace.
+fn send_everywhere(
+  director: TestClient,
+  name: Str,
+  crate_path: Str,
+  show_path: Str,
+) -> List<Reply> {
+  listing = `{"id":"a","title":"Name","artists":["Kite","Name"],"tags":["Name"],`
+    + `"album":{"title":"Name","artist":"Name"},"seconds":9,"explicit":false}`
+  crate = `{"name":"Name","artists":["Name"],"tags":["Name"],"except_artists":["Name"]}`
+  booking = show(id_of(director, director.name), "09:00:00", "10:00:00")
+    .replace("The 09:00:00 show", "Name")
+
+  var replies = with_each_name(listing, name).map(body => add_tracks(director, [body]))
+  for body in with_each_name(crate, name) {
+    replies.extend([director.post("/crates", body), director.put(crate_path, body)])
+  }
+
+  for body in with_each_name(booking, name) {
+    replies.push(director.post("/shows", body))
+    replies.push(director.put(show_path, body.replace("03-02", "03-04")))
+  }
+
+  replies + [director.put("/local-artists/{name.percent_encode()}", "")]
+}
+
+// The bodies that have `name` in place of one "Name".
+fn with_each_name(body: Str, name: Str) -> List<Text> {
+  parts = body.split_text(`"Name"`).list()
+  List.filled_by(parts.size - 1, i => {
+    parts[..i + 1].join(`"Name"`) + json.quote(name) + parts[i + 1..].join(`"Name"`)
+  })
+}
+
+fn all_that_has_names(client: TestClient, crate_path: Str) -> List<Text> {
+  ["/tracks", "/crates", crate_path, "/shows", "/local-artists"].map(path => client.get(path).body)
+}
+
+test "a name that nobody can see is refused, and nothing is saved" with scenarios {
+  with_server(() => {
+    dee = log_in("dee")
+    (crate, booked) =
+      ("/crates/{add_crate(dee, jazz_crate)}", book_utc(dee, "18:00:00", "19:00:00"))
+    stored = all_that_has_names(dee, crate)
+    for name in ["\u{200b}", "\u{0}", "\u{200b} \u{feff}"] {
+      expect send_everywhere(dee, name, crate, booked).map(reply => reply.status())
+        == List.filled(16, 400)
+    }
+
+    expect all_that_has_names(dee, crate) == stored
+    expect send_everywhere(dee, "Kite\u{200b}", crate, booked).all(reply => reply.status() < 300)
+  })
+}
+
 fn small_catalog() -> List<Text> {
   [
     track("k1", ["Kite"]),
