@@ -2,6 +2,7 @@
 import json
 import random
 import tasks
+import unicode
 import server/access_test { Customer }
 import server/request_search
 import server/scenarios { Reply, TestClient, anonymous, as_user, kill, power_loss, start }
@@ -853,6 +854,47 @@ test "a name that nobody can see is refused, and nothing is saved" with scenario
 
     expect all_that_has_names(dee, crate) == stored
     expect send_everywhere(dee, "Kite\u{200b}", crate, booked).all(reply => reply.status() < 300)
+  })
+}
+
+// Every character that shows nothing, by its kind.
+fn unseen_characters() -> List<List<Char>> {
+  var spaces = List<Char>(), controls = List<Char>(), ignorables = List<Char>()
+  for code in 0..=0x10_ffff {
+    c = Char.of(u32(code)) else continue
+    if c.is_space() { spaces.push(c) }
+    if unicode.category(c) is :control { controls.push(c) }
+    if unicode.is_default_ignorable(c) { ignorables.push(c) }
+  }
+
+  [spaces, controls, ignorables]
+}
+
+test "any mix of unseen characters is answered as a blank name is, and one more makes a name"
+    with scenarios {
+  set_time_limit(120s)
+  with_server(() => {
+    dee = log_in("dee")
+    (crate, booked) =
+      ("/crates/{add_crate(dee, jazz_crate)}", book_utc(dee, "18:00:00", "19:00:00"))
+    blank = send_everywhere(dee, " ", crate, booked)
+    kinds = unseen_characters()
+    var rng = random.new(1)
+    for _ in 0..40 {
+      var name = ""
+      for _ in 0..=rng.below(4) {
+        kind = kinds[rng.below(kinds.size)]
+        name.push_char(kind[rng.below(kind.size)])
+      }
+
+      // A path with an ASCII control character gets a 400 of its own, from the server library.
+      for i, reply in send_everywhere(dee, name, crate, booked) {
+        expect reply.status() == 400
+        expect reply.body == blank[i].body or reply.text_at("error") == "odd_path"
+      }
+
+      expect add_tracks(dee, [track("a", ["{name}.{name}"])]).status() == 200
+    }
   })
 }
 
