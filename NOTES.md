@@ -48,6 +48,12 @@ SPEC.md leaves these open. Each has the answer that the program gives today.
   as "The Kites" and "Kites", are different artists, and "A feat. B" has to be entered as two.
 - The invisible characters are Unicode's default-ignorable ones, such as a zero-width space, and the
   control characters U+0000 to U+001F and U+007F to U+009F. But U+0009 to U+000D and U+0085 are spaces.
+- A name with only spaces and invisible characters gets 400, in a track, a crate, a show or a new
+  local artist. One that was saved earlier is still shown, matches any other like it, and can be
+  replaced or removed. So it's still taken in a filter on tracks, and when removing a local artist,
+  which gets 404 if there's none.
+- Local artists who were saved apart, and whose names now match, are both listed until that name is
+  added or removed.
 - In artists, albums and tags, U+2010 to U+2015, U+2212, U+FE58 and U+FE63 count as the plain hyphen,
   and the full-width forms U+FF01 to U+FF5E as their plain characters. Half-width katakana and rarer
   dashes, such as U+2043 and U+2E3A, stay distinct. A hyphen isn't a space. Names are shown as they

@@ -210,7 +210,8 @@ They're small, so every search in those tests runs to its end. When `is_exhausti
 offered is still proved safe, and the sets in order, but they may not be the best.
 
 Matching the spellings of a name is only tested, on every character in Unicode, and on each
-apostrophe, hyphen and full-width form that NOTES.md lists.
+apostrophe, hyphen and full-width form that NOTES.md lists. That a name nobody can see is refused is
+only tested too, on random mixes of such characters, as is starting on older data that has one.
 
 Only tested, on random runs of promotions, removals and restarts: that just the directors of the
 moment do a director's work, that there's always one, and that a restart brings no former one back.

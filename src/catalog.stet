@@ -7,7 +7,7 @@ import server/store
 import server/verbs { Verbs }
 import ./crate_contents { CrateChoice, tracks_in }
 import ./state { database, State }
-import ./tracks { Album, Credits, Name, Seconds, Tags, Track, TrackId, name_key }
+import ./tracks { Album, Credits, Name, Seconds, Tags, Track, TrackId, VisibleName, name_key }
 
 pub fn add_routes(edit router: http.Router<Text>) {
   router.with(http.Options { cpu: 10s }, group => group.read("GET /tracks", list_tracks))
@@ -24,8 +24,7 @@ pub fn add_routes(edit router: http.Router<Text>) {
   })
 }
 
-// A track as it's sent and received. `explicit` has no default, so that leaving it out can't put a
-// track on the air at the wrong hour.
+// A track as it's shown.
 pub data Listing {
   id: TrackId,
   title: Name,
@@ -38,17 +37,33 @@ pub data Listing {
 
 pub Listing is Json { omits_defaults = true }
 
-fn Listing.track(self) -> Track {
-  Listing { title, artists, album, seconds, explicit, tags, .. } = self
-  Track { title, artists, album, seconds, explicit, tags }
-}
-
 pub fn listing_of(id: TrackId, track: Track) -> Listing {
   Track { title, artists, album, seconds, explicit, tags } = track
   Listing { id, title, artists, album, seconds, explicit, tags }
 }
 
-type Batch = List<Listing> where it.size <= 1_000, "can't have more than 1,000 tracks"
+type NewCredits = List<VisibleName> where 1 <= it.size <= 20, "must name 1 to 20 artists"
+type NewTags = List<VisibleName> where it.size <= 10, "can't have more than 10 tags"
+data NewAlbum { title: VisibleName, artist: VisibleName }
+
+// `explicit` has no default, so that leaving it out can't put a track on the air at the wrong hour.
+data NewTrack {
+  id: TrackId,
+  title: VisibleName,
+  artists: NewCredits,
+  album: NewAlbum?,
+  seconds: Seconds,
+  explicit: Bool,
+  tags: NewTags = [],
+}
+
+fn NewTrack.track(self) -> Track {
+  NewTrack { title, artists, seconds, explicit, tags, .. } = self
+  album = @album.map(new => Album { title: new.title, artist: new.artist })
+  Track { title, artists, album, seconds, explicit, tags }
+}
+
+type Batch = List<NewTrack> where it.size <= 1_000, "can't have more than 1,000 tracks"
 data NewTracks is Json { tracks: Batch }
 data SavedTracks is Json { added: Int, replaced: Int }
 
@@ -158,9 +173,7 @@ fn list_local_artists(_: SignedIn<Text>, request: Request) -> LocalArtists {
   database.read(request, state => LocalArtists { artists: state.local_artists.all().values() })
 }
 
-fn artist_in(path: WithSlashes) -> Name {
-  Name.of(path.text) else fail error.bad_request("a name can't be blank or over 300 bytes")
-}
+fn bad_name() -> error.Error { error.bad_request("a name can't be blank or over 300 bytes") }
 
 // Takes every spelling of the artist off the list of local ones. Returns false if there was none.
 fn unlist(edit state: State, artist: Name) -> Bool {
@@ -171,7 +184,7 @@ fn unlist(edit state: State, artist: Name) -> Bool {
 }
 
 fn add_local_artist(caller: Staff<Text>, request: Request, name: WithSlashes) -> Response {
-  artist = artist_in(name)
+  artist = VisibleName.of(name.text) else fail bad_name()
   database.write(request, caller, (state, _) => {
     _ = unlist(edit state, artist)
     state.local_artists.put(name_key(artist), artist)
@@ -180,7 +193,7 @@ fn add_local_artist(caller: Staff<Text>, request: Request, name: WithSlashes) ->
 }
 
 fn remove_local_artist(caller: Staff<Text>, request: Request, name: WithSlashes) -> Response {
-  artist = artist_in(name)
+  artist = Name.of(name.text) else fail bad_name()
   database.write(request, caller, (state, _) => {
     if not unlist(edit state, artist) { fail error.not_found() }
     http.empty(204)

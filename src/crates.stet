@@ -5,7 +5,7 @@ import server/http { Created, Reply, Request, Response, SignedIn }
 import server/saved_state { Tx }
 import server/verbs { Verbs }
 import ./state { Crate, database, director_role, max_crates, Names, State }
-import ./tracks { Name, Seconds, TrackId }
+import ./tracks { Name, Seconds, TrackId, VisibleName }
 
 pub fn add_routes(edit router: http.Router<Text>) {
   router.read("GET /crates", list_crates)
@@ -20,13 +20,14 @@ pub fn add_routes(edit router: http.Router<Text>) {
 }
 
 type TrackIds = List<TrackId> where it.size <= 2_000, "can't have more than 2,000 tracks"
+type NewNames = List<VisibleName> where it.size <= 200, "can't have more than 200 names"
 
 data NewCrate {
-  name: Name,
+  name: VisibleName,
   tracks: TrackIds = [],
-  artists: Names = [],
-  tags: Names = [],
-  except_artists: Names = [],
+  artists: NewNames = [],
+  tags: NewNames = [],
+  except_artists: NewNames = [],
   min_seconds: Seconds = 1,
   max_seconds: Seconds = 7_200,
 } where min_seconds <= max_seconds, "min_seconds can't be above max_seconds"

@@ -6,11 +6,14 @@ import unicode
 import server/access_test { Customer }
 import server/request_search
 import server/scenarios { Reply, TestClient, anonymous, as_user, kill, power_loss, start }
+import server/verbs { Verbs }
 import ./catalog { listing_of }
 import ./model
 import ./replies
-import ./state { Order, State }
+import ./slots { Slot }
+import ./state { Crate, Order, Show, State }
 import ./stations
+import ./tracks { Album, Name, Track }
 
 fn with_server(scenario: fn()) {
   scenarios.run(main, settings: ["DIRECTOR_NAME=dee", "DIRECTOR_PASSWORD=dee password"], scenario)
@@ -895,6 +898,92 @@ test "any mix of unseen characters is answered as a blank name is, and one more 
 
       expect add_tracks(dee, [track("a", ["{name}.{name}"])]).status() == 200
     }
+  })
+}
+
+// Saves rows as an older release did, which took any name that wasn't all spaces.
+fn save_old_names(caller: http.Staff<Text>, request: http.Request) -> http.Response {
+  unseen: Name = "\u{200b}"
+  database.write(request, caller, (state, tx) => {
+    state.local_artists.put("kite", "Kite")
+    state.local_artists.put("kite\u{9d}", "Kite\u{9d}")
+    state.local_artists.put("", unseen)
+    state.tracks.put("z", Track {
+      title: unseen,
+      artists: [unseen],
+      album: Album { title: unseen, artist: unseen },
+      seconds: 200,
+      explicit: false,
+      tags: [unseen],
+    })
+
+    state.crates.put("old", Crate {
+      owner_id: tx.user_id,
+      name: unseen,
+      artists: [unseen],
+      tags: [unseen],
+      except_artists: [],
+      min_seconds: 1,
+      max_seconds: 7_200,
+    })
+
+    slot = Slot { start: 0, news: 600 }
+    state.shows.put("old", Show { name: unseen, presenter_id: tx.user_id, slot })
+    http.empty(204)
+  })
+}
+
+fn serve_with_old_names() {
+  with saved_state.Store = database.open() {
+    accounts.add_director_from_env()
+    http.serve(
+      "127.0.0.1",
+      8090,
+      http.Config { staff_role: director_role },
+      sign_in,
+      http.coded_errors,
+      router => {
+        add_routes(edit router)
+        router.write("POST /old-names", save_old_names)
+      },
+      store: database.upkeep(),
+    )
+  }
+}
+
+fn old_or_new_server() -> u8 {
+  if Env.get("BUILD") != "old" { return main() }
+  serve_with_old_names() catch _ { return 1 }
+  0
+}
+
+test "names that were saved before they'd be refused are still shown, used, replaced and removed"
+    with scenarios {
+  director: List<Str> = ["DIRECTOR_NAME=dee", "DIRECTOR_PASSWORD=dee password"]
+  scenarios.run(old_or_new_server, settings: director + ["BUILD=old"], () => {
+    dee = set_up_station(utc_rules(), [track("k", ["Kite"])])
+    expect dee.post("/old-names", "").status() == 204
+    start(["BUILD=new"])
+
+    unseen = "\u{200b}"
+    for field in ["title", "artists.0", "album.title", "album.artist", "tags.0"] {
+      expect dee.get("/tracks/z").text_at(field) == unseen
+    }
+
+    for field in ["name", "artists.0", "tags.0"] {
+      expect dee.get("/crates/old").text_at(field) == unseen
+    }
+
+    expect dee.get("/shows/old").text_at("name") == unseen
+    expect browse(dee, "artist=%E2%80%8B") == "z" and browse(dee, "crate=old") == "z"
+    expect submit(dee, "/shows/old", "z k").json_at("share") == `{"local":2,"tracks":2}`
+
+    for name in ["%E2%80%8B", "Kite"] { expect dee.delete("/local-artists/{name}").status() == 204 }
+    expect dee.delete("/local-artists/%E2%80%8B").status() == 404
+    expect dee.get("/local-artists").body == `{"artists":[]}`
+    expect add_tracks(dee, [track("z", ["Moth"])]).int_at("replaced") == 1
+    expect dee.put("/crates/old", jazz_crate).status() == 200
+    expect dee.put("/shows/old", show(id_of(dee, "dee"), "18:00:00", "19:00:00")).status() == 200
   })
 }
 

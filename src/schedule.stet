@@ -7,7 +7,7 @@ import server/verbs { Verbs }
 import ./catalog { PageSize }
 import ./slots { Instant, Slot }
 import ./state { database, Show, State }
-import ./tracks { Name }
+import ./tracks { VisibleName }
 
 pub fn add_routes(edit router: http.Router<Text>) {
   router.read("GET /shows", list_shows)
@@ -17,7 +17,7 @@ pub fn add_routes(edit router: http.Router<Text>) {
   router.write("DELETE /shows/:id", delete_show)
 }
 
-data NewShow is Json { name: Name, presenter_id: Text, starts_at: Moment, news_at: Moment }
+data NewShow is Json { name: VisibleName, presenter_id: Text, starts_at: Moment, news_at: Moment }
 
 pub data ShowView { id: Text, name: Text, presenter_id: Text, starts_at: Moment, news_at: Moment }
 pub ShowView is Json

@@ -9,8 +9,14 @@ pub type TrackId = Text
   where 1 <= it.size <= 64 and it.bytes.all(c => id_characters.has(c)),
     "must be 1 to 64 letters, digits, hyphens or underscores"
 
+// A name as it's stored or looked up. Older data may have one that nobody can see, so a route that
+// saves a name takes a `VisibleName`.
 pub type Name = Text
   where it.size <= 300 and not unicode.trim(it).is_empty(), "can't be blank or over 300 bytes"
+
+pub type VisibleName = Name
+  where it.chars.any(c => not c.is_space() and not is_ignored(c)),
+    "can't be blank or over 300 bytes"
 
 pub type Credits = List<Name> where 1 <= it.size <= 20, "must name 1 to 20 artists"
 pub type Tags = List<Name> where it.size <= 10, "can't have more than 10 tags"
