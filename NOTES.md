@@ -83,7 +83,10 @@ SPEC.md leaves these open. Each has the answer that the program gives today.
   replaced.
 - An order is refused until the director has set the rules.
 - Past shows are checked against today's rules and catalog.
-- A presenter may change their order after the show, since they know what was really played.
+- A presenter may change their order after the show, since they know what was really played. That
+  leaves no trace of the order as it was.
+- `/shows?from=` lists the shows that start then or later, so it leaves out one that's already on. It
+  takes whole seconds, and a time with a fraction gets 400.
 - Nothing caps the plays within a limit's reach, so README.md has to give the sizes that are slow or
   fail.
 - A search's effort isn't charged for the whole-show check of each safe replacement.

@@ -123,6 +123,8 @@ Sets that go `before` an item take 0.3 s on the first station, 0.6 s on the seco
 the third, which test/early_sets.py runs. By hand, that took 11 s where a later show limited how far
 the order could be pushed.
 
+Sets may take up to 2 s when most of a large catalog is explicit and out of hours.
+
 test/crates.py gives each track of the first station ten tags. Suggestions from a crate of 2,000
 tracks take 0.1 s. From one whose 200 tags match every track, they take 0.7 s, and a page takes 0.3 s.
 

@@ -1,5 +1,8 @@
 # Reviews
 
+Both bugs below have since been fixed, and the owner has settled the questions. README.md and NOTES.md
+have the answers.
+
 ## 7 January 2027, a second look, at d3ef1dc
 
 One new bug, in matching names. No code has changed since the review below, so its bug and its
