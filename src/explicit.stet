@@ -104,6 +104,7 @@ pub fn seconds_outside(all_hours: [Hours], station: Zone, start: Int, end: Int) 
 
   var now = start, outside: Size = 0
   while now < end {
+    // The seconds before `now` have been counted.
     invariant if announces_changes(station) and 0 <= start and end <= last_instant {
       start <= now <= max(start, end) and outside == barred_seconds(all_hours, station, start, now)
     }

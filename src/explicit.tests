@@ -77,9 +77,8 @@ test "it agrees with looking at the clock each minute" (
   expect seconds_outside(all_hours, station, start, start + minutes * 60) == outside
 }
 
-// The proofs about the hours take `announces_changes` for granted. This tries it each week,
-// and on the last second before each change, in a year that's listed and in years that follow a
-// rule.
+// The proofs about the hours take `announces_changes` for granted. This tries it each week, and
+// on the last second before each change, in a year that's listed and in years that follow a rule.
 test "every zone's clocks change only when it says that they will" {
   set_time_limit(120s)
   for name in tzdata.names() {
