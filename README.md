@@ -100,7 +100,7 @@ empty value or any other text gets 400.
 
 The searches try only so many tracks. If `is_exhaustive` is false, one stopped there, and may have
 missed a suggestion or a closer fit. It may even offer nothing. Either way, the sets go by fewest
-`seconds_left`, and then by fewest tracks. NOTES.md has the finer rules and the open questions.
+`seconds_left`, and then by fewest tracks. NOTES.md has the finer rules.
 
 ## How long it takes
 
