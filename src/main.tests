@@ -10,6 +10,16 @@ import server/verbs { Verbs }
 import ./catalog { listing_of }
 import ./model
 import ./replies
+import ./scenes/requests {
+  add_crate, add_presenter, add_tracks, book_utc, browse, crate_listing, first_replacements,
+  first_two_replacements, hourly_rules, id_of, ids_in, jazz_crate, log_in, reset_password,
+  role_change, set_role, sets_in, show, station_rules, submit, tagged, track, try_login, utc_rules,
+  violations_in,
+}
+import ./scenes/setups {
+  Evening, JazzShow, TwoShows, jazz_and_metal, set_up_evening, set_up_jazz_show, set_up_station,
+  set_up_two_shows,
+}
 import ./slots { Slot }
 import ./state { Crate, Order, Show, State }
 import ./stations
@@ -18,51 +28,6 @@ import ./tracks { Album, Name, Track }
 fn with_server(scenario: fn()) {
   scenarios.run(main, settings: ["DIRECTOR_NAME=dee", "DIRECTOR_PASSWORD=dee password"], scenario)
 }
-
-fn log_in(name: Str) -> TestClient {
-  as_user(name)
-    .with_login(anonymous().post("/login", "name={name}&password={name}+password", :form))
-}
-
-// Returns a new presenter's client and id.
-fn add_presenter(director: TestClient, name: Str) -> (TestClient, Text) {
-  login = json.object().put("name", name).put("password", "{name} password").finish()
-  id = director.post("/presenters", login).text_at("id")
-  (log_in(name), id)
-}
-
-fn track(id: Str, artists: [Str], seconds: Int = 200, explicit: Bool = false) -> Text {
-  json.object()
-    .put("id", id)
-    .put("title", "Song {id}")
-    .put("artists", artists)
-    .put("seconds", seconds)
-    .put("explicit", explicit)
-    .finish()
-}
-
-fn tagged(id: Str, artists: [Str], seconds: Int, tags: [Str]) -> Text {
-  "{track(id, artists, seconds).trim_suffix("}")},\"tags\":{json.encode(tags)}}"
-}
-
-fn add_tracks(client: TestClient, tracks: [Text]) -> Reply {
-  client.post("/tracks", "\{\"tracks\":[{tracks.join(",")}]}")
-}
-
-// The times are on 2 March in Chicago.
-fn show(presenter_id: Str, starts_at: Str, news_at: Str) -> Text {
-  json.object()
-    .put("name", "The {starts_at} show")
-    .put("presenter_id", presenter_id)
-    .put("starts_at", "2027-03-02T{starts_at}-06:00")
-    .put("news_at", "2027-03-02T{news_at}-06:00")
-    .finish()
-}
-
-// Two tracks by an artist in three hours, explicit lyrics by night, and a quarter local.
-const station_rules = `{"time_zone":"America/Chicago",`
-  + `"limits":[{"per":"artist","max_plays":2,"minutes":180,"in_a_row":false}],`
-  + `"explicit_hours":[{"from":"22:00","until":"06:00"}],"min_local_percent":25}`
 
 test "the director's tracks survive a crash" with scenarios {
   with_server(() => {
@@ -151,24 +116,10 @@ test "a stolen session can't add an account once the director has changed their 
   })
 }
 
-fn id_of(client: TestClient, name: Str) -> Text {
-  listed = client.get("/presenters")
-  place = ids_in(listed, "presenters", "name").find(name) else panic("nobody has that name")
-  listed.text_at("presenters.{place}.id")
-}
-
 fn directors_in(client: TestClient) -> List<Text> {
   json.parse(client.get("/presenters").body).at("presenters").items().filter_map(account => {
     if account.at("is_director").bool() { some(account.at("name").text()) } else { none }
   })
-}
-
-fn role_change(by: TestClient, is_director: Bool) -> Text {
-  json.object().put("is_director", is_director).put("password", "{by.name} password").finish()
-}
-
-fn set_role(by: TestClient, id: Str, is_director: Bool) -> Reply {
-  by.put("/presenters/{id}/role", role_change(by, is_director))
 }
 
 test "a director hands over, and is then a presenter who can be removed" with scenarios {
@@ -238,6 +189,7 @@ test "when two directors demote each other at once, one is left" with scenarios 
 
 // What a person should be by now. One who has been removed can be added again, as a presenter.
 type Standing = director | presenter | removed
+
 data Person { client: TestClient, id: Text, standing: Standing, has_directed: Bool = false }
 
 fn new_person(director: TestClient, name: Str) -> Person {
@@ -431,52 +383,6 @@ test "when two shows are booked for one hour at once, only one gets it" with sce
   })
 }
 
-// Ann's show is from 21:00 to 21:30, and Bo's from 21:33 to 22:30.
-data Evening { dee: TestClient, ann: TestClient, bo: TestClient, anns: Text, bos: Text }
-
-fn set_up_evening() -> Evening {
-  dee = log_in("dee")
-  ((ann, ann_id), (bo, bo_id)) = (add_presenter(dee, "ann"), add_presenter(dee, "bo"))
-  tracks = [
-    track("kite1", ["Kite"]),
-    track("kite2", ["Kite"], seconds: 210),
-    track("duet", ["Moth", "kite"], seconds: 190),
-    track("moth", ["Moth"], seconds: 240),
-    track("rude", ["Wasp"], seconds: 195, explicit: true),
-    track("home1", ["Home Team"], seconds: 180),
-    track("home2", ["Home Team"], seconds: 300),
-    track("harbor", ["Harbor"], seconds: 220),
-  ]
-
-  expect add_tracks(dee, tracks).status() == 200
-  expect dee.put("/rules", station_rules).status() == 200
-  for name in ["Home%20Team", "Harbor"] {
-    expect dee.put("/local-artists/{name}", "").status() == 204
-  }
-
-  anns = dee.post("/shows", show(ann_id, "21:00:00", "21:30:00")).text_at("id")
-  bos = dee.post("/shows", show(bo_id, "21:33:00", "22:30:00")).text_at("id")
-  Evening { dee, ann, bo, anns: "/shows/{anns}", bos: "/shows/{bos}" }
-}
-
-// Each word of `order` is a track's id, or a number of seconds of talk.
-fn submit(client: TestClient, show_path: Str, order: Str) -> Reply {
-  items = order.words().map(word => match word.to_int() {
-    some(seconds) => json.object().put("talk", seconds).finish()
-    none => json.object().put("track", word).finish()
-  })
-
-  client.put("{show_path}/order", "\{\"items\":[{items.join(",")}]}")
-}
-
-// Lists a report's violations, as in "past_news at 3".
-fn violations_in(report: Reply) -> List<Text> {
-  json.parse(report.body).at("violations").items().map(violation => {
-    rule = violation.at("rule").text()
-    if violation.at("position").opt_int() is some(position) { "{rule} at {position}" } else { rule }
-  })
-}
-
 test "an order is timed to the second, and what runs past the news is flagged" with scenarios {
   with_server(() => {
     Evening { ann, anns, .. } = set_up_evening()
@@ -591,10 +497,6 @@ test "a show needs its share of local tracks, by the list as it is now" with sce
   })
 }
 
-fn ids_in(reply: Reply, list: Str, id_path: Str) -> List<Text> {
-  List.filled_by(reply.int_at("{list}.size"), i => reply.text_at("{list}.{i}.{id_path}"))
-}
-
 test "a presenter takes a replacement and a set, and both shows end up clean" with scenarios {
   with_server(() => {
     Evening { ann, bo, anns, bos, .. } = set_up_evening()
@@ -613,32 +515,6 @@ test "a presenter takes a replacement and a set, and both shows end up clean" wi
     filled = submit(ann, anns, "kite1 moth home1 600 home2 harbor")
     expect violations_in(filled).is_empty() and filled.int_at("seconds_left") == 60
     expect violations_in(bo.get("{bos}/order")).is_empty()
-  })
-}
-
-// Dee's show A is from 18:00 to 18:10, and Bob's show B from 18:10 to 18:20. An artist may be
-// played once an hour.
-data TwoShows { dee: TestClient, bob: TestClient, a: Text, b: Text }
-
-const hourly_rules = `{"time_zone":"America/Chicago",`
-  + `"limits":[{"per":"artist","max_plays":1,"minutes":60}],`
-  + `"explicit_hours":[],"min_local_percent":0}`
-
-fn set_up_two_shows(tracks: [Text]) -> TwoShows {
-  dee = log_in("dee")
-  dee_id = dee.get("/presenters").text_at("presenters.0.id")
-  (bob, bob_id) = add_presenter(dee, "bob")
-  expect add_tracks(dee, tracks).status() == 200
-  expect dee.put("/rules", hourly_rules).status() == 200
-  a = dee.post("/shows", show(dee_id, "18:00:00", "18:10:00")).text_at("id")
-  b = dee.post("/shows", show(bob_id, "18:10:00", "18:20:00")).text_at("id")
-  TwoShows { dee, bob, a: "/shows/{a}", b: "/shows/{b}" }
-}
-
-// Lists the sets in a reply, as in "k1 m1, 20 left".
-fn sets_in(reply: Reply) -> List<Text> {
-  List.filled_by(reply.int_at("sets.size"), i => {
-    "{ids_in(reply, "sets.{i}.tracks", "id").join(" ")}, {reply.int_at("sets.{i}.seconds_left")} left"
   })
 }
 
@@ -662,24 +538,6 @@ test "a local artist is local in full-width characters too" with scenarios {
     expect dee.put("/local-artists/AKB48", "").status() == 204
     expect submit(dee, a, "k1").json_at("share") == `{"local":1,"tracks":1}`
   })
-}
-
-// The same rules in UTC, with explicit hours.
-fn utc_rules(from: Str = "17:00", until: Str = "18:05") -> Text {
-  hours = json.object().put("from", from).put("until", until).finish()
-  hourly_rules.replace("America/Chicago", "UTC").replace("[]", "[{hours}]")
-}
-
-// Books one of the director's own shows, on 2 March in UTC, and returns its path.
-fn book_utc(director: TestClient, starts_at: Str, news_at: Str) -> Text {
-  booking = show(id_of(director, director.name), starts_at, news_at).replace("-06:00", "Z")
-  "/shows/{director.post("/shows", booking).text_at("id")}"
-}
-
-fn set_up_station(rules: Str, tracks: [Text]) -> TestClient {
-  dee = log_in("dee")
-  expect dee.put("/rules", rules).status() == 200 and add_tracks(dee, tracks).status() == 200
-  dee
 }
 
 test "a control character doesn't hide a repetition, or make a second artist" with scenarios {
@@ -996,10 +854,6 @@ fn small_catalog() -> List<Text> {
   ]
 }
 
-fn first_replacements(client: TestClient, show_path: Str) -> List<Text> {
-  ids_in(client.get("{show_path}/order/1/replacements"), "replacements", "track.id")
-}
-
 test "the next best are offered in place of a withdrawn track, until it's restored" with scenarios {
   with_server(() => {
     TwoShows { dee, bob, b, .. } = set_up_two_shows(small_catalog())
@@ -1056,23 +910,6 @@ test "a track that's deleted and withdrawn at once isn't left on the list" with 
   })
 }
 
-fn jazz_and_metal() -> List<Text> {
-  [
-    track("f1", ["Wren"], seconds: 180),
-    tagged("j1", ["Reed"], 200, ["Jazz"]),
-    tagged("j2", ["Horn"], 170, ["jazz", "Be\u{2010}Bop"]),
-    tagged("j3", ["Keys", "Anvil"], 188, ["JAZZ"]),
-    tagged("j4", ["Drum"], 25, ["jazz"]),
-    tagged("m1", ["Anvil"], 199, ["metal"]),
-    tagged("m2", ["Forge"], 197, ["metal"]),
-  ]
-}
-
-// The ids on a page of the catalog, as in "j1 j2".
-fn browse(client: TestClient, query: Str) -> Text {
-  ids_in(client.get("/tracks?{query}"), "tracks", "id").join(" ")
-}
-
 test "tags are matched as names are, and shown as they were typed" with scenarios {
   with_server(() => {
     tracks = jazz_and_metal()
@@ -1127,21 +964,6 @@ test "only the last page is short, however large the tracks are" with scenarios 
       expect browse(dee, "{query}&cursor={first_page.text_at("next")}") == "t2-9"
     }
   })
-}
-
-// The same two shows, but A is Bob's and B is Ann's. `jazz` is the id of Ann's crate.
-data JazzShow { dee: TestClient, ann: TestClient, bob: TestClient, a: Text, b: Text, jazz: Text }
-
-const jazz_crate = `{"name":"Jazz","tags":["jazz"]}`
-
-fn add_crate(client: TestClient, crate: Str) -> Text { client.post("/crates", crate).text_at("id") }
-
-fn set_up_jazz_show() -> JazzShow {
-  TwoShows { dee, bob, a, b } = set_up_two_shows(jazz_and_metal())
-  (ann, ann_id) = add_presenter(dee, "ann")
-  expect dee.put(a, show(id_of(dee, "bob"), "18:00:00", "18:10:00")).status() == 200
-  expect dee.put(b, show(ann_id, "18:10:00", "18:20:00")).status() == 200
-  JazzShow { dee, ann, bob, a, b, jazz: add_crate(ann, jazz_crate) }
 }
 
 test "a crate is shown to everyone as it was sent, with defaults for the rest" with scenarios {
@@ -1286,10 +1108,6 @@ test "a crate has what it names, unless it's by an excepted artist or the wrong 
   })
 }
 
-fn first_two_replacements(client: TestClient, show_path: Str, query: Str) -> List<Text> {
-  ids_in(client.get("{show_path}/order/1/replacements?limit=2&{query}"), "replacements", "track.id")
-}
-
 test "the best of a crate are offered, even in place of a track that isn't in it" with scenarios {
   with_server(() => {
     JazzShow { ann, bob, b, jazz, .. } = set_up_jazz_show()
@@ -1343,10 +1161,6 @@ test "there are no suggestions from a crate that isn't there" with scenarios {
       }
     }
   })
-}
-
-fn crate_listing(ids: [Str]) -> Text {
-  json.object().put("name", "Picks").put("tracks", ids).finish()
 }
 
 test "a crate lists tracks from the catalog, and one that's deleted leaves it for good"
@@ -1476,14 +1290,6 @@ test "a crate that's under way isn't saved once its owner is removed" with scena
 
     expect statuses == [401, 204] and dee.get("/crates").body == `{"crates":[]}`
   })
-}
-
-fn reset_password(by: TestClient, id: Str, password: Str) -> Reply {
-  by.put("/presenters/{id}/password", json.object().put("new_password", password).finish())
-}
-
-fn try_login(name: Str, password: Str) -> Reply {
-  anonymous().post("/login", json.object().put("name", name).put("password", password).finish())
 }
 
 test "a director resets a presenter's password, which ends their sessions but not their shows"
