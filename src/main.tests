@@ -11,14 +11,13 @@ import ./catalog { listing_of }
 import ./model
 import ./replies
 import ./scenes/requests {
-  add_crate, add_presenter, add_tracks, book_utc, browse, crate_listing, first_replacements,
-  first_two_replacements, hourly_rules, id_of, ids_in, jazz_crate, log_in, reset_password,
-  role_change, set_role, sets_in, show, station_rules, submit, tagged, track, try_login, utc_rules,
-  violations_in,
+  Hours, Limit, Rules, add_crate, add_presenter, add_tracks, book, book_utc, browse, crate_listing,
+  first_replacements, id_of, ids_in, jazz_crate, log_in, reset_password, role_change, set_role,
+  set_rules, sets_in, show, submit, track, try_login, violations_in,
 }
 import ./scenes/setups {
-  Evening, JazzShow, TwoShows, jazz_and_metal, set_up_evening, set_up_jazz_show, set_up_station,
-  set_up_two_shows,
+  Evening, JazzShow, TwoShows, hourly_rules, jazz_and_metal, set_up_evening, set_up_jazz_show,
+  set_up_station, set_up_two_shows, station_rules,
 }
 import ./slots { Slot }
 import ./state { Crate, Order, Show, State }
@@ -126,7 +125,7 @@ test "a director hands over, and is then a presenter who can be removed" with sc
   with_server(() => {
     dee = log_in("dee")
     ((ann, ann_id), dee_id) = (add_presenter(dee, "ann"), id_of(dee, "dee"))
-    own_show = "/shows/{dee.post("/shows", show(dee_id, "12:00:00", "13:00:00")).text_at("id")}"
+    own_show = book(dee, show(dee_id, "12:00:00", "13:00:00"))
     for _ in 0..2 {
       promoted = set_role(dee, ann_id, true)
       expect promoted.status() == 200 and promoted.json_at("is_director") == "true"
@@ -135,15 +134,15 @@ test "a director hands over, and is then a presenter who can be removed" with sc
 
     guess = ann.put("/presenters/{dee_id}/role", `{"is_director":false,"password":"dee password"}`)
     expect guess.status() == 403 and guess.text_at("error") == "bad_password"
-    expect dee.put("/rules", station_rules).status() == 200
+    expect set_rules(dee, station_rules).status() == 200
 
     for _ in 0..2 {
       demoted = set_role(ann, dee_id, false)
       expect demoted.status() == 200 and demoted.json_at("is_director") == "false"
-      expect dee.put("/rules", station_rules).status() == 403 and dee.get("/rules").status() == 200
+      expect set_rules(dee, station_rules).status() == 403 and dee.get("/rules").status() == 200
       expect submit(dee, own_show, "60").status() == 200
       start(["DIRECTOR_NAME=dee"])
-      expect dee.put("/rules", station_rules).status() == 403 and dee.get("/rules").status() == 200
+      expect set_rules(dee, station_rules).status() == 403 and dee.get("/rules").status() == 200
     }
 
     expect set_role(ann, ann_id, false).status() == 409
@@ -238,7 +237,7 @@ test "however the job is handed over, just the directors do it, and there's alwa
     for _ in 0..80 {
       take_some_step(edit rng, edit people)
       for person in people {
-        expect person.client.put("/rules", station_rules).status() == match person.standing {
+        expect set_rules(person.client, station_rules).status() == match person.standing {
           :director => 200
           :presenter => 403
           :removed => 401
@@ -330,10 +329,14 @@ test "the director withdraws and restores tracks, which are listed by their byte
 }
 
 test "the director sets the rules, and a mistake in them is refused" with scenarios {
+  rules = `{"time_zone":"America/Chicago",`
+    + `"limits":[{"per":"artist","max_plays":2,"minutes":180,"in_a_row":false}],`
+    + `"explicit_hours":[{"from":"22:00","until":"06:00"}],"min_local_percent":25}`
+
   with_server(() => {
     dee = log_in("dee")
     expect dee.get("/rules").status() == 404
-    expect dee.put("/rules", station_rules).status() == 200
+    expect dee.put("/rules", rules).status() == 200
 
     mistakes = [
       ("Chicago", "Nowhere"),
@@ -345,10 +348,10 @@ test "the director sets the rules, and a mistake in them is refused" with scenar
     ]
 
     for (right, wrong) in mistakes {
-      expect dee.put("/rules", station_rules.replace(right, wrong)).status() == 400
+      expect dee.put("/rules", rules.replace(right, wrong)).status() == 400
     }
 
-    expect dee.get("/rules").body == station_rules
+    expect dee.get("/rules").body == rules
   })
 }
 
@@ -454,7 +457,7 @@ test "a limit reaches past the nearest show, for exactly its period" with scenar
   with_server(() => {
     Evening { dee, ann, bo, anns, bos } = set_up_evening()
     ann_id = ann.get(anns).text_at("presenter_id")
-    early = "/shows/{dee.post("/shows", show(ann_id, "18:00:00", "18:40:00")).text_at("id")}"
+    early = book(dee, show(ann_id, "18:00:00", "18:40:00"))
     _ = submit(ann, anns, "kite2 home1")
     _ = submit(bo, bos, "duet harbor")
 
@@ -470,10 +473,10 @@ test "an order can't be checked until there are rules" with scenarios {
   with_server(() => {
     dee = log_in("dee")
     (ann, ann_id) = add_presenter(dee, "ann")
-    id = dee.post("/shows", show(ann_id, "12:00:00", "13:00:00")).text_at("id")
-    expect submit(ann, "/shows/{id}", "60").text_at("error") == "no_rules"
-    expect dee.put("/rules", station_rules).status() == 200
-    expect ann.get("/shows/{id}/order").int_at("items.size") == 0
+    path = book(dee, show(ann_id, "12:00:00", "13:00:00"))
+    expect submit(ann, path, "60").text_at("error") == "no_rules"
+    expect set_rules(dee, station_rules).status() == 200
+    expect ann.get("{path}/order").int_at("items.size") == 0
   })
 }
 
@@ -543,7 +546,7 @@ test "a local artist is local in full-width characters too" with scenarios {
 test "a control character doesn't hide a repetition, or make a second artist" with scenarios {
   tracks = [track("a", ["Kite"]), track("b", [each("Kite\u{0}", "Ki\u{7f}te", "\u{9d}Kite")])]
   with_server(() => {
-    dee = set_up_station(utc_rules(), tracks)
+    dee = set_up_station(Rules {}, tracks)
     path = book_utc(dee, "18:00:00", "18:06:40")
     _ = submit(dee, path, "a")
     expect sets_in(dee.get("{path}/fills")).is_empty()
@@ -560,7 +563,7 @@ test "a control character doesn't hide a repetition, or make a second artist" wi
 // The only limit is two by an artist in a row. Returns the director, and the paths of two shows of
 // 400 seconds, one after the other.
 fn set_up_runs(a2_seconds: Int) -> (TestClient, Text, Text) {
-  rules = utc_rules().replace(`"max_plays":1`, `"in_a_row":true,"max_plays":2`)
+  rules = Rules { limits: [Limit { per: "artist", max_plays: 2, minutes: 60, in_a_row: true }] }
   dee = set_up_station(rules, [
     track("a1", ["A"]),
     track("a2", ["A"], seconds: a2_seconds),
@@ -603,7 +606,7 @@ test "a track that airs for a second ends a run, and one that never airs still c
 test "a set doesn't put more of an explicit track outside its hours" with scenarios {
   with_server(() => {
     tracks = [track("x", ["X"], seconds: 100, explicit: true), track("f", ["F"], seconds: 99)]
-    dee = set_up_station(utc_rules(), tracks)
+    dee = set_up_station(Rules {}, tracks)
     path = book_utc(dee, "18:00:00", "18:06:40")
     _ = submit(dee, path, "201 x")
     for before in [1, 2] {
@@ -622,7 +625,7 @@ test "a set doesn't put more of an explicit track outside its hours" with scenar
 
 test "a replacement doesn't put more of an explicit track outside its hours" with scenarios {
   with_server(() => {
-    dee = set_up_station(utc_rules(), [
+    dee = set_up_station(Rules {}, [
       track("x", ["X"], seconds: 100, explicit: true),
       track("m", ["M"], seconds: 201),
       track("p", ["P"], seconds: 200),
@@ -633,7 +636,8 @@ test "a replacement doesn't put more of an explicit track outside its hours" wit
     path = book_utc(dee, "18:00:00", "18:10:00")
     _ = submit(dee, path, "m x")
     expect first_replacements(dee, path) == ["q", "p"]
-    expect dee.put("/rules", utc_rules("18:04", "19:00")).status() == 200
+    later = Rules { explicit_hours: [Hours { from: "18:04", until: "19:00" }] }
+    expect set_rules(dee, later).status() == 200
     expect first_replacements(dee, path) == ["q", "r"]
   })
 }
@@ -649,7 +653,8 @@ test "fewer tracks win a tie, even if the search stopped early" with scenarios {
       track("e", ["E"], seconds: 100),
     ]
 
-    dee = set_up_station(utc_rules().replace(`"minutes":60`, `"minutes":1440`), tracks)
+    daily = Rules { limits: [Limit { per: "artist", max_plays: 1, minutes: 1_440 }] }
+    dee = set_up_station(daily, tracks)
     expect add_tracks(dee, List.filled_by(600, i => track("a{i}", ["A"], 150))).status() == 200
     times = List.filled_by(12, i => "{18 + i / 6}:{i % 6}0:00")
     paths = List.filled_by(11, i => book_utc(dee, times[i], times[i + 1]))
@@ -674,18 +679,15 @@ fn send_everywhere(
   listing = `{"id":"a","title":"Name","artists":["Kite","Name"],"tags":["Name"],`
     + `"album":{"title":"Name","artist":"Name"},"seconds":9,"explicit":false}`
   crate = `{"name":"Name","artists":["Name"],"tags":["Name"],"except_artists":["Name"]}`
-  booking = show(id_of(director, director.name), "09:00:00", "10:00:00")
-    .replace("The 09:00:00 show", "Name")
 
   var replies = with_each_name(listing, name).map(body => add_tracks(director, [body]))
   for body in with_each_name(crate, name) {
     replies.extend([director.post("/crates", body), director.put(crate_path, body)])
   }
 
-  for body in with_each_name(booking, name) {
-    replies.push(director.post("/shows", body))
-    replies.push(director.put(show_path, body.replace("03-02", "03-04")))
-  }
+  presenter_id = id_of(director, director.name)
+  replies.push(director.post("/shows", show(presenter_id, "09:00:00", "10:00:00", name: name)))
+  replies.push(director.put(show_path, show(presenter_id, "10:00:00", "11:00:00", name: name)))
 
   replies + [director.put("/local-artists/{name.percent_encode()}", "")]
 }
@@ -819,7 +821,7 @@ test "names that were saved before they'd be refused are still shown, used, repl
     with scenarios {
   director: List<Str> = ["DIRECTOR_NAME=dee", "DIRECTOR_PASSWORD=dee password"]
   scenarios.run(old_or_new_server, settings: director + ["BUILD=old"], () => {
-    dee = set_up_station(utc_rules(), [track("k", ["Kite"])])
+    dee = set_up_station(Rules {}, [track("k", ["Kite"])])
     expect dee.post("/old-names", "").status() == 204
     start(["BUILD=new"])
 
@@ -932,18 +934,18 @@ test "sending a track again replaces its tags, of which it has up to ten" with s
     TwoShows { dee, .. } = set_up_two_shows(jazz_and_metal())
     again = [
       track("j1", ["Reed"]),
-      tagged("j2", ["Horn"], 170, []),
-      tagged("f1", ["Wren"], 180, ["jazz", "Jazz"]),
+      track("j2", ["Horn"], seconds: 170, tags: []),
+      track("f1", ["Wren"], seconds: 180, tags: ["jazz", "Jazz"]),
     ]
     expect add_tracks(dee, again).int_at("replaced") == 3
     expect browse(dee, "tag=jazz") == "f1 j3 j4"
     expect dee.get("/tracks/j2").body == track("j2", ["Horn"], seconds: 170)
 
     many = "a b c d e f g h i j k".words().list()
-    expect add_tracks(dee, [tagged("x", ["Wren"], 9, many[..10])]).status() == 200
-    expect add_tracks(dee, [tagged("x", ["Wren"], 9, many)]).status() == 400
+    expect add_tracks(dee, [track("x", ["Wren"], seconds: 9, tags: many[..10])]).status() == 200
+    expect add_tracks(dee, [track("x", ["Wren"], seconds: 9, tags: many)]).status() == 400
     for bad in [" ", "a".repeat(301)] {
-      expect add_tracks(dee, [tagged("x", ["Wren"], 9, [bad])]).status() == 400
+      expect add_tracks(dee, [track("x", ["Wren"], seconds: 9, tags: [bad])]).status() == 400
     }
   })
 }
@@ -954,7 +956,7 @@ test "only the last page is short, however large the tracks are" with scenarios 
     (dee, name) = (log_in("dee"), "n".repeat(300))
     names = List.filled(20, name[..])
     for batch in 0..3 {
-      tracks = List.filled_by(67, i => tagged("t{batch}-{i}", names, 9, names[..10]))
+      tracks = List.filled_by(67, i => track("t{batch}-{i}", names, seconds: 9, tags: names[..10]))
       expect add_tracks(dee, tracks).status() == 200
     }
 
@@ -1079,7 +1081,7 @@ test "a crate is browsed in pages, by the catalog as it is now" with scenarios {
       expect bob.get("/tracks?{unknown}").status() == 404
     }
 
-    again = [track("j1", ["Reed"]), tagged("f1", ["Wren"], 180, ["jazz"])]
+    again = [track("j1", ["Reed"]), track("f1", ["Wren"], seconds: 180, tags: ["jazz"])]
     expect add_tracks(dee, again).status() == 200
     expect browse(bob, "crate={jazz}") == "f1 j2 j3 j4"
   })
@@ -1121,8 +1123,8 @@ test "the best of a crate are offered, even in place of a track that isn't in it
     expect sets_in(ann.get("{b}/fills?crate={add_crate(ann, `{"name":"Empty"}`)}")).is_empty()
 
     _ = submit(ann, b, "m2")
-    expect first_two_replacements(ann, b, "") == ["m1", "j1"]
-    expect first_two_replacements(ann, b, "crate={jazz}") == ["j1", "j3"]
+    expect first_replacements(ann, b, "limit=2") == ["m1", "j1"]
+    expect first_replacements(ann, b, "limit=2&crate={jazz}") == ["j1", "j3"]
   })
 }
 
@@ -1142,9 +1144,9 @@ test "a crate with no local tracks doesn't loosen the local share" with scenario
   with_server(() => {
     JazzShow { dee, ann, b, jazz, .. } = set_up_jazz_show()
     expect dee.put("/local-artists/Wren", "").status() == 204
-    expect dee.put("/rules", hourly_rules.replace(`percent":0`, `percent":50`)).status() == 200
+    expect set_rules(dee, Rules { ..hourly_rules, min_local_percent: 50 }).status() == 200
     _ = submit(ann, b, "f1 220")
-    expect first_two_replacements(ann, b, "crate={jazz}").is_empty()
+    expect first_replacements(ann, b, "limit=2&crate={jazz}").is_empty()
     expect sets_in(ann.get("{b}/fills?crate={jazz}"))
       == ["j1, 0 left", "j3, 12 left", "j2, 30 left"]
   })
@@ -1372,26 +1374,20 @@ test "only a track in the order can be replaced, and a full order gets no sets" 
 data ThemeShow { dee: TestClient, ann: TestClient, path: Text }
 
 fn set_up_theme_show() -> ThemeShow {
-  dee = log_in("dee")
-  (ann, ann_id) = add_presenter(dee, "ann")
   tracks = [
     track("f1", ["Wren"], seconds: 180),
     track("t1", ["Owl"], seconds: 100),
-    tagged("j1", ["Reed"], 200, ["jazz"]),
-    tagged("j2", ["Horn"], 170, ["jazz"]),
-    tagged("j3", ["Drum"], 25, ["jazz"]),
+    track("j1", ["Reed"], tags: ["jazz"]),
+    track("j2", ["Horn"], seconds: 170, tags: ["jazz"]),
+    track("j3", ["Drum"], seconds: 25, tags: ["jazz"]),
     track("m1", ["Anvil"], seconds: 199),
     track("m2", ["Forge"], seconds: 197),
     track("x1", ["Burr"], seconds: 198, explicit: true),
   ]
 
-  expect add_tracks(dee, tracks).status() == 200
-  rules = hourly_rules
-    .replace("America/Chicago", "UTC")
-    .replace("[]", `[{"from":"17:00","until":"18:15"}]`)
-  expect dee.put("/rules", rules).status() == 200
-  booking = show(ann_id, "18:10:00", "18:20:00").replace("-06:00", "Z")
-  path = "/shows/{dee.post("/shows", booking).text_at("id")}"
+  dee = set_up_station(Rules { explicit_hours: [Hours { from: "17:00", until: "18:15" }] }, tracks)
+  (ann, ann_id) = add_presenter(dee, "ann")
+  path = book(dee, show(ann_id, "18:10:00", "18:20:00", offset: "Z"))
   expect submit(ann, path, "f1 120 t1").status() == 200
   ThemeShow { dee, ann, path }
 }
@@ -1524,7 +1520,7 @@ test "each kind of change outlasts a power loss just after its reply" with scena
     (ann_id, bo_id) = (dee.get(anns).text_at("presenter_id"), dee.get(bos).text_at("presenter_id"))
     crate = "/crates/{add_crate(ann, jazz_crate)}"
     changes: List<(Text, Text, Text)> = [
-      ("PUT", "/rules", station_rules.replace("180", "60")),
+      ("PUT", "/rules", json.encode(hourly_rules)),
       ("POST", "/tracks", "\{\"tracks\":[{track("new", ["Elm"])},{track("moth", ["Oak"])}]}"),
       ("DELETE", "/tracks/rude", ""),
       ("PUT", "/withdrawn-tracks/moth", ""),
@@ -1575,7 +1571,7 @@ test "none of a director's writes that are under way is saved once they're demot
     expect dee.put("/withdrawn-tracks/moth", "").status() == 204
     crate = "/crates/{add_crate(bo, jazz_crate)}"
     writes: List<(Text, Text, Text)> = [
-      ("PUT", "/rules", station_rules.replace("180", "60")),
+      ("PUT", "/rules", json.encode(hourly_rules)),
       ("POST", "/tracks", "\{\"tracks\":[{track("new", ["Elm"])}]}"),
       ("DELETE", "/tracks/rude", "\{}"),
       ("PUT", "/withdrawn-tracks/duet", "\{}"),
@@ -1798,11 +1794,12 @@ fn set_up_presenter(name: Str) -> Customer {
   hour = 10 + dee.get("/shows").int_at("shows.size")
   tracks = [track("{name}1", [name]), track("{name}2", [name]), track("{name}3", ["Kite"])]
   expect add_tracks(dee, tracks).status() == 200
-  expect dee.put("/rules", station_rules.replace("artist", "album")).status() == 200
-  expect dee.put("/rules", station_rules).status() == 200
+  by_album = Rules { ..station_rules, limits: [Limit { per: "album", max_plays: 2, minutes: 180 }] }
+  expect set_rules(dee, by_album).status() == 200
+  expect set_rules(dee, station_rules).status() == 200
   expect dee.put("/local-artists/{name}", "").status() == 204
   expect dee.put("/withdrawn-tracks/{name}3", "").status() == 204
-  path = "/shows/{dee.post("/shows", show(id, "{hour}:00:00", "{hour}:10:00")).text_at("id")}"
+  path = book(dee, show(id, "{hour}:00:00", "{hour}:10:00"))
   expect dee.put(path, show(id, "{hour}:00:00", "{hour}:12:00")).status() == 200
   expect submit(presenter, path, "{name}1 60").status() == 200
   expect presenter.get("{path}/order/1/replacements").status() == 200

@@ -1,5 +1,5 @@
 // The requests that the scenes share, and how they read the replies.
-import json
+import json { Json }
 import server/scenarios { Reply, TestClient, anonymous, as_user }
 
 pub fn log_in(name: Str) -> TestClient {
@@ -36,18 +36,21 @@ pub fn reset_password(by: TestClient, id: Str, password: Str) -> Reply {
   by.put("/presenters/{id}/password", json.object().put("new_password", password).finish())
 }
 
-pub fn track(id: Str, artists: [Str], seconds: Int = 200, explicit: Bool = false) -> Text {
-  json.object()
+// With no `tags`, that field is left out.
+pub fn track(
+  id: Str,
+  artists: [Str],
+  seconds: Int = 200,
+  explicit: Bool = false,
+  tags: [Str]? = none,
+) -> Text {
+  fields = json.object()
     .put("id", id)
     .put("title", "Song {id}")
     .put("artists", artists)
     .put("seconds", seconds)
     .put("explicit", explicit)
-    .finish()
-}
-
-pub fn tagged(id: Str, artists: [Str], seconds: Int, tags: [Str]) -> Text {
-  "{track(id, artists, seconds).trim_suffix("}")},\"tags\":{json.encode(tags)}}"
+  if tags is some(names) { fields.put("tags", names).finish() } else { fields.finish() }
 }
 
 pub fn add_tracks(client: TestClient, tracks: [Text]) -> Reply {
@@ -59,35 +62,48 @@ pub fn browse(client: TestClient, query: Str) -> Text {
   ids_in(client.get("/tracks?{query}"), "tracks", "id").join(" ")
 }
 
-// Two tracks by an artist in three hours, explicit lyrics by night, and a quarter local.
-pub const station_rules = `{"time_zone":"America/Chicago",`
-  + `"limits":[{"per":"artist","max_plays":2,"minutes":180,"in_a_row":false}],`
-  + `"explicit_hours":[{"from":"22:00","until":"06:00"}],"min_local_percent":25}`
-
-pub const hourly_rules = `{"time_zone":"America/Chicago",`
-  + `"limits":[{"per":"artist","max_plays":1,"minutes":60}],`
-  + `"explicit_hours":[],"min_local_percent":0}`
-
-// The same rules in UTC, with explicit hours.
-pub fn utc_rules(from: Str = "17:00", until: Str = "18:05") -> Text {
-  hours = json.object().put("from", from).put("until", until).finish()
-  hourly_rules.replace("America/Chicago", "UTC").replace("[]", "[{hours}]")
+// The rules as a client sends them. These aren't the server's types, so that a change to those
+// can't change what the scenes send. By default, an artist may be played once an hour.
+pub data Rules {
+  time_zone: Text = "UTC",
+  limits: List<Limit> = [Limit { per: "artist", max_plays: 1, minutes: 60 }],
+  explicit_hours: List<Hours> = [Hours { from: "17:00", until: "18:05" }],
+  min_local_percent: Int = 0,
 }
 
-// The times are on 2 March in Chicago.
-pub fn show(presenter_id: Str, starts_at: Str, news_at: Str) -> Text {
+pub data Limit { per: Text, max_plays: Int, minutes: Int, in_a_row: Bool? = none }
+pub data Hours { from: Text, until: Text }
+
+pub Rules is Json
+
+pub fn set_rules(client: TestClient, rules: Rules) -> Reply {
+  client.put("/rules", json.encode(rules))
+}
+
+// The times are on 2 March, and in Chicago unless there's another `offset` from UTC.
+pub fn show(
+  presenter_id: Str,
+  starts_at: Str,
+  news_at: Str,
+  offset: Str = "-06:00",
+  name: Str = "Drive",
+) -> Text {
   json.object()
-    .put("name", "The {starts_at} show")
+    .put("name", name)
     .put("presenter_id", presenter_id)
-    .put("starts_at", "2027-03-02T{starts_at}-06:00")
-    .put("news_at", "2027-03-02T{news_at}-06:00")
+    .put("starts_at", "2027-03-02T{starts_at}{offset}")
+    .put("news_at", "2027-03-02T{news_at}{offset}")
     .finish()
 }
 
-// Books one of the director's own shows, on 2 March in UTC, and returns its path.
-pub fn book_utc(director: TestClient, starts_at: Str, news_at: Str) -> Text {
-  booking = show(id_of(director, director.name), starts_at, news_at).replace("-06:00", "Z")
+// Returns the new show's path.
+pub fn book(director: TestClient, booking: Str) -> Text {
   "/shows/{director.post("/shows", booking).text_at("id")}"
+}
+
+// Books one of the director's own shows, on 2 March in UTC.
+pub fn book_utc(director: TestClient, starts_at: Str, news_at: Str) -> Text {
+  book(director, show(id_of(director, director.name), starts_at, news_at, offset: "Z"))
 }
 
 // Each word of `order` is a track's id, or a number of seconds of talk.
@@ -129,10 +145,7 @@ pub fn sets_in(reply: Reply) -> List<Text> {
   })
 }
 
-pub fn first_replacements(client: TestClient, show_path: Str) -> List<Text> {
-  ids_in(client.get("{show_path}/order/1/replacements"), "replacements", "track.id")
-}
-
-pub fn first_two_replacements(client: TestClient, show_path: Str, query: Str) -> List<Text> {
-  ids_in(client.get("{show_path}/order/1/replacements?limit=2&{query}"), "replacements", "track.id")
+// The ids of the tracks that are offered in place of the show's first.
+pub fn first_replacements(client: TestClient, show_path: Str, query: Str = "") -> List<Text> {
+  ids_in(client.get("{show_path}/order/1/replacements?{query}"), "replacements", "track.id")
 }

@@ -1,14 +1,22 @@
 // The stations that the scenes of several subjects start from.
 import server/scenarios { TestClient }
 import ./requests {
-  add_crate, add_presenter, add_tracks, hourly_rules, id_of, jazz_crate, log_in, show,
-  station_rules, tagged, track,
+  Hours, Limit, Rules, add_crate, add_presenter, add_tracks, book, id_of, jazz_crate, log_in,
+  set_rules, show, track,
 }
 
-pub fn set_up_station(rules: Str, tracks: [Text]) -> TestClient {
+pub fn set_up_station(rules: Rules, tracks: [Text]) -> TestClient {
   dee = log_in("dee")
-  expect dee.put("/rules", rules).status() == 200 and add_tracks(dee, tracks).status() == 200
+  expect set_rules(dee, rules).status() == 200 and add_tracks(dee, tracks).status() == 200
   dee
+}
+
+// Two tracks by an artist in three hours, explicit lyrics by night, and a quarter local.
+pub const station_rules = Rules {
+  time_zone: "America/Chicago",
+  limits: [Limit { per: "artist", max_plays: 2, minutes: 180, in_a_row: false }],
+  explicit_hours: [Hours { from: "22:00", until: "06:00" }],
+  min_local_percent: 25,
 }
 
 // Ann's show is from 21:00 to 21:30, and Bo's from 21:33 to 22:30.
@@ -29,15 +37,17 @@ pub fn set_up_evening() -> Evening {
   ]
 
   expect add_tracks(dee, tracks).status() == 200
-  expect dee.put("/rules", station_rules).status() == 200
+  expect set_rules(dee, station_rules).status() == 200
   for name in ["Home%20Team", "Harbor"] {
     expect dee.put("/local-artists/{name}", "").status() == 204
   }
 
-  anns = dee.post("/shows", show(ann_id, "21:00:00", "21:30:00")).text_at("id")
-  bos = dee.post("/shows", show(bo_id, "21:33:00", "22:30:00")).text_at("id")
-  Evening { dee, ann, bo, anns: "/shows/{anns}", bos: "/shows/{bos}" }
+  anns = book(dee, show(ann_id, "21:00:00", "21:30:00"))
+  bos = book(dee, show(bo_id, "21:33:00", "22:30:00"))
+  Evening { dee, ann, bo, anns, bos }
 }
+
+pub const hourly_rules = Rules { time_zone: "America/Chicago", explicit_hours: [] }
 
 // Dee's show A is from 18:00 to 18:10, and Bob's show B from 18:10 to 18:20. An artist may be
 // played once an hour.
@@ -45,24 +55,23 @@ pub data TwoShows { dee: TestClient, bob: TestClient, a: Text, b: Text }
 
 pub fn set_up_two_shows(tracks: [Text]) -> TwoShows {
   dee = log_in("dee")
-  dee_id = dee.get("/presenters").text_at("presenters.0.id")
   (bob, bob_id) = add_presenter(dee, "bob")
   expect add_tracks(dee, tracks).status() == 200
-  expect dee.put("/rules", hourly_rules).status() == 200
-  a = dee.post("/shows", show(dee_id, "18:00:00", "18:10:00")).text_at("id")
-  b = dee.post("/shows", show(bob_id, "18:10:00", "18:20:00")).text_at("id")
-  TwoShows { dee, bob, a: "/shows/{a}", b: "/shows/{b}" }
+  expect set_rules(dee, hourly_rules).status() == 200
+  a = book(dee, show(id_of(dee, "dee"), "18:00:00", "18:10:00"))
+  b = book(dee, show(bob_id, "18:10:00", "18:20:00"))
+  TwoShows { dee, bob, a, b }
 }
 
 pub fn jazz_and_metal() -> List<Text> {
   [
     track("f1", ["Wren"], seconds: 180),
-    tagged("j1", ["Reed"], 200, ["Jazz"]),
-    tagged("j2", ["Horn"], 170, ["jazz", "Be\u{2010}Bop"]),
-    tagged("j3", ["Keys", "Anvil"], 188, ["JAZZ"]),
-    tagged("j4", ["Drum"], 25, ["jazz"]),
-    tagged("m1", ["Anvil"], 199, ["metal"]),
-    tagged("m2", ["Forge"], 197, ["metal"]),
+    track("j1", ["Reed"], tags: ["Jazz"]),
+    track("j2", ["Horn"], seconds: 170, tags: ["jazz", "Be\u{2010}Bop"]),
+    track("j3", ["Keys", "Anvil"], seconds: 188, tags: ["JAZZ"]),
+    track("j4", ["Drum"], seconds: 25, tags: ["jazz"]),
+    track("m1", ["Anvil"], seconds: 199, tags: ["metal"]),
+    track("m2", ["Forge"], seconds: 197, tags: ["metal"]),
   ]
 }
 
