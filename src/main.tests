@@ -1,7 +1,6 @@
 // These tests run the real server on a simulated network, disk and clock.
 import json
 import random
-import tasks
 import unicode
 import server/access_test { Customer }
 import server/request_search
@@ -11,9 +10,10 @@ import ./catalog { listing_of }
 import ./model
 import ./replies
 import ./scenes/requests {
-  Hours, Limit, Rules, add_crate, add_presenter, add_tracks, book, book_utc, browse, crate_listing,
-  first_replacements, id_of, ids_in, jazz_crate, log_in, reset_password, role_change, set_role,
-  set_rules, sets_in, show, submit, track, try_login, violations_in,
+  Hours, Limit, Rules, add_crate, add_presenter, add_tracks, at_once, book, book_utc, browse,
+  crate_listing, during_slow_body, first_replacements, id_of, ids_in, jazz_crate, log_in,
+  reset_password, role_change, set_role, set_rules, sets_in, show, statuses_of, submit, track,
+  try_login, violations_in,
 }
 import ./scenes/setups {
   Evening, JazzShow, TwoShows, hourly_rules, jazz_and_metal, set_up_evening, set_up_jazz_show,
@@ -102,15 +102,15 @@ test "a presenter changes the password that they were given" with scenarios {
 test "a stolen session can't add an account once the director has changed their password"
     with scenarios {
   with_server(() => {
-    (dee, thief) = (log_in("dee"), log_in("dee").with_slow_body(800ms))
+    (dee, thief) = (log_in("dee"), log_in("dee"))
     login = `{"name":"thief","password":"thief password"}`
-    statuses = tasks.map_index(2, i => {
-      if i == 0 { return thief.post("/presenters", login).status() }
-      scenarios.wait(100ms)
-      dee.post("/password", `{"old_password":"dee password","new_password":"mine again"}`).status()
-    })
-
-    expect statuses == [401, 200]
+    change = `{"old_password":"dee password","new_password":"mine again"}`
+    answers = during_slow_body(
+      thief,
+      slow => slow.post("/presenters", login),
+      () => dee.post("/password", change),
+    )
+    expect statuses_of(answers) == [401, 200]
     expect anonymous().post("/login", login).status() == 401
   })
 }
@@ -173,16 +173,9 @@ test "when two directors demote each other at once, one is left" with scenarios 
     dee = log_in("dee")
     ((ann, ann_id), dee_id) = (add_presenter(dee, "ann"), id_of(dee, "dee"))
     expect set_role(dee, ann_id, true).status() == 200
-    statuses = simulate(only: [], () => tasks.map_index(2, i => {
-      if i == 0 {
-        set_role(dee, ann_id, false).status()
-      } else {
-        set_role(ann, dee_id, false).status()
-      }
-    }))
-
-    expect statuses.sorted() == [200, 403]
-    expect directors_in(dee) == [if statuses[0] == 200 { "dee" } else { "ann" }]
+    answers = at_once(() => set_role(dee, ann_id, false), () => set_role(ann, dee_id, false))
+    expect statuses_of(answers).sorted() == [200, 403]
+    expect directors_in(dee) == [if answers[0].status() == 200 { "dee" } else { "ann" }]
   })
 }
 
@@ -380,9 +373,8 @@ test "when two shows are booked for one hour at once, only one gets it" with sce
   with_server(() => {
     dee = log_in("dee")
     booking = show(add_presenter(dee, "ann").1, "12:00:00", "13:00:00")
-    statuses =
-      simulate(only: [], () => tasks.map_index(2, _ => dee.post("/shows", booking).status()))
-    expect statuses.sorted() == [201, 409]
+    answers = at_once(() => dee.post("/shows", booking), () => dee.post("/shows", booking))
+    expect statuses_of(answers).sorted() == [201, 409]
   })
 }
 
@@ -711,8 +703,7 @@ test "a name that nobody can see is refused, and nothing is saved" with scenario
       ("/crates/{add_crate(dee, jazz_crate)}", book_utc(dee, "18:00:00", "19:00:00"))
     stored = all_that_has_names(dee, crate)
     for name in ["\u{200b}", "\u{0}", "\u{200b} \u{feff}"] {
-      expect send_everywhere(dee, name, crate, booked).map(reply => reply.status())
-        == List.filled(16, 400)
+      expect statuses_of(send_everywhere(dee, name, crate, booked)) == List.filled(16, 400)
     }
 
     expect all_that_has_names(dee, crate) == stored
@@ -899,15 +890,8 @@ test "a withdrawn track can be played and still counts, and deleting it takes it
 test "a track that's deleted and withdrawn at once isn't left on the list" with scenarios {
   with_server(() => {
     TwoShows { dee, .. } = set_up_two_shows(small_catalog())
-    statuses = simulate(only: [], () => tasks.map_index(2, i => {
-      if i == 0 {
-        dee.put("/withdrawn-tracks/k1", "").status()
-      } else {
-        dee.delete("/tracks/k1").status()
-      }
-    }))
-
-    expect statuses == [204, 204] or statuses == [404, 204]
+    answers = at_once(() => dee.put("/withdrawn-tracks/k1", ""), () => dee.delete("/tracks/k1"))
+    expect statuses_of(answers) is [204, 204] | [404, 204]
     expect dee.get("/withdrawn-tracks").body == `{"tracks":[]}`
   })
 }
@@ -1053,15 +1037,9 @@ test "only its owner or a director replaces or deletes a crate, and it keeps its
 test "a crate that's replaced and deleted at once doesn't come back" with scenarios {
   with_server(() => {
     JazzShow { dee, ann, jazz, .. } = set_up_jazz_show()
-    statuses = simulate(only: [], () => tasks.map_index(2, i => {
-      if i == 0 {
-        ann.put("/crates/{jazz}", jazz_crate).status()
-      } else {
-        dee.delete("/crates/{jazz}").status()
-      }
-    }))
-
-    expect statuses == [200, 204] or statuses == [404, 204]
+    answers =
+      at_once(() => ann.put("/crates/{jazz}", jazz_crate), () => dee.delete("/crates/{jazz}"))
+    expect statuses_of(answers) is [200, 204] | [404, 204]
     expect dee.get("/crates").body == `{"crates":[]}`
   })
 }
@@ -1200,15 +1178,11 @@ test "a crate lists tracks from the catalog, and one that's deleted leaves it fo
 test "a track that's deleted and listed at once isn't left in the crate" with scenarios {
   with_server(() => {
     JazzShow { dee, ann, jazz, .. } = set_up_jazz_show()
-    statuses = simulate(only: [], () => tasks.map_index(2, i => {
-      if i == 0 {
-        ann.put("/crates/{jazz}", crate_listing(["f1"])).status()
-      } else {
-        dee.delete("/tracks/f1").status()
-      }
-    }))
-
-    expect statuses == [200, 204] or statuses == [400, 204]
+    answers = at_once(
+      () => ann.put("/crates/{jazz}", crate_listing(["f1"])),
+      () => dee.delete("/tracks/f1"),
+    )
+    expect statuses_of(answers) is [200, 204] | [400, 204]
     expect ann.get("/crates/{jazz}").json_at("tracks") == "[]"
   })
 }
@@ -1272,25 +1246,20 @@ test "when two crates are sent at once for the last place, only one gets it" wit
   with_server(() => {
     dee = log_in("dee")
     for _ in 0..19 { expect dee.post("/crates", jazz_crate).status() == 201 }
-    statuses =
-      simulate(only: [], () => tasks.map_index(2, _ => dee.post("/crates", jazz_crate).status()))
-    expect statuses.sorted() == [201, 409]
+    answers = at_once(() => dee.post("/crates", jazz_crate), () => dee.post("/crates", jazz_crate))
+    expect statuses_of(answers).sorted() == [201, 409]
   })
 }
 
 test "a crate that's under way isn't saved once its owner is removed" with scenarios {
   with_server(() => {
     JazzShow { dee, ann, .. } = set_up_jazz_show()
-    statuses = tasks.map_index(2, i => {
-      if i == 0 {
-        return ann.with_slow_body(800ms).post("/crates", jazz_crate).status()
-      }
-
-      scenarios.wait(100ms)
-      dee.delete("/presenters/{id_of(dee, "ann")}").status()
-    })
-
-    expect statuses == [401, 204] and dee.get("/crates").body == `{"crates":[]}`
+    answers = during_slow_body(
+      ann,
+      slow => slow.post("/crates", jazz_crate),
+      () => dee.delete("/presenters/{id_of(dee, "ann")}"),
+    )
+    expect statuses_of(answers) == [401, 204] and dee.get("/crates").body == `{"crates":[]}`
   })
 }
 
@@ -1337,14 +1306,10 @@ test "a login with the old password doesn't outlast a reset at the same time" wi
   with_server(() => {
     dee = log_in("dee")
     (_, bob_id) = add_presenter(dee, "bob")
-    answers = simulate(only: [], () => tasks.map_index(2, i => {
-      if i == 0 {
-        reset_password(dee, bob_id, "a fresh password")
-      } else {
-        try_login("bob", "bob password")
-      }
-    }))
-
+    answers = at_once(
+      () => reset_password(dee, bob_id, "a fresh password"),
+      () => try_login("bob", "bob password"),
+    )
     expect answers[0].status() == 204
     expect answers[1].status() == 401
       or as_user("bob").with_login(answers[1]).get("/presenters").status() == 401
@@ -1470,9 +1435,8 @@ test "a set can only go before a position that's in the order" with scenarios {
 test "when two presenters submit clashing orders at once, at least one is told" with scenarios {
   with_server(() => {
     Evening { ann, bo, anns, bos, .. } = set_up_evening()
-    reports = simulate(only: [], () => tasks.map_index(2, i => {
-      if i == 0 { submit(ann, anns, "kite1 kite2 home1") } else { submit(bo, bos, "duet harbor") }
-    }))
+    reports =
+      at_once(() => submit(ann, anns, "kite1 kite2 home1"), () => submit(bo, bos, "duet harbor"))
 
     // The first is told too, if the second order is saved before the first is checked.
     told = reports.map(report => violations_in(report).join(", "))
@@ -1486,15 +1450,8 @@ test "when two presenters submit clashing orders at once, at least one is told" 
 test "a track can't be deleted and put in an order at once" with scenarios {
   with_server(() => {
     Evening { dee, ann, anns, .. } = set_up_evening()
-    statuses = simulate(only: [], () => tasks.map_index(2, i => {
-      if i == 0 {
-        submit(ann, anns, "home1").status()
-      } else {
-        dee.delete("/tracks/home1").status()
-      }
-    }))
-
-    expect statuses == [200, 409] or statuses == [400, 204]
+    answers = at_once(() => submit(ann, anns, "home1"), () => dee.delete("/tracks/home1"))
+    expect statuses_of(answers) is [200, 409] | [400, 204]
     expect ann.get("{anns}/order").status() == 200
   })
 }
@@ -1603,11 +1560,11 @@ test "none of a director's writes that are under way is saved once they're demot
     ]
     before = paths.map(each_path => bo.get(each_path).body)
     for (method, path, body) in writes {
-      answers = tasks.map_index(2, i => {
-        if i == 0 { return dee.with_slow_body(800ms).call(method, path, body) }
-        scenarios.wait(100ms)
-        set_role(ann, dee_id, false)
-      })
+      answers = during_slow_body(
+        dee,
+        slow => slow.call(method, path, body),
+        () => set_role(ann, dee_id, false),
+      )
 
       // That code says that the write had begun as a director's.
       expect answers[0].status() == 403 and answers[0].text_at("error") == "right_ended"

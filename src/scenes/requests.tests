@@ -1,5 +1,6 @@
 // The requests that the scenes share, and how they read the replies.
 import json { Json }
+import tasks
 import server/scenarios { Reply, TestClient, anonymous, as_user }
 
 pub fn log_in(name: Str) -> TestClient {
@@ -72,6 +73,7 @@ pub data Rules {
 }
 
 pub data Limit { per: Text, max_plays: Int, minutes: Int, in_a_row: Bool? = none }
+
 pub data Hours { from: Text, until: Text }
 
 pub Rules is Json
@@ -125,6 +127,27 @@ pub fn crate_listing(ids: [Str]) -> Text {
 pub fn add_crate(client: TestClient, crate: Str) -> Text {
   client.post("/crates", crate).text_at("id")
 }
+
+// Sends two requests at once. The test is run again for many orders of the server's tasks.
+pub fn at_once(first: concurrent fn() -> Reply, second: concurrent fn() -> Reply) -> List<Reply> {
+  simulate(only: [], () => tasks.map_index(2, i => if i == 0 { first() } else { second() }))
+}
+
+// `slow` is given a copy of `client` that's slow to send a body, and `meanwhile` is answered while
+// that's under way.
+pub fn during_slow_body(
+  client: TestClient,
+  slow: concurrent fn(TestClient) -> Reply,
+  meanwhile: concurrent fn() -> Reply,
+) -> List<Reply> {
+  tasks.map_index(2, i => {
+    if i == 0 { return slow(client.with_slow_body(800ms)) }
+    scenarios.wait(100ms)
+    meanwhile()
+  })
+}
+
+pub fn statuses_of(replies: [Reply]) -> List<Int> { replies.map(reply => reply.status()) }
 
 pub fn ids_in(reply: Reply, list: Str, id_path: Str) -> List<Text> {
   List.filled_by(reply.int_at("{list}.size"), i => reply.text_at("{list}.{i}.{id_path}"))
