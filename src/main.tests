@@ -1471,94 +1471,81 @@ test "whatever fails, an order is saved whole or not at all, and kept once ackno
   })
 }
 
+// A method, a path and a body.
+type Write = (Text, Text, Text)
+
+// An empty body can't be sent slowly, so a route that needs none gets this.
+const no_fields = "\{}"
+
+// Returns one of each kind of write, for Dee to send. Each would succeed by itself, or after those
+// before it. Ann is made a director, so that she can demote Dee.
+fn set_up_every_write(evening: Evening) -> List<Write> {
+  Evening { dee, bo, anns, bos, .. } = evening
+  (ann_id, bo_id, eve_id) = (id_of(dee, "ann"), id_of(dee, "bo"), add_presenter(dee, "eve").1)
+  expect set_role(dee, ann_id, true).status() == 200
+  expect dee.put("/withdrawn-tracks/moth", "").status() == 204
+  crate = "/crates/{add_crate(bo, jazz_crate)}"
+
+  [
+    ("PUT", "/rules", json.encode(hourly_rules)),
+    ("POST", "/tracks", "\{\"tracks\":[{track("new", ["Elm"])},{track("moth", ["Oak"])}]}"),
+    ("DELETE", "/tracks/rude", no_fields),
+    ("PUT", "/withdrawn-tracks/duet", no_fields),
+    ("DELETE", "/withdrawn-tracks/moth", no_fields),
+    ("PUT", "/local-artists/Kite", no_fields),
+    ("DELETE", "/local-artists/Harbor", no_fields),
+    ("POST", "/shows", show(ann_id, "12:00:00", "13:00:00")),
+    ("PUT", anns, show(ann_id, "20:00:00", "21:30:00")),
+    ("PUT", "{anns}/order", `{"items":[{"track":"moth"},{"talk":5}]}`),
+    ("DELETE", bos, no_fields),
+    ("POST", "/crates", jazz_crate),
+    ("PUT", crate, `{"name":"Late"}`),
+    ("DELETE", crate, no_fields),
+    ("POST", "/presenters", `{"name":"cy","password":"cy password"}`),
+    ("PUT", "/presenters/{bo_id}/password", `{"new_password":"a fresh password"}`),
+    ("DELETE", "/presenters/{bo_id}", no_fields),
+    ("PUT", "/presenters/{eve_id}/role", role_change(dee, true)),
+    ("PUT", "/presenters/{ann_id}/role", role_change(dee, false)),
+  ]
+}
+
+// All that those writes change. A new password shows in whether Bo is still logged in.
+fn all_that_is_saved(evening: Evening) -> List<Text> {
+  paths = [
+    "/rules",
+    "/tracks",
+    "/withdrawn-tracks",
+    "/local-artists",
+    "/shows",
+    "/presenters",
+    "{evening.anns}/order",
+    "/crates",
+  ]
+  paths.map(path => evening.ann.get(path).body) + ["{evening.bo.get("/rules").status()}"]
+}
+
 test "each kind of change outlasts a power loss just after its reply" with scenarios {
   with_server(() => {
-    Evening { dee, ann, anns, bos, .. } = set_up_evening()
-    (ann_id, bo_id) = (dee.get(anns).text_at("presenter_id"), dee.get(bos).text_at("presenter_id"))
-    crate = "/crates/{add_crate(ann, jazz_crate)}"
-    changes: List<(Text, Text, Text)> = [
-      ("PUT", "/rules", json.encode(hourly_rules)),
-      ("POST", "/tracks", "\{\"tracks\":[{track("new", ["Elm"])},{track("moth", ["Oak"])}]}"),
-      ("DELETE", "/tracks/rude", ""),
-      ("PUT", "/withdrawn-tracks/moth", ""),
-      ("DELETE", "/withdrawn-tracks/moth", ""),
-      ("PUT", "/local-artists/Kite", ""),
-      ("DELETE", "/local-artists/Harbor", ""),
-      ("POST", "/shows", show(ann_id, "12:00:00", "13:00:00")),
-      ("PUT", anns, show(ann_id, "20:00:00", "21:30:00")),
-      ("PUT", "{anns}/order", `{"items":[{"track":"new"}]}`),
-      ("DELETE", bos, ""),
-      ("POST", "/crates", jazz_crate),
-      ("PUT", crate, `{"name":"Late"}`),
-      ("DELETE", crate, ""),
-      ("POST", "/presenters", `{"name":"cy","password":"cy password"}`),
-      ("PUT", "/presenters/{ann_id}/role", role_change(dee, true)),
-      ("PUT", "/presenters/{ann_id}/role", role_change(dee, false)),
-      ("DELETE", "/presenters/{bo_id}", ""),
-    ]
-
-    paths = [
-      "/rules",
-      "/tracks",
-      "/withdrawn-tracks",
-      "/local-artists",
-      "/shows",
-      "/presenters",
-      "{anns}/order",
-      "/crates",
-    ]
-    for (method, path, body) in changes {
-      before = paths.map(each_path => ann.get(each_path).body)
-      expect 200 <= dee.call(method, path, body).status() < 300
-      after = paths.map(each_path => ann.get(each_path).body)
+    evening = set_up_evening()
+    for (method, path, body) in set_up_every_write(evening) {
+      before = all_that_is_saved(evening)
+      expect 200 <= evening.dee.call(method, path, body).status() < 300
+      after = all_that_is_saved(evening)
       expect after != before
 
       power_loss()
       start([])
-      expect paths.map(each_path => ann.get(each_path).body) == after
+      expect all_that_is_saved(evening) == after
     }
   })
 }
 
 test "none of a director's writes that are under way is saved once they're demoted" with scenarios {
   with_server(() => {
-    Evening { dee, ann, bo, anns, bos } = set_up_evening()
-    (ann_id, bo_id, dee_id) = (id_of(dee, "ann"), id_of(dee, "bo"), id_of(dee, "dee"))
-    expect set_role(dee, ann_id, true).status() == 200
-    expect dee.put("/withdrawn-tracks/moth", "").status() == 204
-    crate = "/crates/{add_crate(bo, jazz_crate)}"
-    writes: List<(Text, Text, Text)> = [
-      ("PUT", "/rules", json.encode(hourly_rules)),
-      ("POST", "/tracks", "\{\"tracks\":[{track("new", ["Elm"])}]}"),
-      ("DELETE", "/tracks/rude", "\{}"),
-      ("PUT", "/withdrawn-tracks/duet", "\{}"),
-      ("DELETE", "/withdrawn-tracks/moth", "\{}"),
-      ("PUT", "/local-artists/Kite", "\{}"),
-      ("DELETE", "/local-artists/Harbor", "\{}"),
-      ("POST", "/shows", show(ann_id, "12:00:00", "13:00:00")),
-      ("PUT", anns, show(ann_id, "20:00:00", "21:30:00")),
-      ("PUT", "{anns}/order", `{"items":[{"talk":5}]}`),
-      ("DELETE", bos, "\{}"),
-      ("PUT", crate, `{"name":"Late"}`),
-      ("DELETE", crate, "\{}"),
-      ("POST", "/presenters", `{"name":"cy","password":"cy password"}`),
-      ("DELETE", "/presenters/{bo_id}", "\{}"),
-      ("PUT", "/presenters/{bo_id}/role", role_change(dee, true)),
-      ("PUT", "/presenters/{ann_id}/role", role_change(dee, false)),
-      ("PUT", "/presenters/{bo_id}/password", `{"new_password":"a fresh password"}`),
-    ]
-
-    paths = [
-      "/rules",
-      "/tracks",
-      "/withdrawn-tracks",
-      "/local-artists",
-      "/shows",
-      "/presenters",
-      "{anns}/order",
-      "/crates",
-    ]
-    before = paths.map(each_path => bo.get(each_path).body)
+    evening = set_up_evening()
+    Evening { dee, ann, .. } = evening
+    (writes, dee_id) = (set_up_every_write(evening), id_of(dee, "dee"))
+    before = all_that_is_saved(evening)
     for (method, path, body) in writes {
       answers = during_slow_body(
         dee,
@@ -1569,7 +1556,7 @@ test "none of a director's writes that are under way is saved once they're demot
       // That code says that the write had begun as a director's.
       expect answers[0].status() == 403 and answers[0].text_at("error") == "right_ended"
       expect answers[1].status() == 200 and set_role(ann, dee_id, true).status() == 200
-      expect paths.map(each_path => bo.get(each_path).body) == before
+      expect all_that_is_saved(evening) == before
     }
   })
 }
