@@ -4,7 +4,7 @@ import random
 import unicode
 import server/access_test { Customer }
 import server/request_search
-import server/scenarios { Reply, TestClient, anonymous, as_user, kill, power_loss, start }
+import server/scenarios { Reply, TestClient, anonymous, kill, power_loss, start }
 import server/verbs { Verbs }
 import ./catalog { listing_of }
 import ./model
@@ -13,7 +13,7 @@ import ./scenes/requests {
   Hours, Limit, Rules, add_crate, add_presenter, add_tracks, at_once, book, book_utc, browse,
   crate_listing, during_slow_body, first_replacements, id_of, ids_in, jazz_crate, log_in,
   reset_password, role_change, set_role, set_rules, sets_in, show, statuses_of, submit, track,
-  try_login, violations_in,
+  violations_in,
 }
 import ./scenes/setups {
   Evening, JazzShow, TwoShows, hourly_rules, jazz_and_metal, set_up_evening, set_up_jazz_show,
@@ -24,7 +24,7 @@ import ./state { Crate, Order, Show, State }
 import ./stations
 import ./tracks { Album, Name, Track }
 
-fn with_server(scenario: fn()) {
+pub fn with_server(scenario: fn()) {
   scenarios.run(main, settings: ["DIRECTOR_NAME=dee", "DIRECTOR_PASSWORD=dee password"], scenario)
 }
 
@@ -55,213 +55,6 @@ test "a batch with a bad track saves nothing" with scenarios {
 
     for bad in bad_tracks { expect add_tracks(dee, [good, bad]).status() == 400 }
     expect add_tracks(dee, [good]).int_at("added") == 1
-  })
-}
-
-test "the director adds and removes presenters, who can't do the director's work" with scenarios {
-  with_server(() => {
-    dee = log_in("dee")
-    (ann, ann_id) = add_presenter(dee, "ann")
-    listed = ann.get("/presenters")
-    expect listed.text_at("presenters.1.name") == "ann"
-    expect ann.post("/presenters", `{"name":"bo","password":"bo password"}`).status() == 403
-    expect ann.delete("/presenters/{ann_id}").status() == 403
-    expect add_tracks(ann, [track("a", ["Kite"])]).status() == 403
-
-    expect dee.delete("/presenters/{listed.text_at("presenters.0.id")}").status() == 409
-    expect dee.delete("/presenters/{ann_id}").status() == 204
-    expect ann.get("/presenters").status() == 401
-  })
-}
-
-test "an account needs a name of its own and a good password" with scenarios {
-  with_server(() => {
-    dee = log_in("dee")
-    mistakes = [
-      (`{"name":"DEE","password":"ann password"}`, "taken"),
-      (`{"name":"","password":"ann password"}`, "bad_name"),
-      (`{"name":"ann","password":"short"}`, "bad_password"),
-    ]
-
-    for (login, code) in mistakes {
-      expect dee.post("/presenters", login).text_at("error") == code
-    }
-  })
-}
-
-test "a presenter changes the password that they were given" with scenarios {
-  with_server(() => {
-    (ann, _) = add_presenter(log_in("dee"), "ann")
-    change = `{"old_password":"ann password","new_password":"only mine now"}`
-    expect ann.post("/password", change).status() == 200
-    expect anonymous().post("/login", `{"name":"ann","password":"ann password"}`).status() == 401
-    expect anonymous().post("/login", `{"name":"ann","password":"only mine now"}`).status() == 200
-  })
-}
-
-test "a stolen session can't add an account once the director has changed their password"
-    with scenarios {
-  with_server(() => {
-    (dee, thief) = (log_in("dee"), log_in("dee"))
-    login = `{"name":"thief","password":"thief password"}`
-    change = `{"old_password":"dee password","new_password":"mine again"}`
-    answers = during_slow_body(
-      thief,
-      slow => slow.post("/presenters", login),
-      () => dee.post("/password", change),
-    )
-    expect statuses_of(answers) == [401, 200]
-    expect anonymous().post("/login", login).status() == 401
-  })
-}
-
-fn directors_in(client: TestClient) -> List<Text> {
-  json.parse(client.get("/presenters").body).at("presenters").items().filter_map(account => {
-    if account.at("is_director").bool() { some(account.at("name").text()) } else { none }
-  })
-}
-
-test "a director hands over, and is then a presenter who can be removed" with scenarios {
-  with_server(() => {
-    dee = log_in("dee")
-    ((ann, ann_id), dee_id) = (add_presenter(dee, "ann"), id_of(dee, "dee"))
-    own_show = book(dee, show(dee_id, "12:00:00", "13:00:00"))
-    for _ in 0..2 {
-      promoted = set_role(dee, ann_id, true)
-      expect promoted.status() == 200 and promoted.json_at("is_director") == "true"
-      expect promoted.body == dee.get("/presenters").json_at("presenters.1")
-    }
-
-    guess = ann.put("/presenters/{dee_id}/role", `{"is_director":false,"password":"dee password"}`)
-    expect guess.status() == 403 and guess.text_at("error") == "bad_password"
-    expect set_rules(dee, station_rules).status() == 200
-
-    for _ in 0..2 {
-      demoted = set_role(ann, dee_id, false)
-      expect demoted.status() == 200 and demoted.json_at("is_director") == "false"
-      expect set_rules(dee, station_rules).status() == 403 and dee.get("/rules").status() == 200
-      expect submit(dee, own_show, "60").status() == 200
-      start(["DIRECTOR_NAME=dee"])
-      expect set_rules(dee, station_rules).status() == 403 and dee.get("/rules").status() == 200
-    }
-
-    expect set_role(ann, ann_id, false).status() == 409
-    expect ann.delete("/presenters/{dee_id}").status() == 204
-  })
-}
-
-test "a change of role that's refused changes nothing" with scenarios {
-  with_server(() => {
-    dee = log_in("dee")
-    ((ann, ann_id), dee_id) = (add_presenter(dee, "ann"), id_of(dee, "dee"))
-    for is_director in [true, false] {
-      expect set_role(dee, dee_id, is_director).status() == 409
-      expect set_role(dee, "nobody", is_director).status() == 404
-      for id in [ann_id, dee_id] { expect set_role(ann, id, is_director).status() == 403 }
-    }
-
-    for body in [`{"is_director":true}`, `{"password":"dee password"}`] {
-      expect dee.put("/presenters/{ann_id}/role", body).status() == 400
-    }
-
-    expect directors_in(dee) == ["dee"]
-  })
-}
-
-test "when two directors demote each other at once, one is left" with scenarios {
-  with_server(() => {
-    dee = log_in("dee")
-    ((ann, ann_id), dee_id) = (add_presenter(dee, "ann"), id_of(dee, "dee"))
-    expect set_role(dee, ann_id, true).status() == 200
-    answers = at_once(() => set_role(dee, ann_id, false), () => set_role(ann, dee_id, false))
-    expect statuses_of(answers).sorted() == [200, 403]
-    expect directors_in(dee) == [if answers[0].status() == 200 { "dee" } else { "ann" }]
-  })
-}
-
-// What a person should be by now. One who has been removed can be added again, as a presenter.
-type Standing = director | presenter | removed
-
-data Person { client: TestClient, id: Text, standing: Standing, has_directed: Bool = false }
-
-fn new_person(director: TestClient, name: Str) -> Person {
-  (client, id) = add_presenter(director, name)
-  Person { client, id, standing: :presenter }
-}
-
-// Has someone try to change a role or remove an account, or restarts with a director's name.
-fn take_some_step(edit rng: random.Rng, edit people: List<Person>) {
-  (by, at) = (people[rng.below(people.size)], rng.below(people.size))
-  edit person = people[at]
-  (name, is_by_director) = (copy person.client.name, by.standing is :director)
-  match rng.below(4) {
-    0 | 1 => {
-      is_director = rng.below(2) == 0
-      may = is_by_director and person.standing is not :removed and by.id != person.id
-      expect (set_role(by.client, person.id, is_director).status() == 200) == may
-      if may {
-        person.standing = if is_director { :director } else { :presenter }
-      }
-
-      if may and is_director { person.has_directed = true }
-    }
-    2 if is_by_director and person.standing is :removed => {
-      person = Person { ..new_person(by.client, name), has_directed: person.has_directed }
-    }
-    2 => {
-      may = is_by_director and person.standing is :presenter
-      expect (by.client.delete("/presenters/{person.id}").status() == 204) == may
-      if may { person.standing = :removed }
-    }
-    else => if person.has_directed {
-      start(["DIRECTOR_NAME={name}", "DIRECTOR_PASSWORD={name} password"])
-    }
-  }
-}
-
-test "however the job is handed over, just the directors do it, and there's always one" (seed: u64)
-    with scenarios {
-  set_time_limit(120s)
-  with_server(() => {
-    dee = log_in("dee")
-    first = Person { client: dee, id: id_of(dee, "dee"), standing: :director, has_directed: true }
-    var people: List<Person> = [first, new_person(dee, "ann"), new_person(dee, "bo")]
-    var rng = random.new(seed)
-    for _ in 0..80 {
-      take_some_step(edit rng, edit people)
-      for person in people {
-        expect set_rules(person.client, station_rules).status() == match person.standing {
-          :director => 200
-          :presenter => 403
-          :removed => 401
-        }
-      }
-
-      directors = people.filter(person => person.standing is :director)
-      expect not directors.is_empty()
-      expect directors_in(directors[0].client).size == directors.size
-    }
-  })
-}
-
-// The server was first started with Dee's name, but never with Ann's.
-test "a restart doesn't bring back a former director who has been removed" with scenarios {
-  with_server(() => {
-    dee = log_in("dee")
-    ((_, ann_id), (bo, bo_id)) = (add_presenter(dee, "Ann"), add_presenter(dee, "bo"))
-    for id in [ann_id, bo_id] { expect set_role(dee, id, true).status() == 200 }
-    for id in [id_of(bo, "dee"), ann_id] {
-      expect set_role(bo, id, false).status() == 200
-      expect bo.delete("/presenters/{id}").status() == 204
-    }
-
-    for name in ["ann", "ANN", "dee", "Dee"] {
-      start(["DIRECTOR_NAME={name}"])
-      expect directors_in(bo) == ["bo"]
-    }
-
-    start(["DIRECTOR_NAME=eve"])
-    expect directors_in(bo) == ["bo", "eve"]
   })
 }
 
@@ -1260,59 +1053,6 @@ test "a crate that's under way isn't saved once its owner is removed" with scena
       () => dee.delete("/presenters/{id_of(dee, "ann")}"),
     )
     expect statuses_of(answers) == [401, 204] and dee.get("/crates").body == `{"crates":[]}`
-  })
-}
-
-test "a director resets a presenter's password, which ends their sessions but not their shows"
-    with scenarios {
-  with_server(() => {
-    TwoShows { dee, bob, b, .. } = set_up_two_shows([])
-    bob_id = id_of(dee, "bob")
-    for weak in ["short", "password"] {
-      refusal = reset_password(dee, bob_id, weak)
-      expect refusal.status() == 400 and refusal.text_at("error") == "bad_password"
-      expect bob.get("/rules").status() == 200
-    }
-
-    expect reset_password(dee, bob_id, "a fresh password").status() == 204
-    power_loss()
-    start([])
-    expect bob.get("/rules").status() == 401 and try_login("bob", "bob password").status() == 401
-    expect submit(as_user("bob").with_login(try_login("bob", "a fresh password")), b, "60").status()
-      == 200
-  })
-}
-
-test "only a director resets a password, and never a director's" with scenarios {
-  with_server(() => {
-    dee = log_in("dee")
-    ((ann, ann_id), (bob, bob_id)) = (add_presenter(dee, "ann"), add_presenter(dee, "bob"))
-    expect set_role(dee, ann_id, true).status() == 200
-    for id in [id_of(dee, "dee"), ann_id] {
-      expect reset_password(dee, id, "a fresh password").status() == 409
-      expect reset_password(bob, id, "a fresh password").status() == 403
-    }
-
-    expect reset_password(bob, bob_id, "a fresh password").status() == 403
-    expect reset_password(dee, "nobody", "a fresh password").status() == 404
-    for client in [dee, ann, bob] {
-      expect client.get("/presenters").status() == 200
-      expect try_login(client.name, "{client.name} password").status() == 200
-    }
-  })
-}
-
-test "a login with the old password doesn't outlast a reset at the same time" with scenarios {
-  with_server(() => {
-    dee = log_in("dee")
-    (_, bob_id) = add_presenter(dee, "bob")
-    answers = at_once(
-      () => reset_password(dee, bob_id, "a fresh password"),
-      () => try_login("bob", "bob password"),
-    )
-    expect answers[0].status() == 204
-    expect answers[1].status() == 401
-      or as_user("bob").with_login(answers[1]).get("/presenters").status() == 401
   })
 }
 
