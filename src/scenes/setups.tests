@@ -63,6 +63,15 @@ pub fn set_up_two_shows(tracks: [Text]) -> TwoShows {
   TwoShows { dee, bob, a, b }
 }
 
+pub fn small_catalog() -> List<Text> {
+  [
+    track("k1", ["Kite"]),
+    track("k2", ["Kite"], seconds: 190),
+    track("m1", ["Moth"], seconds: 180),
+    track("w1", ["Wasp"], seconds: 150),
+  ]
+}
+
 pub fn jazz_and_metal() -> List<Text> {
   [
     track("f1", ["Wren"], seconds: 180),
