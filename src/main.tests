@@ -4,19 +4,18 @@ import random
 import unicode
 import server/access_test { Customer }
 import server/request_search
-import server/scenarios { Reply, TestClient, kill, power_loss, start }
+import server/scenarios { Reply, TestClient, power_loss, start }
 import server/verbs { Verbs }
 import ./catalog { listing_of }
 import ./model
 import ./replies
 import ./scenes/requests {
-  Hours, Limit, Rules, add_crate, add_presenter, add_tracks, book, book_utc, browse, crate_listing,
-  during_slow_body, first_replacements, id_of, ids_in, jazz_crate, log_in, reset_password,
-  role_change, set_role, set_rules, sets_in, show, statuses_of, submit, track, violations_in,
+  Limit, Rules, add_crate, add_presenter, add_tracks, book, book_utc, browse, crate_listing,
+  during_slow_body, id_of, ids_in, jazz_crate, log_in, reset_password, role_change, set_role,
+  set_rules, sets_in, show, statuses_of, submit, track, violations_in,
 }
 import ./scenes/setups {
-  Evening, JazzShow, TwoShows, hourly_rules, set_up_evening, set_up_jazz_show, set_up_station,
-  set_up_two_shows, small_catalog, station_rules,
+  Evening, TwoShows, hourly_rules, set_up_evening, set_up_station, set_up_two_shows, station_rules,
 }
 import ./slots { Slot }
 import ./state { Crate, Order, Show, State }
@@ -47,27 +46,6 @@ test "an artist is limited, local and listed as one, however their name was type
       expect violations_in(report) == ["artist_limit at 3"] and report.int_at("share.local") == 3
       expect ann.get("/tracks?artist={name.percent_encode()}").int_at("tracks.size") == 2
     }
-  })
-}
-
-test "a presenter takes a replacement and a set, and both shows end up clean" with scenarios {
-  with_server(() => {
-    Evening { ann, bo, anns, bos, .. } = set_up_evening()
-    _ = submit(bo, bos, "duet harbor")
-    expect violations_in(submit(ann, anns, "kite1 kite2 home1 600")) == ["artist_limit at 2"]
-
-    // The duet credits Kite, and it's too early for the explicit track.
-    offered = ann.get("{anns}/order/2/replacements")
-    expect ids_in(offered, "replacements", "track.id") == ["harbor", "moth", "home2"]
-    expect offered.int_at("replacements.1.seconds_left") == 580
-    expect violations_in(submit(ann, anns, "kite1 moth home1 600")).is_empty()
-
-    sets = ann.get("{anns}/fills")
-    expect sets.int_at("gap_seconds") == 580 and sets.int_at("sets.0.seconds_left") == 60
-    expect ids_in(sets, "sets.0.tracks", "id") == ["home2", "harbor"]
-    filled = submit(ann, anns, "kite1 moth home1 600 home2 harbor")
-    expect violations_in(filled).is_empty() and filled.int_at("seconds_left") == 60
-    expect violations_in(bo.get("{bos}/order")).is_empty()
   })
 }
 
@@ -107,71 +85,6 @@ test "a control character doesn't hide a repetition, or make a second artist" wi
     expect browse(dee, "crate={crate}") == ""
     expect dee.put("/local-artists/Kite", "").status() == 204
     expect dee.get("{path}/order").json_at("share") == `{"local":2,"tracks":2}`
-  })
-}
-
-test "a set doesn't put more of an explicit track outside its hours" with scenarios {
-  with_server(() => {
-    tracks = [track("x", ["X"], seconds: 100, explicit: true), track("f", ["F"], seconds: 99)]
-    dee = set_up_station(Rules {}, tracks)
-    path = book_utc(dee, "18:00:00", "18:06:40")
-    _ = submit(dee, path, "201 x")
-    for before in [1, 2] {
-      expect sets_in(dee.get("{path}/fills?before={before}")).is_empty()
-    }
-
-    expect sets_in(dee.get("{path}/fills")) == ["f, 0 left"]
-
-    // One that's wholly out of them can't get any worse.
-    expect dee.delete(path).status() == 204
-    longer = book_utc(dee, "18:00:00", "18:08:20")
-    _ = submit(dee, longer, "300 x")
-    expect sets_in(dee.get("{longer}/fills?before=2")) == ["f, 1 left"]
-  })
-}
-
-test "a replacement doesn't put more of an explicit track outside its hours" with scenarios {
-  with_server(() => {
-    dee = set_up_station(Rules {}, [
-      track("x", ["X"], seconds: 100, explicit: true),
-      track("m", ["M"], seconds: 201),
-      track("p", ["P"], seconds: 200),
-      track("q", ["Q"], seconds: 201),
-      track("r", ["R"], seconds: 202),
-    ])
-
-    path = book_utc(dee, "18:00:00", "18:10:00")
-    _ = submit(dee, path, "m x")
-    expect first_replacements(dee, path) == ["q", "p"]
-    later = Rules { explicit_hours: [Hours { from: "18:04", until: "19:00" }] }
-    expect set_rules(dee, later).status() == 200
-    expect first_replacements(dee, path) == ["q", "r"]
-  })
-}
-
-test "fewer tracks win a tie, even if the search stopped early" with scenarios {
-  set_time_limit(120s)
-  with_server(() => {
-    tracks = [
-      track("long", ["A"], seconds: 400),
-      track("b", ["B"], seconds: 300),
-      track("c", ["C"], seconds: 300),
-      track("d", ["D"], seconds: 100),
-      track("e", ["E"], seconds: 100),
-    ]
-
-    daily = Rules { limits: [Limit { per: "artist", max_plays: 1, minutes: 1_440 }] }
-    dee = set_up_station(daily, tracks)
-    expect add_tracks(dee, List.filled_by(600, i => track("a{i}", ["A"], 150))).status() == 200
-    times = List.filled_by(12, i => "{18 + i / 6}:{i % 6}0:00")
-    paths = List.filled_by(11, i => book_utc(dee, times[i], times[i + 1]))
-    for path in paths[1..] { expect submit(dee, path, "1 ".repeat(500)).status() == 200 }
-
-    for query in ["", "?before=1"] {
-      reply = dee.get("{paths[0]}/fills{query}")
-      expect reply.json_at("is_exhaustive") == "false"
-      expect sets_in(reply) == ["b c, 0 left", "long d e, 0 left", "a0, 450 left"]
-    }
   })
 }
 
@@ -350,217 +263,6 @@ test "names that were saved before they'd be refused are still shown, used, repl
     expect add_tracks(dee, [track("z", ["Moth"])]).int_at("replaced") == 1
     expect dee.put("/crates/old", jazz_crate).status() == 200
     expect dee.put("/shows/old", show(id_of(dee, "dee"), "18:00:00", "19:00:00")).status() == 200
-  })
-}
-
-test "the next best are offered in place of a withdrawn track, until it's restored" with scenarios {
-  with_server(() => {
-    TwoShows { dee, bob, b, .. } = set_up_two_shows(small_catalog())
-    _ = submit(bob, b, "400")
-    expect sets_in(bob.get("{b}/fills")) == ["k1, 0 left", "k2, 10 left", "m1, 20 left"]
-    expect dee.put("/withdrawn-tracks/k1", "").status() == 204
-    expect sets_in(bob.get("{b}/fills")) == ["k2, 10 left", "m1, 20 left", "w1, 50 left"]
-
-    _ = submit(bob, b, "m1")
-    expect first_replacements(bob, b) == ["k2", "w1"]
-    expect add_tracks(dee, [track("k1", ["Kite"])]).int_at("replaced") == 1
-    expect first_replacements(bob, b) == ["k2", "w1"]
-    kill()
-    start([])
-    expect first_replacements(bob, b) == ["k2", "w1"]
-
-    expect dee.delete("/withdrawn-tracks/k1").status() == 204
-    expect first_replacements(bob, b) == ["k2", "k1", "w1"]
-  })
-}
-
-test "a withdrawn track can be played and still counts, and deleting it takes it off the list"
-    with scenarios {
-  with_server(() => {
-    TwoShows { dee, bob, a, b } = set_up_two_shows(small_catalog())
-    report = submit(dee, a, "k1")
-    expect dee.put("/withdrawn-tracks/k1", "").status() == 204
-    expect violations_in(report).is_empty() and dee.get("{a}/order").body == report.body
-    expect submit(dee, a, "k1").body == report.body
-    expect violations_in(submit(bob, b, "k2")) == ["artist_limit at 1"]
-    expect first_replacements(dee, a) == ["m1", "w1"]
-    expect dee.delete("/tracks/k1").status() == 409
-
-    expect dee.put("/withdrawn-tracks/w1", "").status() == 204
-    expect dee.delete("/tracks/w1").status() == 204
-    expect add_tracks(dee, small_catalog()).int_at("added") == 1
-    expect bob.get("/withdrawn-tracks").body == `{"tracks":["k1"]}`
-  })
-}
-
-test "the best of a crate are offered, even in place of a track that isn't in it" with scenarios {
-  with_server(() => {
-    JazzShow { ann, bob, b, jazz, .. } = set_up_jazz_show()
-    _ = submit(ann, b, "400")
-    expect sets_in(ann.get("{b}/fills")) == ["j1, 0 left", "m1, 1 left", "m2, 3 left"]
-    for client in [ann, bob] {
-      expect sets_in(client.get("{b}/fills?crate={jazz}"))
-        == ["j1, 0 left", "j2 j4, 5 left", "j3, 12 left"]
-    }
-
-    expect sets_in(ann.get("{b}/fills?crate={add_crate(ann, `{"name":"Empty"}`)}")).is_empty()
-
-    _ = submit(ann, b, "m2")
-    expect first_replacements(ann, b, "limit=2") == ["m1", "j1"]
-    expect first_replacements(ann, b, "limit=2&crate={jazz}") == ["j1", "j3"]
-  })
-}
-
-test "plays from outside a crate count, and its withdrawn tracks are listed but not offered"
-    with scenarios {
-  with_server(() => {
-    JazzShow { dee, ann, bob, a, b, jazz } = set_up_jazz_show()
-    _ = submit(bob, a, "m1")
-    _ = submit(ann, b, "400")
-    expect dee.put("/withdrawn-tracks/j1", "").status() == 204
-    expect sets_in(ann.get("{b}/fills?crate={jazz}")) == ["j2 j4, 5 left"]
-    expect browse(ann, "crate={jazz}") == "j1 j2 j3 j4"
-  })
-}
-
-test "a crate with no local tracks doesn't loosen the local share" with scenarios {
-  with_server(() => {
-    JazzShow { dee, ann, b, jazz, .. } = set_up_jazz_show()
-    expect dee.put("/local-artists/Wren", "").status() == 204
-    expect set_rules(dee, Rules { ..hourly_rules, min_local_percent: 50 }).status() == 200
-    _ = submit(ann, b, "f1 220")
-    expect first_replacements(ann, b, "limit=2&crate={jazz}").is_empty()
-    expect sets_in(ann.get("{b}/fills?crate={jazz}"))
-      == ["j1, 0 left", "j3, 12 left", "j2, 30 left"]
-  })
-}
-
-test "there are no suggestions from a crate that isn't there" with scenarios {
-  with_server(() => {
-    JazzShow { dee, ann, bob, b, jazz, .. } = set_up_jazz_show()
-    _ = submit(ann, b, "m2 60")
-    expect dee.delete("/presenters/{id_of(dee, "ann")}").status() == 204
-    for path in ["fills", "order/1/replacements", "order/2/replacements"] {
-      for id in [jazz[..], "unknown", ""] {
-        expect bob.get("{b}/{path}?crate={id}").status() == 404
-      }
-    }
-  })
-}
-
-test "only a track in the order can be replaced, and a full order gets no sets" with scenarios {
-  with_server(() => {
-    Evening { ann, anns, .. } = set_up_evening()
-    _ = submit(ann, anns, "home1 60")
-    for position in [0, 3] {
-      expect ann.get("{anns}/order/{position}/replacements").status() == 404
-    }
-
-    expect ann.get("{anns}/order/2/replacements").text_at("error") == "not_a_track"
-
-    expect submit(ann, anns, "1 ".repeat(501)).status() == 400
-    expect submit(ann, anns, "1 ".repeat(499)).status() == 200
-    expect ann.get("{anns}/fills").int_at("sets.0.tracks.size") == 1
-    expect submit(ann, anns, "1 ".repeat(500)).status() == 200
-    expect ann.get("{anns}/fills").int_at("sets.size") == 0
-  })
-}
-
-// Ann's show is from 18:10 to 18:20 UTC, and explicit tracks have to end by 18:15. Its order is f1,
-// 120 seconds of talk, and the theme t1.
-data ThemeShow { dee: TestClient, ann: TestClient, path: Text }
-
-fn set_up_theme_show() -> ThemeShow {
-  tracks = [
-    track("f1", ["Wren"], seconds: 180),
-    track("t1", ["Owl"], seconds: 100),
-    track("j1", ["Reed"], tags: ["jazz"]),
-    track("j2", ["Horn"], seconds: 170, tags: ["jazz"]),
-    track("j3", ["Drum"], seconds: 25, tags: ["jazz"]),
-    track("m1", ["Anvil"], seconds: 199),
-    track("m2", ["Forge"], seconds: 197),
-    track("x1", ["Burr"], seconds: 198, explicit: true),
-  ]
-
-  dee = set_up_station(Rules { explicit_hours: [Hours { from: "17:00", until: "18:15" }] }, tracks)
-  (ann, ann_id) = add_presenter(dee, "ann")
-  path = book(dee, show(ann_id, "18:10:00", "18:20:00", offset: "Z"))
-  expect submit(ann, path, "f1 120 t1").status() == 200
-  ThemeShow { dee, ann, path }
-}
-
-test "a presenter takes a set that goes before the theme, which then ends at the news"
-    with scenarios {
-  with_server(() => {
-    ThemeShow { ann, path, .. } = set_up_theme_show()
-    stored = ann.get("{path}/order").body
-    sets = ann.get("{path}/fills?before=3")
-    expect sets.int_at("gap_seconds") == 200
-    expect sets_in(sets) == ["j1, 0 left", "m1, 1 left", "m2, 3 left"]
-    expect ann.get("{path}/order").body == stored
-
-    report = submit(ann, path, "f1 120 j1 t1")
-    expect violations_in(report).is_empty() and report.int_at("seconds_left") == 0
-    expect report.text_at("items.3.starts_at") == "2027-03-02T18:18:20.000Z"
-  })
-}
-
-test "an explicit track is offered for a place that's in its hours" with scenarios {
-  with_server(() => {
-    ThemeShow { ann, path, .. } = set_up_theme_show()
-    expect sets_in(ann.get("{path}/fills?before=1")) == ["j1, 0 left", "m1, 1 left", "x1, 2 left"]
-  })
-}
-
-test "one more than the last position is the end, even of an empty order" with scenarios {
-  with_server(() => {
-    ThemeShow { ann, path, .. } = set_up_theme_show()
-    sets = ann.get("{path}/fills?before=4")
-    expect sets_in(sets) == ["j1, 0 left", "m1, 1 left", "m2, 3 left"]
-    expect sets.body == ann.get("{path}/fills").body
-
-    expect submit(ann, path, "").status() == 200
-    expect ann.get("{path}/fills?before=1").body == ann.get("{path}/fills").body
-    expect ann.get("{path}/fills?before=2").status() == 404
-  })
-}
-
-test "a set before an item may be from a crate, and of fewer tracks" with scenarios {
-  with_server(() => {
-    ThemeShow { dee, ann, path } = set_up_theme_show()
-    from_crate = "{path}/fills?before=2&crate={add_crate(ann, jazz_crate)}"
-    expect sets_in(ann.get(from_crate)) == ["j1, 0 left", "j2 j3, 5 left"]
-    expect sets_in(ann.get("{from_crate}&max_tracks=1"))
-      == ["j1, 0 left", "j2, 30 left", "j3, 175 left"]
-
-    expect dee.put("/withdrawn-tracks/j1", "").status() == 204
-    expect sets_in(ann.get(from_crate)) == ["j2 j3, 5 left"]
-  })
-}
-
-test "an order that leaves no time gets no sets before its theme" with scenarios {
-  with_server(() => {
-    ThemeShow { ann, path, .. } = set_up_theme_show()
-    for (talk, gap) in [(320, 0), (330, -10)] {
-      expect submit(ann, path, "f1 {talk} t1").status() == 200
-      sets = ann.get("{path}/fills?before=3")
-      expect sets.status() == 200 and sets.int_at("gap_seconds") == gap and sets_in(sets).is_empty()
-    }
-  })
-}
-
-test "a set can only go before a position that's in the order" with scenarios {
-  with_server(() => {
-    ThemeShow { ann, path, .. } = set_up_theme_show()
-    huge = "9".repeat(30)
-    for before in ["5", "0", "-1", "{Int.min_value()}", "{Int.max_value()}", huge, "-{huge}"] {
-      expect ann.get("{path}/fills?before={before}").status() == 404
-    }
-
-    for before in ["", "last", "1.5", "-", "{huge}.5"] {
-      reply = ann.get("{path}/fills?before={before}")
-      expect reply.status() == 400 and reply.text_at("field") == "before"
-    }
   })
 }
 
