@@ -26,7 +26,7 @@ test "a report blames only tracks that are at fault, and enough to clear the sho
   }
 }
 
-// main.tests does this through the server. Without one, there's time for the rarer cases.
+// A scene does this through the server. Without one, there's time for the rarer cases.
 test "each show's report blames just the tracks that the model does" {
   set_time_limit(120s)
   for seed in 0..1_000 {
