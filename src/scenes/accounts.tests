@@ -40,6 +40,16 @@ test "an account needs a name of its own and a good password" {
   })
 }
 
+test "logging out ends just that session, and the health check needs none" {
+  with_server(() => {
+    (first, _) = add_presenter(log_in("dee"), "ann")
+    second = log_in("ann")
+    expect first.post("/logout", "").status() == 204
+    expect first.get("/presenters").status() == 401 and second.get("/presenters").status() == 200
+    expect anonymous().get("/healthz").status() == 200
+  })
+}
+
 test "a presenter changes the password that they were given" {
   with_server(() => {
     (ann, _) = add_presenter(log_in("dee"), "ann")

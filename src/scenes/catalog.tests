@@ -1,7 +1,10 @@
 // The catalog: its tracks and their tags, the withdrawn ones, and the list of local artists.
 import server/scenarios { anonymous, kill, start }
 import ../main { with_server }
-import ./requests { add_presenter, add_tracks, at_once, browse, log_in, statuses_of, submit, track }
+import ./requests {
+  Album, add_presenter, add_tracks, at_once, browse, log_in, refused_field, statuses_of, submit,
+  track,
+}
 import ./setups { TwoShows, jazz_and_metal, set_up_two_shows, small_catalog }
 
 with scenarios
@@ -33,6 +36,29 @@ test "a batch with a bad track saves nothing" {
 
     for bad in bad_tracks { expect add_tracks(dee, [good, bad]).status() == 400 }
     expect add_tracks(dee, [good]).int_at("added") == 1
+  })
+}
+
+test "a track has up to 20 artists and 10 tags, and a refusal says what's wrong with its names" {
+  names = "a b c d e f g h i j k l m n o p q r s t u".words().list()
+  unseen = Album { title: "Strings", artist: "\u{200b}" }
+  mistakes = [
+    (track("a", names[..21]), "tracks[0].artists", "must name 1 to 20 artists"),
+    (track("a", ["Kite"], tags: names[..11]), "tracks[0].tags", "can't have more than 10 tags"),
+    (
+      track("a", ["Kite"], album: unseen),
+      "tracks[0].album.artist",
+      "can't be blank or over 300 bytes",
+    ),
+  ]
+
+  with_server(() => {
+    dee = log_in("dee")
+    expect add_tracks(dee, [track("a", names[..20], tags: names[..10])]).int_at("added") == 1
+    for (bad, field, words) in mistakes {
+      refusal = add_tracks(dee, [bad])
+      expect refused_field(refusal) == field and refusal.text_at("message").contains(words)
+    }
   })
 }
 

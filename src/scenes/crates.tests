@@ -3,8 +3,8 @@ import json
 import server/scenarios { kill, start }
 import ../main { with_server }
 import ./requests {
-  add_crate, add_tracks, at_once, browse, crate_listing, during_slow_body, id_of, ids_in,
-  jazz_crate, log_in, reset_password, set_role, statuses_of, submit, track,
+  add_crate, add_tracks, at_once, browse, crate_listing, during_slow_body, id_of, jazz_crate,
+  log_in, refused_field, reset_password, set_role, statuses_of, submit, texts_in, track,
 }
 import ./setups { JazzShow, jazz_and_metal, set_up_jazz_show }
 
@@ -36,7 +36,7 @@ test "crates are listed by their names' bytes, and then by id" {
     })
 
     listed = ann.get("/crates")
-    expect ids_in(listed, "crates", "id")
+    expect texts_in(listed, "crates", "id")
       == [jazz, ids[2], ids[4]].sorted() + [ids[3], ids[1], ids[0]]
     expect listed.json_at("crates.3")
       == json.object()
@@ -68,6 +68,15 @@ test "a crate with a mistake in it is refused" {
 
     for nameless in ["\{}", `{"name":" "}`] { expect dee.post("/crates", nameless).status() == 400 }
     expect dee.get("/crates").body == `{"crates":[]}`
+  })
+}
+
+test "a crate with too many names is told which list has them" {
+  crate = json.object().put("name", "Mine").put("tags", List.filled_by(201, i => "{i}")).finish()
+  with_server(() => {
+    refusal = log_in("dee").post("/crates", crate)
+    expect refused_field(refusal) == "tags"
+    expect refusal.text_at("message").contains("can't have more than 200 names")
   })
 }
 
@@ -128,7 +137,7 @@ test "an account has up to 20 crates, which go only when it does" {
     expect dee.get("/crates").int_at("crates.size") == 21
 
     expect dee.delete("/presenters/{ann_id}").status() == 204
-    expect ids_in(dee.get("/crates"), "crates", "id") == [bobs]
+    expect texts_in(dee.get("/crates"), "crates", "id") == [bobs]
   })
 }
 

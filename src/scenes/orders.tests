@@ -2,8 +2,8 @@
 import server/scenarios { TestClient }
 import ../main { with_server }
 import ./requests {
-  Limit, Rules, add_presenter, at_once, book, book_utc, first_replacements, log_in, set_rules,
-  sets_in, show, statuses_of, submit, track, violations_in,
+  Album, Limit, Rules, add_presenter, add_tracks, at_once, book, book_utc, first_replacements,
+  log_in, set_rules, sets_in, show, statuses_of, submit, texts_in, track, violations_in,
 }
 import ./setups { Evening, set_up_evening, set_up_station, station_rules }
 
@@ -86,6 +86,55 @@ test "a show needs its share of local tracks, by the list as it is now" {
     report = ann.get("{anns}/order")
     expect violations_in(report) == ["local_share"]
     expect report.json_at("share") == `{"local":0,"tracks":4}`
+  })
+}
+
+test "a report words each kind of violation, and lists them in order" {
+  rules = Rules {
+    limits: [
+      Limit { per: "artist", max_plays: 1, minutes: 60 },
+      Limit { per: "album", max_plays: 1, minutes: 60, in_a_row: true },
+    ],
+    min_local_percent: 50,
+  }
+
+  strings = Album { title: "Strings", artist: "Kite" }
+  tracks = [
+    track("a", ["Kite", "Moth"], album: strings),
+    track("b", ["Kite", "Moth"], explicit: true, album: strings),
+  ]
+
+  with_server(() => {
+    dee = set_up_station(rules, tracks)
+    report = submit(dee, book_utc(dee, "18:00:00", "18:06:30"), "a b")
+    expect violations_in(report) == [
+      "past_news at 2",
+      "explicit_hours at 2",
+      "artist_limit at 2",
+      "album_limit at 2",
+      "local_share",
+    ]
+    expect texts_in(report, "violations", "message") == [
+      "This ends 10 seconds after the news begins.",
+      "This has explicit lyrics outside the hours for them.",
+      "Too many tracks by Kite and Moth. The limit is 1 in 60 minutes.",
+      "Too many tracks in a row from Strings. The limit is 1 in 60 minutes.",
+      "Local tracks are 0 of 2, which is under 50%. Swap 1 of the others for local ones.",
+    ]
+  })
+}
+
+test "a report goes by the catalog as it is now" {
+  with_server(() => {
+    dee = set_up_station(Rules {}, [track("a", ["Kite"]), track("b", ["Moth"])])
+    path = book_utc(dee, "18:00:00", "18:10:00")
+    clean = submit(dee, path, "a b")
+    expect violations_in(clean).is_empty() and clean.int_at("seconds_left") == 200
+
+    expect add_tracks(dee, [track("b", ["Kite"], seconds: 401)]).status() == 200
+    report = dee.get("{path}/order")
+    expect report.int_at("seconds_left") == -1
+    expect violations_in(report) == ["past_news at 2", "artist_limit at 2"]
   })
 }
 

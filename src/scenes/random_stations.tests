@@ -7,7 +7,7 @@ import ../model
 import ../replies
 import ../state { Order, State }
 import ../stations
-import ./requests { add_crate, add_tracks, ids_in, log_in }
+import ./requests { add_crate, add_tracks, texts_in, log_in }
 
 with scenarios
 
@@ -137,7 +137,7 @@ fn browse_all(client: TestClient, query: Str, limit: Few) -> List<Text> {
   var ids = List<Text>(), cursor = ""
   loop {
     reply = client.get("/tracks?{query}&limit={limit}&cursor={cursor}")
-    page = ids_in(reply, "tracks", "id")
+    page = texts_in(reply, "tracks", "id")
     expect page.size <= limit and (cursor.is_empty() or not page.is_empty())
     ids.extend(page)
     cursor = json.parse(reply.body).at("next").opt_text() else return ids

@@ -21,7 +21,7 @@ pub fn add_presenter(director: TestClient, name: Str) -> (TestClient, Text) {
 
 pub fn id_of(client: TestClient, name: Str) -> Text {
   listed = client.get("/presenters")
-  place = ids_in(listed, "presenters", "name").find(name) else panic("nobody has that name")
+  place = texts_in(listed, "presenters", "name").find(name) else panic("nobody has that name")
   listed.text_at("presenters.{place}.id")
 }
 
@@ -37,21 +37,22 @@ pub fn reset_password(by: TestClient, id: Str, password: Str) -> Reply {
   by.put("/presenters/{id}/password", json.object().put("new_password", password).finish())
 }
 
-// With no `tags`, that field is left out.
+pub data Album is Json { title: Text, artist: Text }
+
+// With no `album` or `tags`, that field is left out.
 pub fn track(
   id: Str,
   artists: [Str],
   seconds: Int = 200,
   explicit: Bool = false,
+  album: Album? = none,
   tags: [Str]? = none,
 ) -> Text {
-  fields = json.object()
-    .put("id", id)
-    .put("title", "Song {id}")
-    .put("artists", artists)
-    .put("seconds", seconds)
-    .put("explicit", explicit)
-  if tags is some(names) { fields.put("tags", names).finish() } else { fields.finish() }
+  var fields = json.object().put("id", id).put("title", "Song {id}").put("artists", artists)
+  if album is some(its) { fields = fields.put("album", its) }
+  fields = fields.put("seconds", seconds).put("explicit", explicit)
+  if tags is some(names) { fields = fields.put("tags", names) }
+  fields.finish()
 }
 
 pub fn add_tracks(client: TestClient, tracks: [Text]) -> Reply {
@@ -60,7 +61,7 @@ pub fn add_tracks(client: TestClient, tracks: [Text]) -> Reply {
 
 // The ids on a page of the catalog, as in "j1 j2".
 pub fn browse(client: TestClient, query: Str) -> Text {
-  ids_in(client.get("/tracks?{query}"), "tracks", "id").join(" ")
+  texts_in(client.get("/tracks?{query}"), "tracks", "id").join(" ")
 }
 
 // The rules as a client sends them. These aren't the server's types, so that a change to those
@@ -149,8 +150,15 @@ pub fn during_slow_body(
 
 pub fn statuses_of(replies: [Reply]) -> List<Int> { replies.map(reply => reply.status()) }
 
-pub fn ids_in(reply: Reply, list: Str, id_path: Str) -> List<Text> {
-  List.filled_by(reply.int_at("{list}.size"), i => reply.text_at("{list}.{i}.{id_path}"))
+// One field of each item of a list in the reply.
+pub fn texts_in(reply: Reply, list: Str, field: Str) -> List<Text> {
+  List.filled_by(reply.int_at("{list}.size"), i => reply.text_at("{list}.{i}.{field}"))
+}
+
+// The field that a 400 is about.
+pub fn refused_field(reply: Reply) -> Text {
+  expect reply.status() == 400
+  reply.text_at("field")
 }
 
 // Lists a report's violations, as in "past_news at 3".
@@ -164,11 +172,11 @@ pub fn violations_in(report: Reply) -> List<Text> {
 // Lists the sets in a reply, as in "k1 m1, 20 left".
 pub fn sets_in(reply: Reply) -> List<Text> {
   List.filled_by(reply.int_at("sets.size"), i => {
-    "{ids_in(reply, "sets.{i}.tracks", "id").join(" ")}, {reply.int_at("sets.{i}.seconds_left")} left"
+    "{texts_in(reply, "sets.{i}.tracks", "id").join(" ")}, {reply.int_at("sets.{i}.seconds_left")} left"
   })
 }
 
 // The ids of the tracks that are offered in place of the show's first.
 pub fn first_replacements(client: TestClient, show_path: Str, query: Str = "") -> List<Text> {
-  ids_in(client.get("{show_path}/order/1/replacements?{query}"), "replacements", "track.id")
+  texts_in(client.get("{show_path}/order/1/replacements?{query}"), "replacements", "track.id")
 }

@@ -2,8 +2,8 @@
 import server/scenarios { kill, start }
 import ../main { with_server }
 import ./requests {
-  Hours, Limit, Rules, add_crate, add_tracks, book_utc, browse, first_replacements, id_of, ids_in,
-  set_rules, sets_in, submit, track, violations_in,
+  Hours, Limit, Rules, add_crate, add_tracks, book_utc, browse, first_replacements, id_of, log_in,
+  refused_field, set_rules, sets_in, submit, texts_in, track, violations_in,
 }
 import ./setups {
   Evening, JazzShow, TwoShows, hourly_rules, set_up_evening, set_up_jazz_show, set_up_station,
@@ -20,16 +20,53 @@ test "a presenter takes a replacement and a set, and both shows end up clean" {
 
     // The duet credits Kite, and it's too early for the explicit track.
     offered = ann.get("{anns}/order/2/replacements")
-    expect ids_in(offered, "replacements", "track.id") == ["harbor", "moth", "home2"]
+    expect texts_in(offered, "replacements", "track.id") == ["harbor", "moth", "home2"]
     expect offered.int_at("replacements.1.seconds_left") == 580
     expect violations_in(submit(ann, anns, "kite1 moth home1 600")).is_empty()
 
     sets = ann.get("{anns}/fills")
     expect sets.int_at("gap_seconds") == 580 and sets.int_at("sets.0.seconds_left") == 60
-    expect ids_in(sets, "sets.0.tracks", "id") == ["home2", "harbor"]
+    expect texts_in(sets, "sets.0.tracks", "id") == ["home2", "harbor"]
     filled = submit(ann, anns, "kite1 moth home1 600 home2 harbor")
     expect violations_in(filled).is_empty() and filled.int_at("seconds_left") == 60
     expect violations_in(bo.get("{bos}/order")).is_empty()
+  })
+}
+
+test "there's no report or suggestion until there are rules, and then five replacements by default" {
+  with_server(() => {
+    dee = log_in("dee")
+    tracks = List.filled_by(8, i => track("t{i}", ["Artist {i}"], seconds: 200 + i))
+    expect add_tracks(dee, tracks).status() == 200
+    path = book_utc(dee, "18:00:00", "18:10:00")
+    for route in ["order", "order/1/replacements", "fills"] {
+      refusal = dee.get("{path}/{route}")
+      expect refusal.status() == 409 and refusal.text_at("error") == "no_rules"
+    }
+
+    expect set_rules(dee, Rules {}).status() == 200 and submit(dee, path, "t0").status() == 200
+    expect first_replacements(dee, path).join(" ") == "t1 t2 t3 t4 t5"
+    expect first_replacements(dee, path, "limit=20").join(" ") == "t1 t2 t3 t4 t5 t6 t7"
+  })
+}
+
+test "a request for too few or too many suggestions or tracks is refused" {
+  with_server(() => {
+    dee = set_up_station(Rules {}, [track("t0", ["Kite"])])
+    path = book_utc(dee, "18:00:00", "18:10:00")
+    _ = submit(dee, path, "t0")
+    bounds: List<(Text, Text, Int)> = [
+      ("{path}/order/1/replacements", "limit", 20),
+      ("{path}/fills", "max_tracks", 8),
+      ("/tracks", "limit", 200),
+    ]
+
+    for (route, field, most) in bounds {
+      expect dee.get("{route}?{field}={most}").status() == 200
+      for count in [0, most + 1] {
+        expect refused_field(dee.get("{route}?{field}={count}")) == field
+      }
+    }
   })
 }
 
