@@ -1,9 +1,7 @@
 // Everything that a running order is checked against.
 import zone { Zone }
-import ./explicit {
-  allows_explicit, announces_changes, barred_seconds, is_all_explicit_time, seconds_outside,
-}
-import ./plays { Item, Play, Song, Timeline, is_in_time_order, is_laid_out, lay_out, start_of }
+import ./explicit { HoursTable, announces_changes, count_out_of_hours, is_all_explicit_time }
+import ./plays { Item, Play, Timeline, is_in_time_order, is_laid_out, lay_out, start_of }
 import ./policy { Policy }
 import ./slots { Slot, last_instant }
 
@@ -36,7 +34,7 @@ pub fn Context.timeline(self, items: [Item]) -> Timeline {
 // Where the show's item at `index` is in its timeline.
 pub fn Context.place_of(self, index: Size) -> Size { @earlier.size + index }
 
-// Whether the item at `index` has explicit lyrics outside the hours for them.
+// Whether the item at `index` is explicit, and has any second out of hours.
 pub fn Context.is_out_of_hours(self, items: [Item], index: Size) -> Bool {
   require index < items.size
 
@@ -61,7 +59,7 @@ pub fn Context.seconds_out_of_hours(self, items: [Item], index: Size) -> Size {
   claim if announces_changes(@zone) and end <= last_instant {
     result
       == if items[index] is :song(song) and song.is_explicit {
-        barred_seconds(@policy.explicit_hours, @zone, start, end)
+        count_out_of_hours(@policy.explicit_hours, @zone, start, end)
       } else {
         0
       }
@@ -70,11 +68,8 @@ pub fn Context.seconds_out_of_hours(self, items: [Item], index: Size) -> Size {
   :song(song) = items[index] else return 0
   if not song.is_explicit { return 0 }
   from = start_of(@slot, items, index)
-  seconds_outside(@policy.explicit_hours, @zone, from, from + song.seconds)
+  explicit.seconds_out_of_hours(@policy.explicit_hours, @zone, from, from + song.seconds)
 }
 
-// Whether a song that would begin at `start` is explicit outside the hours.
-pub fn Context.is_out_of_hours_at(self, song: Song, start: Int) -> Bool {
-  song.is_explicit
-    and not allows_explicit(@policy.explicit_hours, @zone, start, start + song.seconds)
-}
+// For a search, which tries tracks at many times before they're in any order.
+pub fn Context.hours_table(self) -> HoursTable { HoursTable(@policy.explicit_hours, @zone, @slot) }

@@ -1,11 +1,13 @@
-// When explicit lyrics may be on the air.
+// When explicit lyrics may be on the air. A second that's in none of the station's explicit hours
+// is "out of hours", and only `stretch_from` reads the clock to tell.
 import zone { Zone }
+import ./plays { Song }
 import ./policy { Hours }
-import ./slots { Instant, last_instant }
+import ./slots { Instant, Slot, last_instant }
 
 const day = 24 * 60 * 60
 
-// How many seconds of these hours are left, at a second of the day. It's 0 outside them.
+// How many seconds of these hours are left, at a second of the day. It's 0 if they aren't on.
 fn seconds_to_go(hours: Hours, clock: Int) -> Int {
   require 0 <= clock < day
 
@@ -60,72 +62,95 @@ pub spec fn is_all_explicit_time(all_hours: [Hours], station: Zone, start: Int, 
   }
 }
 
-// Whether every second from `start` up to `end` is in one of the hours, by the station's clock.
-pub fn allows_explicit(all_hours: [Hours], station: Zone, start: Int, end: Int) -> Bool {
-  claim if announces_changes(station) and 0 <= start and end <= last_instant {
-    result == is_all_explicit_time(all_hours, station, start, end)
-  }
-
-  var now = start
-  while now < end {
-    invariant if announces_changes(station) and 0 <= start and end <= last_instant {
-      start <= now and is_all_explicit_time(all_hours, station, start, now)
-    }
-
-    moment = Moment.from_seconds(now)
-    clock = (now + station.offset_at(moment).seconds).floor_mod(day)
-    to_go = all_hours.map(hours => seconds_to_go(hours, clock)).max() else 0
-    if to_go == 0 { return false }
-
-    // If the clocks change first, they may jump out of the hours.
-    now += to_go
-    if station.next_change(moment) is some(change) { now = min(now, change.seconds()) }
-  }
-
-  true
-}
-
-// How many of the seconds from `start` up to `end` are in none of the hours.
-pub spec fn barred_seconds(all_hours: [Hours], station: Zone, start: Int, end: Int) -> Int {
+// How many of the seconds from `start` up to `end` are out of hours.
+pub spec fn count_out_of_hours(all_hours: [Hours], station: Zone, start: Int, end: Int) -> Int {
   decreases end - start
 
   claim result >= 0 and (result == 0) == is_all_explicit_time(all_hours, station, start, end)
 
   if end <= start { return 0 }
-  is_barred = Instant.of(end - 1) is some(last) and not is_explicit_time(all_hours, station, last)
-  barred_seconds(all_hours, station, start, end - 1) + Int(is_barred)
+  is_out = Instant.of(end - 1) is some(last) and not is_explicit_time(all_hours, station, last)
+  count_out_of_hours(all_hours, station, start, end - 1) + Int(is_out)
 }
 
-// Counts those a stretch at a time. `allows_explicit` is quicker, where the number doesn't matter.
-pub fn seconds_outside(all_hours: [Hours], station: Zone, start: Int, end: Int) -> Size {
+// Counts those a stretch at a time.
+pub fn seconds_out_of_hours(all_hours: [Hours], station: Zone, start: Int, end: Int) -> Size {
   claim if announces_changes(station) and 0 <= start and end <= last_instant {
-    result == barred_seconds(all_hours, station, start, end)
+    result == count_out_of_hours(all_hours, station, start, end)
   }
 
-  var now = start, outside: Size = 0
+  var now = start, count: Size = 0
   while now < end {
     // The seconds before `now` have been counted.
     invariant if announces_changes(station) and 0 <= start and end <= last_instant {
-      start <= now <= max(start, end) and outside == barred_seconds(all_hours, station, start, now)
+      start <= now <= max(start, end)
+        and count == count_out_of_hours(all_hours, station, start, now)
     }
 
-    (is_allowed, until) = stretch_from(all_hours, station, now)
+    (is_in_hours, until) = stretch_from(all_hours, station, now)
     next = min(until, end)
     proof if announces_changes(station) and 0 <= start and end <= last_instant {
-      count_stretch(all_hours, station, start, now, next, is_allowed)
+      count_stretch(all_hours, station, start, now, next, is_in_hours)
     }
 
-    if not is_allowed { outside += next - now }
+    if not is_in_hours { count += next - now }
     now = next
   }
 
-  outside
+  count
+}
+
+// Has that count ready for any part of a slot. A search may ask for millions of them, which is too
+// many to read the clock for each. `so_far` is the count from `start` up to each second.
+pub type HoursTable { start: Int, so_far: List<Size> }
+
+pub fn HoursTable.new(all_hours: [Hours], station: Zone, slot: Slot) -> HoursTable {
+  claim result.start == slot.start and result.so_far.size == slot.news - slot.start + 1
+  claim if announces_changes(station) {
+    every i, count in result.so_far {
+      count == count_out_of_hours(all_hours, station, slot.start, slot.start + i)
+    }
+  }
+
+  var so_far: List<Size> = [0], count: Size = 0
+  var (is_in_hours, until) = stretch_from(all_hours, station, slot.start)
+  for second in slot.start..slot.news {
+    invariant so_far.size == second - slot.start + 1
+    invariant if announces_changes(station) {
+      is_stretch(all_hours, station, second, until, is_in_hours)
+        and count == count_out_of_hours(all_hours, station, slot.start, second)
+        and every i, earlier in so_far {
+          earlier == count_out_of_hours(all_hours, station, slot.start, slot.start + i)
+        }
+    }
+
+    if second >= until {
+      (is_in_hours, until) = stretch_from(all_hours, station, second)
+    }
+
+    if not is_in_hours { count += 1 }
+    so_far.push(count)
+  }
+
+  HoursTable { start: slot.start, so_far }
+}
+
+// Both times have to be within the slot.
+pub fn HoursTable.seconds_out_of_hours(self, start: Int, end: Int) -> Int {
+  @so_far[end - @start] - @so_far[start - @start]
+}
+
+// Whether the song could begin at `start`, with no explicit lyrics out of hours.
+pub fn HoursTable.allows(self, song: Song, start: Int) -> Bool {
+  not song.is_explicit or @seconds_out_of_hours(start, start + song.seconds) == 0
 }
 
 // Whether `now` is in one of the hours, and the first second at which that may change.
 fn stretch_from(all_hours: [Hours], station: Zone, now: Int) -> (Bool, Int) {
   claim if announces_changes(station) and 0 <= now <= last_instant {
-    now <= result.1 and is_stretch(all_hours, station, now, result.1, result.0)
+    result.0 == is_explicit_time(all_hours, station, now)
+      and now <= result.1
+      and is_stretch(all_hours, station, now, result.1, result.0)
   }
 
   moment = Moment.from_seconds(now)
@@ -133,6 +158,8 @@ fn stretch_from(all_hours: [Hours], station: Zone, now: Int) -> (Bool, Int) {
   to_go = all_hours.map(hours => seconds_to_go(hours, clock)).max() else 0
   to_wait = all_hours.map(hours => seconds_to_wait(hours, clock)).min() else day
   var until = now + if to_go > 0 { to_go } else { to_wait }
+
+  // If the clocks change first, they may jump into or out of the hours.
   if station.next_change(moment) is some(change) { until = min(until, change.seconds()) }
   (to_go > 0, until)
 }
@@ -142,10 +169,10 @@ spec fn is_stretch(
   station: Zone,
   from: Int,
   until: Int,
-  is_allowed: Bool,
+  is_in_hours: Bool,
 ) -> Bool {
   every second: Instant {
-    if from <= second < until { is_explicit_time(all_hours, station, second) == is_allowed }
+    if from <= second < until { is_explicit_time(all_hours, station, second) == is_in_hours }
   }
 }
 
@@ -155,16 +182,59 @@ proof fn count_stretch(
   start: Int,
   from: Int,
   until: Int,
-  is_allowed: Bool,
+  is_in_hours: Bool,
 ) {
   require 0 <= start <= from <= until <= last_instant
-  require is_stretch(all_hours, station, from, until, is_allowed)
+  require is_stretch(all_hours, station, from, until, is_in_hours)
   decreases until - from
 
-  claim barred_seconds(all_hours, station, start, until)
-    == barred_seconds(all_hours, station, start, from) + if is_allowed { 0 } else { until - from }
+  claim count_out_of_hours(all_hours, station, start, until)
+    == count_out_of_hours(all_hours, station, start, from)
+      + if is_in_hours { 0 } else { until - from }
 
   if from < until {
-    count_stretch(all_hours, station, start, from, until - 1, is_allowed)
+    count_stretch(all_hours, station, start, from, until - 1, is_in_hours)
   }
+}
+
+pub proof fn table_has_the_same_counts(
+  all_hours: [Hours],
+  station: Zone,
+  slot: Slot,
+  start: Int,
+  end: Int,
+) {
+  require announces_changes(station), slot.start <= start <= end <= slot.news
+
+  claim HoursTable(all_hours, station, slot).seconds_out_of_hours(start, end)
+    == count_out_of_hours(all_hours, station, start, end)
+
+  counts_add_up(all_hours, station, slot.start, start, end)
+}
+
+pub proof fn table_allows_just_what_is_in_hours(
+  all_hours: [Hours],
+  station: Zone,
+  slot: Slot,
+  song: Song,
+  start: Int,
+) {
+  require announces_changes(station), slot.start <= start, start + song.seconds <= slot.news
+
+  claim HoursTable(all_hours, station, slot).allows(song, start)
+    == (not song.is_explicit
+      or is_all_explicit_time(all_hours, station, start, start + song.seconds))
+
+  counts_add_up(all_hours, station, slot.start, start, start + song.seconds)
+}
+
+proof fn counts_add_up(all_hours: [Hours], station: Zone, start: Int, middle: Int, end: Int) {
+  require start <= middle <= end
+  decreases end - middle
+
+  claim count_out_of_hours(all_hours, station, start, end)
+    == count_out_of_hours(all_hours, station, start, middle)
+      + count_out_of_hours(all_hours, station, middle, end)
+
+  if middle < end { counts_add_up(all_hours, station, start, middle, end - 1) }
 }

@@ -13,9 +13,17 @@ fn chicago() -> Zone { tzdata.load("America/Chicago") else panic("no such zone")
 
 fn seconds_at(timestamp: Str) -> Int { (time.parse(timestamp) else panic("not a time")).seconds() }
 
+// The table is for a slot that begins an hour earlier.
+fn from_table(all_hours: [Hours], start: Int, end: Int) -> Int {
+  HoursTable(all_hours, chicago(), Slot { start: start - 3_600, news: end })
+    .seconds_out_of_hours(start, end)
+}
+
 fn allows(all_hours: [Hours], timestamp: Str, seconds: Int) -> Bool {
   start = seconds_at(timestamp)
-  allows_explicit(all_hours, chicago(), start, start + seconds)
+  count = seconds_out_of_hours(all_hours, chicago(), start, start + seconds)
+  expect from_table(all_hours, start, start + seconds) == count
+  count == 0
 }
 
 test "a track has to be inside the hours from its first second to its last" {
@@ -64,17 +72,17 @@ test "it agrees with looking at the clock each minute" (
   change = seconds_at(if is_spring { "2027-03-14T08:00:00Z" } else { "2027-11-07T07:00:00Z" })
   start = change + minutes_after * 60
 
-  var outside = 0
+  var count = 0
   for minute in 0..minutes {
     clock = station.to_local(Moment.from_seconds(start + minute * 60)).time
     now = clock.hour * 2 + clock.minute / 30
     if not kept.any(((from, until)) => (now - from).floor_mod(48) < (until - from).floor_mod(48)) {
-      outside += 60
+      count += 60
     }
   }
 
-  expect allows_explicit(all_hours, station, start, start + minutes * 60) == (outside == 0)
-  expect seconds_outside(all_hours, station, start, start + minutes * 60) == outside
+  expect from_table(all_hours, start, start + minutes * 60) == count
+  expect seconds_out_of_hours(all_hours, station, start, start + minutes * 60) == count
 }
 
 // The proofs about the hours take `announces_changes` for granted. This tries it each week, and

@@ -1,6 +1,7 @@
 // Searches for short sets that fill the time that a running order leaves before the news.
 import ./context { Context }
 import ./effort { Effort, cost_of_check }
+import ./explicit { HoursTable }
 import ./leeway { Leeway }
 import ./plays { Item, Song, Subject, stand_ins, start_of, subjects_in }
 import ./quota { locals_needed, share_of }
@@ -41,6 +42,7 @@ pub fn fills(
 
   pool.sort_by_int(song => -song.seconds)
 
+  hours = context.hours_table()
   var sets = List<List<Frozen<Song>>>(), is_exhaustive = true
   for _ in 0..set_count {
     invariant are_from(pool, catalog)
@@ -52,6 +54,7 @@ pub fn fills(
       index,
       start,
       leeway,
+      hours,
       pushed: Set.of(subjects_in(items[index..])),
       pool,
       locals,
@@ -99,6 +102,7 @@ type Problem {
   index: Size,
   start: Int,
   leeway: read Leeway,
+  hours: read HoursTable,
   pushed: Set<Subject>,
   pool: [Frozen<Song>],
   locals: [Frozen<Song>],
@@ -160,7 +164,7 @@ fn Problem.extend(
     }
 
     if song.seconds + length_of(@locals.last_items(rest.locals)) > room { continue }
-    if has_song(chosen, song) or @context.is_out_of_hours_at(song, @start + filled) { continue }
+    if has_song(chosen, song) or not @hours.allows(song, @start + filled) { continue }
     if not @stay_clear(chosen, reach, edit effort) { return }
 
     chosen.push(song)

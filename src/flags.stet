@@ -13,7 +13,7 @@ pub spec fn is_flagged(violations: [Violation], rule: Rule, index: Int) -> Bool 
   }
 }
 
-// Just the items that run past the news, or are explicit outside the hours, are flagged for that.
+// Just the items that run past the news, or are explicit and out of hours, are flagged for that.
 pub spec fn flags_timing(violations: [Violation], context: Context, items: [Item]) -> Bool {
   every index in 0..items.size {
     is_flagged(violations, :past_news, index) == runs_past_news(context.slot, items, index)

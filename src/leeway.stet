@@ -1,7 +1,6 @@
 // How long a set may be, whatever its tracks are. It pushes back the items after it, and they have
 // to stay clear of the news, of later shows' plays and of the end of the explicit hours.
 import ./context { Context }
-import ./explicit { allows_explicit }
 import ./plays { Item, seconds_left, stand_ins, start_of }
 import ./safe_sets { pushes_plays_together }
 
@@ -40,32 +39,20 @@ fn longest_without_a_breach(context: Context, items: [Item], index: Size) -> Siz
     .partition_point(length => not pushes_plays_together(context, items, index, stand_ins(length)))
 }
 
-// The lengths from 1 to `longest` that put no more of any explicit track outside its hours.
+// The lengths from 1 to `longest` that put no more of any explicit track out of hours.
 fn keeping_to_the_hours(context: Context, items: [Item], index: Size, longest: Size) -> List<Int> {
   require index <= items.size
 
   var lengths = List.filled_by(longest, i => i + 1)
-  rest = items[index..]
-  if longest == 0 or not rest.any(item => item is :song(song) and song.is_explicit) {
-    return lengths
-  }
+  if longest == 0 { return lengths }  // The order may overrun, and the table ends at the news.
 
-  // How many seconds are out of hours, from when the set begins up to each one before the news.
-  var barred: List<Int> = [0], count = 0
-  for second in start_of(context.slot, items, index)..context.slot.news {
-    if not allows_explicit(context.policy.explicit_hours, context.zone, second, second + 1) {
-      count += 1
-    }
-
-    barred.push(count)
-  }
-
-  var start = 0
-  for item in rest {
+  hours = context.hours_table()
+  var start = start_of(context.slot, items, index)
+  for item in items[index..] {
     end = start + item.seconds()
     if item is :song(song) and song.is_explicit {
-      outside = barred[end] - barred[start]
-      lengths.retain(length => barred[end + length] - barred[start + length] <= outside)
+      unpushed = hours.seconds_out_of_hours(start, end)
+      lengths.retain(length => hours.seconds_out_of_hours(start + length, end + length) <= unpushed)
     }
 
     start = end

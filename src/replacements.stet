@@ -61,10 +61,9 @@ fn candidates(
   must_be_local =
     not keeps_local_share(context, items, with_swap(items, index, Frozen.of(stand_in)))
 
+  hours = context.hours_table()
   var songs = shortlist(context, items, index, start, catalog).filter(song => {
-    song.seconds <= longest
-      and (song.is_local or not must_be_local)
-      and not context.is_out_of_hours_at(song, start)
+    song.seconds <= longest and (song.is_local or not must_be_local) and hours.allows(song, start)
   })
 
   songs.sort_by(

@@ -40,7 +40,7 @@ pub fn is_safe_set(context: Context, items: [Item], index: Size, set: [Frozen<So
     share_is_no_worse(items, with_set(items, index, set), context.policy.min_local_percent)
   }
 
-  // No item has more seconds outside the explicit hours than it had.
+  // No item has more seconds out of hours than it had.
   claim if result {
     every i in 0..items.size {
       context.seconds_out_of_hours(

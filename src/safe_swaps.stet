@@ -42,7 +42,7 @@ pub fn judge_swap(context: Context, items: [Item], index: Size, song: Frozen<Son
         <= context.slot.news
   }
 
-  // No item is pushed past the news, or has more seconds outside the explicit hours than it had.
+  // No item is pushed past the news, or has more seconds out of hours than it had.
   claim if result is :safe {
     every i in 0..items.size {
       if runs_past_news(context.slot, with_swap(items, index, song), i) {
