@@ -1,13 +1,7 @@
 import time
 import tzdata
 import ./policy { ClockTime }
-
-fn hours_of(from: Str, until: Str) -> Hours {
-  Hours {
-    from: ClockTime.read(from) else panic("not a time"),
-    until: ClockTime.read(until) else panic("not a time"),
-  }
-}
+import ./samples { hours_of }
 
 fn chicago() -> Zone { tzdata.load("America/Chicago") else panic("no such zone") }
 
@@ -53,7 +47,9 @@ test "a change of the clocks can end the hours in the middle of a track" {
 }
 
 type HalfHour = Int where 0 <= it < 48
+
 type Nearby = Int where -300 <= it <= 300
+
 type Length = Int where 1 <= it <= 150
 
 test "it agrees with looking at the clock each minute" (

@@ -1,6 +1,6 @@
 import ./effort { usual_effort }
-import ./policy { ClockTime, Hours, Limit }
-import ./samples { between, order, songs }
+import ./policy { Limit }
+import ./samples { between, hours_of, order, songs, with_hours }
 
 // Each set as its tracks' ids. They go at the "^" in `own`, or else at its end.
 fn sets_for(context: Context, own: Str, catalog: Str, max_tracks: Size = 4) -> List<Text> {
@@ -23,10 +23,7 @@ test "nothing is suggested where there's no gap, or nothing fits" {
 }
 
 test "an explicit track waits for its hours" {
-  var context = between("", "", [])
-  context.policy.explicit_hours = [
-    Hours { from: ClockTime { minute: 17 }, until: ClockTime { minute: 60 } },
-  ]
+  context = with_hours([hours_of("00:17", "01:00")])
   expect sets_for(context, "300", "aX:180 b:120") == ["b aX"]
 }
 
@@ -68,11 +65,7 @@ test "a set ends short of the news if the tracks after it can't be pushed that f
 }
 
 test "a set has a length that keeps an explicit track after it in its hours" {
-  var context = between("", "", [])
-  context.policy.explicit_hours = [
-    Hours { from: ClockTime { minute: 0 }, until: ClockTime { minute: 12 } },
-    Hours { from: ClockTime { minute: 15 }, until: ClockTime { minute: 17 } },
-  ]
+  context = with_hours([hours_of("00:00", "00:12"), hours_of("00:15", "00:17")])
   expect sets_for(context, "^ aX", "b:361 c:200 d:150 e:100 f:55") == ["c e f"]
   expect sets_for(context, "^ aX", "b:361 c:200 d:150 e:100 f:55", max_tracks: 2) == ["c d", "f"]
 }

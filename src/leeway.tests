@@ -1,7 +1,7 @@
 import ./lookup
-import ./policy { ClockTime, Hours, Limit }
+import ./policy { Limit }
 import ./safe_sets { is_safe_set }
-import ./samples { between, order }
+import ./samples { between, hours_of, order, with_hours }
 import ./stations { own, some_station }
 
 test "a set may take what time there is, up to where it would push a track into a breach" {
@@ -12,24 +12,14 @@ test "a set may take what time there is, up to where it would push a track into 
 }
 
 test "an explicit track may be pushed over the end of its hours, into the next ones" {
-  var context = between("", "", [])
-  context.policy.explicit_hours = [
-    Hours { from: ClockTime { minute: 0 }, until: ClockTime { minute: 12 } },
-    Hours { from: ClockTime { minute: 14 }, until: ClockTime { minute: 17 } },
-  ]
-
+  context = with_hours([hours_of("00:00", "00:12"), hours_of("00:14", "00:17")])
   leeway = Leeway(context, order("aX"), 0)
   expect [59, 60, 61, 239, 240, 360, 361].map(seconds => leeway.longest_up_to(seconds))
     == [59, 60, 60, 60, 240, 360, 360]
 }
 
 test "an explicit track that's partly out of its hours may be pushed to where no more of it is" {
-  var context = between("", "", [])
-  context.policy.explicit_hours = [
-    Hours { from: ClockTime { minute: 0 }, until: ClockTime { minute: 12 } },
-    Hours { from: ClockTime { minute: 14 }, until: ClockTime { minute: 17 } },
-  ]
-
+  context = with_hours([hours_of("00:00", "00:12"), hours_of("00:14", "00:17")])
   leeway = Leeway(context, order("70 aX"), 0)
   expect [1, 159, 160, 300, 301].map(seconds => leeway.longest_up_to(seconds))
     == [0, 0, 160, 300, 300]

@@ -1,5 +1,4 @@
-import ./policy { ClockTime, Hours }
-import ./samples { between, order, songs }
+import ./samples { between, hours_of, order, songs, with_hours }
 
 const two_an_hour = Limit { per: :artist, max_plays: 2, minutes: 60 }
 const once_in_five = Limit { per: :artist, max_plays: 1, minutes: 5 }
@@ -68,10 +67,7 @@ test "a set may push a clash along, but can't draw another track into it" {
 }
 
 test "a set can't push an explicit track out of its hours, or any further out" {
-  var context = between("", "", [])
-  context.policy.explicit_hours = [
-    Hours { from: ClockTime { minute: 0 }, until: ClockTime { minute: 12 } },
-  ]
+  context = with_hours([hours_of("00:00", "00:12")])
   expect may_go(context, "aX", 0, "b:60")
   expect not may_go(context, "aX", 0, "b:61")
   expect not may_go(context, "61 aX", 0, each("b:1", "b:61"))

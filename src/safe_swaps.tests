@@ -1,5 +1,4 @@
-import ./policy { ClockTime, Hours }
-import ./samples { between, order, song_in }
+import ./samples { between, hours_of, order, song_in, with_hours }
 
 const once_in_five = Limit { per: :artist, max_plays: 1, minutes: 5 }
 
@@ -37,23 +36,15 @@ test "a longer track can't push anything past the news, or further past it" {
 }
 
 test "a shorter track can't pull an explicit one out of its hours" {
-  var context = between("", "", [])
-  context.policy.explicit_hours = [
-    Hours { from: ClockTime { minute: 11 }, until: ClockTime { minute: 60 } },
-  ]
+  context = with_hours([hours_of("00:11", "01:00")])
   expect verdict(context, "a bX", 0, "c:60") == :safe
   expect verdict(context, "a bX", 0, "c:59") == :wrong_length
 }
 
 test "an explicit track's seconds after the news count as out of hours too" {
-  var context = between("", "", [])
-  context.policy.explicit_hours = [
-    Hours { from: ClockTime { minute: 20 }, until: ClockTime { minute: 60 } },
-  ]
+  context = with_hours([hours_of("00:20", "01:00")])
   expect verdict(context, "a:590 bX", 0, "c:589") == :wrong_length
-
-  context.policy.explicit_hours = []
-  expect verdict(context, "a:590 bX", 0, "c:540") == :safe
+  expect verdict(with_hours([]), "a:590 bX", 0, "c:540") == :safe
 }
 
 test "a local track that the show needs is only replaced by another" {

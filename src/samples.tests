@@ -2,7 +2,7 @@
 import zone
 import ./context { Context }
 import ./plays { Item, Song, lay_out, song_of }
-import ./policy { Limits, Policy }
+import ./policy { ClockTime, ExplicitHours, Hours, Limits, Policy }
 import ./slots { Slot }
 import ./tracks { Album, Name, Seconds, Track, TrackId }
 
@@ -31,6 +31,13 @@ pub fn song_in(word: Str) -> Song {
   song(id, (seconds else "60").to_int() else panic("a length is a number"))
 }
 
+pub fn hours_of(from: Str, until: Str) -> Hours {
+  Hours {
+    from: ClockTime.read(from) else panic("not a time"),
+    until: ClockTime.read(until) else panic("not a time"),
+  }
+}
+
 // The middle one of three ten-minute shows, which are on from midnight UTC.
 pub fn between(earlier: Str, later: Str, limits: Limits) -> Context {
   Context {
@@ -41,4 +48,11 @@ pub fn between(earlier: Str, later: Str, limits: Limits) -> Context {
     earlier: lay_out(Frozen.of("earlier"), Slot { start: 0, news: 600 }, order(earlier)),
     later: lay_out(Frozen.of("later"), Slot { start: 1_200, news: 1_800 }, order(later)),
   }
+}
+
+// The same show, from 00:10 to 00:20, with these explicit hours and nothing on either side.
+pub fn with_hours(all_hours: ExplicitHours) -> Context {
+  var context = between("", "", [])
+  context.policy.explicit_hours = all_hours
+  context
 }
