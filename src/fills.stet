@@ -7,7 +7,7 @@ import ./plays { Item, Song, Subject, stand_ins, start_of, subjects_in }
 import ./quota { locals_needed, share_of }
 import ./safe_sets { is_safe_set, with_set }
 import ./safety { is_clear }
-import ./shortlist { shortlist, used_up_by_rest }
+import ./shortlist { shortlist_for_set }
 
 pub const set_count = 3
 
@@ -34,12 +34,7 @@ pub fn fills(
   claim every j in 0..result.sets.size, i in 0..j { goes_before(result.sets[i], result.sets[j]) }
 
   (start, leeway) = (start_of(context.slot, items, index), Leeway(context, items, index))
-  var pool = shortlist(context, items, index, start + leeway.longest() - 1, catalog)
-  used_up = used_up_by_rest(context, items, index, leeway.longest())
-  pool.retain(song => {
-    song.seconds <= leeway.longest() and not song.subjects.any(subject => used_up.has(subject))
-  })
-
+  var pool = shortlist_for_set(context, items, index, leeway.longest(), catalog)
   pool.sort_by_int(song => -song.seconds)
 
   hours = context.hours_table()

@@ -5,7 +5,7 @@ import ./plays { Item, Song, seconds_left, stand_in, start_of }
 import ./quota { share_of }
 import ./safe_swaps { judge_swap, with_swap }
 import ./safety { keeps_local_share }
-import ./shortlist { shortlist }
+import ./shortlist { shortlist_for_swap }
 
 // `is_exhaustive` is false if the search ran out of effort before it had found enough.
 pub data Replacements { songs: List<Frozen<Song>>, is_exhaustive: Bool }
@@ -62,7 +62,7 @@ fn candidates(
     not keeps_local_share(context, items, with_swap(items, index, Frozen.of(stand_in)))
 
   hours = context.hours_table()
-  var songs = shortlist(context, items, index, start, catalog).filter(song => {
+  var songs = shortlist_for_swap(context, items, index, catalog).filter(song => {
     song.seconds <= longest and (song.is_local or not must_be_local) and hours.allows(song, start)
   })
 

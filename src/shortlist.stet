@@ -5,70 +5,89 @@ import ./plays { Item, Play, Song, Subject, start_of }
 import ./policy { Limit }
 import ./repeats { applies_to }
 
-// The songs that might be played after the first `kept` items, if they begin by `latest_start`. A
-// song that's already in the show is never suggested.
-pub fn shortlist(
+// The songs that might take the place of the item at `index`.
+pub fn shortlist_for_swap(
   context: Context,
   items: [Item],
-  kept: Size,
-  latest_start: Int,
+  index: Size,
   catalog: [Frozen<Song>],
 ) -> List<Frozen<Song>> {
-  require kept <= items.size
+  require index < items.size
 
   claim every song in result { catalog.has(song) }
 
-  timeline = context.timeline(items)
-  before = timeline.plays[..context.place_of(kept)]
-  earliest_end = start_of(context.slot, items, kept) + 1
-  var used_up = Set<Subject>()
-  for limit in context.policy.limits {
-    if limit.in_a_row { continue }
-    used_up.extend(
-      at_limit(before.filter(play => latest_start - play.end < limit.seconds()), limit)
-    )
-    used_up.extend(
-      at_limit(context.later.filter(play => play.start - earliest_end < limit.seconds()), limit)
-    )
-  }
-
-  played =
-    Set.of(items.filter_map(item => if item is :song(song) { some(copy song.id) } else { none }))
-  catalog.filter(
-    song => not played.has(song.id) and not song.subjects.any(subject => used_up.has(subject))
-  )
+  start = start_of(context.slot, items, index)
+  still_playable(catalog, items, used_up(context, items, index, start, push: none))
 }
 
-// The subjects that the items from `index` on leave no room for, in a set that goes before them and
-// pushes them back by up to `longest` seconds.
-pub fn used_up_by_rest(
+// The songs that might be in a set of up to `longest` seconds, after the first `index` items.
+pub fn shortlist_for_set(
   context: Context,
   items: [Item],
   index: Size,
   longest: Size,
+  catalog: [Frozen<Song>],
+) -> List<Frozen<Song>> {
+  require index <= items.size
+
+  claim every song in result { catalog.has(song) }
+
+  latest_start = start_of(context.slot, items, index) + longest - 1
+  var songs =
+    still_playable(catalog, items, used_up(context, items, index, latest_start, push: longest))
+  songs.retain(song => song.seconds <= longest)
+  songs
+}
+
+// A song that's already in the show is never suggested.
+fn still_playable(
+  catalog: [Frozen<Song>],
+  items: [Item],
+  ruled_out: Set<Subject>,
+) -> List<Frozen<Song>> {
+  played =
+    Set.of(items.filter_map(item => if item is :song(song) { some(copy song.id) } else { none }))
+  catalog.filter(
+    song => not played.has(song.id) and not song.subjects.any(subject => ruled_out.has(subject))
+  )
+}
+
+// The subjects that have no room left for a track that follows the first `index` items, and begins
+// by `latest_start`. With a `push`, the rest of the items follow it, up to that many seconds later.
+fn used_up(
+  context: Context,
+  items: [Item],
+  index: Size,
+  latest_start: Int,
+  push: Size?,
 ) -> Set<Subject> {
   require index <= items.size
 
-  var used_up = Set<Subject>()
-  if index == items.size { return used_up }
-
   (plays, at) = (context.timeline(items).plays, context.place_of(index))
   earliest_end = start_of(context.slot, items, index) + 1
+  var subjects = Set<Subject>()
   for limit in context.policy.limits {
     if limit.in_a_row { continue }
-    rest = plays[at..context.place_of(items.size)].filter(
-      play => play.start + longest - earliest_end < limit.seconds()
-    )
-    latest_start = (rest.last() else continue).start + longest
-
-    // They share a period with the set, and with the nearest plays on one side or the other.
-    before = plays[..at].filter(play => latest_start - play.end < limit.seconds())
     later = context.later.filter(play => play.start - earliest_end < limit.seconds())
-    used_up.extend(at_limit(before + rest, limit))
-    used_up.extend(at_limit(rest + later, limit))
+    subjects.extend(at_limit(still_in_period(plays[..at], latest_start, limit), limit))
+    subjects.extend(at_limit(later, limit))
+
+    // These share a period with the track, and with the nearest plays on one side or the other.
+    delay = push else continue
+    rest = plays[at..context.place_of(items.size)].filter(
+      play => play.start + delay - earliest_end < limit.seconds()
+    )
+    last = rest.last() else continue
+    subjects.extend(at_limit(still_in_period(plays[..at], last.start + delay, limit) + rest, limit))
+    subjects.extend(at_limit(rest + later, limit))
   }
 
-  used_up
+  subjects
+}
+
+// The plays that share one of the limit's periods with a later one that begins at `start`.
+fn still_in_period(plays: [Play], start: Int, limit: Limit) -> List<Play> {
+  plays.filter(play => start - play.end < limit.seconds())
 }
 
 // The subjects that these plays leave no room for.
