@@ -5,8 +5,10 @@ import ./plays { Item, Play, Song, Subject, Timeline, seconds_left, subjects_in 
 import ./policy { Limit }
 import ./quota { share_is_no_worse }
 import ./repeats { applies_to, is_breach }
-import ./safe_swaps { brings_plays_together, same_breaches, still_air, were_close }
-import ./safety { is_clear, is_in_breach, keeps_local_share }
+import ./safety {
+  brings_plays_together, is_clear, is_in_breach, keeps_local_share, same_breaches, still_air,
+  were_close,
+}
 
 // Puts the set before the item at `index`, or at the end if that's `items.size`.
 pub fn with_set(items: [Item], index: Size, set: [Frozen<Song>]) -> List<Item> {

@@ -1,12 +1,14 @@
 // Decides whether one track may be suggested in place of another. Unless they're the same length,
 // that moves everything after them, so the rest of the show has to be checked again too.
-import ./airings { airings_of }
 import ./context { Context }
 import ./plays { Item, Play, Song, Subject, Timeline, runs_past_news, seconds_left, subjects_in }
 import ./policy { Limit }
 import ./quota { share_is_no_worse }
 import ./repeats { applies_to, breaches, is_breach, share_a_period }
-import ./safety { is_clear, is_in_breach, keeps_local_share }
+import ./safety {
+  brings_plays_together, is_clear, is_in_breach, keeps_local_share, same_breaches, still_air,
+  were_close,
+}
 import ./slots { Slot }
 
 pub fn with_swap(items: [Item], index: Size, song: Frozen<Song>) -> List<Item> {
@@ -95,63 +97,6 @@ pub fn judge_swap(context: Context, items: [Item], index: Size, song: Frozen<Son
   :safe
 }
 
-// Whether one of these subjects has a breach in `after` whose plays were too far apart in `before`.
-pub fn brings_plays_together(
-  before: Timeline,
-  after: Timeline,
-  limits: [Limit],
-  subjects: [Subject],
-) -> Bool {
-  require before.plays.size == after.plays.size
-
-  claim if not result {
-    every subject in subjects, limit in limits {
-      if applies_to(limit, subject) { were_close(before.plays, after.plays, subject, limit) }
-    }
-  }
-
-  all_airings = airings_of(after.plays, subjects)
-  for subject, airings in all_airings {
-    invariant every checked, _ in all_airings, limit in limits {
-      if not _rest.has(checked) and applies_to(limit, checked) {
-        were_close(before.plays, after.plays, checked, limit)
-      }
-    }
-
-    for tried, limit in limits {
-      invariant every checked in limits[..tried] {
-        if applies_to(checked, subject) { were_close(before.plays, after.plays, subject, checked) }
-      }
-
-      if not applies_to(limit, subject) { continue }
-      found = breaches(after, subject, airings, limit)
-      if found.any(
-        breach => not share_a_period(limit, before.plays[breach.first], before.plays[breach.last])
-      ) {
-        return true
-      }
-    }
-  }
-
-  false
-}
-
-pub spec fn were_close(before: [Play], after: [Play], subject: Subject, limit: Limit) -> Bool {
-  every first: Int, last: Int {
-    if is_breach(after, subject, limit, first, last) {
-      last < before.size and before[last].start - before[first].end < limit.minutes * 60
-    }
-  }
-}
-
-pub spec fn same_breaches(before: [Play], after: [Play], limits: [Limit]) -> Bool {
-  every limit in limits, subject: Subject, first: Int, last: Int {
-    if applies_to(limit, subject) and is_breach(after, subject, limit, first, last) {
-      is_breach(before, subject, limit, first, last)
-    }
-  }
-}
-
 proof fn swap_keeps_the_news(slot: Slot, items: [Item], after: [Item], index: Size) {
   require index < items.size and after.size == items.size
   require every i in 0..items.size { i == index or after[i] == items[i] }
@@ -159,13 +104,6 @@ proof fn swap_keeps_the_news(slot: Slot, items: [Item], after: [Item], index: Si
 
   claim every i in 0..items.size {
     if runs_past_news(slot, after, i) { runs_past_news(slot, items, i) }
-  }
-}
-
-// Whatever aired before still does, so it still ends any run that it did.
-pub spec fn still_air(before: [Play], after: [Play]) -> Bool {
-  after.size == before.size and every i in 0..before.size {
-    if before[i].start < before[i].end { after[i].start < after[i].end }
   }
 }
 

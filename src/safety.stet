@@ -4,7 +4,7 @@ import ./context { Context }
 import ./plays { Item, Play, Subject, Timeline, runs_past_news }
 import ./policy { Limit }
 import ./quota { share_is_no_worse, share_of }
-import ./repeats { applies_to, breaches, is_breach }
+import ./repeats { applies_to, breaches, is_breach, share_a_period }
 
 // The play at `place` is one of the plays of a breach, whichever show the others are in.
 pub spec fn is_in_breach(plays: [Play], limits: [Limit], place: Int) -> Bool {
@@ -76,4 +76,68 @@ pub fn keeps_local_share(context: Context, before: [Item], after: [Item]) -> Boo
 
   percent = context.policy.min_local_percent
   share_of(after).deficit(percent) <= share_of(before).deficit(percent)
+}
+
+// Whether one of these subjects has a breach in `after` whose plays were too far apart in `before`.
+pub fn brings_plays_together(
+  before: Timeline,
+  after: Timeline,
+  limits: [Limit],
+  subjects: [Subject],
+) -> Bool {
+  require before.plays.size == after.plays.size
+
+  claim if not result {
+    every subject in subjects, limit in limits {
+      if applies_to(limit, subject) { were_close(before.plays, after.plays, subject, limit) }
+    }
+  }
+
+  all_airings = airings_of(after.plays, subjects)
+  for subject, airings in all_airings {
+    invariant every checked, _ in all_airings, limit in limits {
+      if not _rest.has(checked) and applies_to(limit, checked) {
+        were_close(before.plays, after.plays, checked, limit)
+      }
+    }
+
+    for tried, limit in limits {
+      invariant every checked in limits[..tried] {
+        if applies_to(checked, subject) { were_close(before.plays, after.plays, subject, checked) }
+      }
+
+      if not applies_to(limit, subject) { continue }
+      found = breaches(after, subject, airings, limit)
+      if found.any(
+        breach => not share_a_period(limit, before.plays[breach.first], before.plays[breach.last])
+      ) {
+        return true
+      }
+    }
+  }
+
+  false
+}
+
+pub spec fn were_close(before: [Play], after: [Play], subject: Subject, limit: Limit) -> Bool {
+  every first: Int, last: Int {
+    if is_breach(after, subject, limit, first, last) {
+      last < before.size and before[last].start - before[first].end < limit.minutes * 60
+    }
+  }
+}
+
+pub spec fn same_breaches(before: [Play], after: [Play], limits: [Limit]) -> Bool {
+  every limit in limits, subject: Subject, first: Int, last: Int {
+    if applies_to(limit, subject) and is_breach(after, subject, limit, first, last) {
+      is_breach(before, subject, limit, first, last)
+    }
+  }
+}
+
+// Whatever aired before still does, so it still ends any run that it did.
+pub spec fn still_air(before: [Play], after: [Play]) -> Bool {
+  after.size == before.size and every i in 0..before.size {
+    if before[i].start < before[i].end { after[i].start < after[i].end }
+  }
 }
