@@ -106,8 +106,8 @@ fn is_integer(text: Str) -> Bool {
   true
 }
 
-data SetPlace { before: Integer? }
-SetPlace is http.Query { null_is_none = false }
+data SetPosition { before: Integer? }
+SetPosition is http.Query { null_is_none = false }
 
 data SetView { tracks: List<Listing>, seconds_left: Int }
 data FillsView is Json { gap_seconds: Int, sets: List<SetView>, is_exhaustive: Bool }
@@ -117,18 +117,18 @@ fn suggest_fills(
   request: Request,
   id: Str,
   search: FillSearch,
-  place: SetPlace,
+  asked: SetPosition,
   choice: CrateChoice,
 ) -> FillsView {
-  position = place.before.map(text => error.found(text.to_int()))
-  database.read(request, state => fills_view(state, id, position, search.max_tracks, choice.crate))
+  before = asked.before.map(text => error.found(text.to_int()))
+  database.read(request, state => fills_view(state, id, before, search.max_tracks, choice.crate))
 }
 
-// The sets go just before the item at `position`, or else at the end.
+// The sets go just before the item at the position `before`, or else at the end.
 fn fills_view(
   state: State,
   show_id: Str,
-  position: Int?,
+  before: Int?,
   wanted: SetSize,
   crate_id: Text?,
 ) -> FillsView {
@@ -169,7 +169,7 @@ fn fills_view(
   }
 
   claim if succeeds and lookup.order_in_context(state, show_id) returns (context, items) {
-    at = if position is some(asked) { asked - 1 } else { items.size }
+    at = if before is some(asked) { asked - 1 } else { items.size }
     0 <= at <= items.size and every offered in result.sets {
       any set: List<Frozen<Song>> {
         are_listings_of(state, offered.tracks, set) and is_safe_set(context, items, at, set)
@@ -179,9 +179,9 @@ fn fills_view(
 
   crate = crate_id.map(id => tracks_in(state, id))
   (context, items) = lookup.order_in_context(state, show_id)
-  place = position else (items.size + 1)
-  if not (1 <= place <= items.size + 1) { fail error.not_found() }
-  index = place - 1
+  position = before else (items.size + 1)
+  if not (1 <= position <= items.size + 1) { fail error.not_found() }
+  index = position - 1
 
   // The order has to be small enough to submit with the set in it.
   max_tracks = min(wanted, max_entries - items.size)
