@@ -140,7 +140,7 @@ fn rank(state: State, show_id: Str, replaced: Entry, entry: Entry) -> (Bool, Boo
 }
 
 // Each set does no harm at `position`, and no harmless one of the tracks that are left ends closer
-// to the news.
+// to the news, or as close with fewer tracks.
 pub fn check_fills(state: State, show_id: Str, position: Int, max_tracks: Int, body: Str) {
   (reply, gap) = (json.parse(body), model.seconds_left(state, show_id))
   expect reply.at("gap_seconds").int() == gap and reply.at("is_exhaustive").bool()
@@ -154,6 +154,7 @@ pub fn check_fills(state: State, show_id: Str, position: Int, max_tracks: Int, b
     expect length <= gap and offered.at("seconds_left").int() == gap - length
     expect model.is_harmless_set(state, show_id, position, set)
     expect not model.can_beat(state, show_id, position, pool, max_tracks, [], length)
+    expect not model.can_beat(state, show_id, position, pool, set.size - 1, [], length - 1)
     pool.retain(entry => not set.has(entry))
     count += 1
   }

@@ -72,22 +72,14 @@ test "a set of one or two tracks is safe in just the places where it does no har
   }
 }
 
-// No harmless set of the tracks that are left ends closer to the news, or as close with fewer.
 fn check_sets(state: State, position: Int) {
-  (context, items) = lookup.order_in_context(state, own)
-  found = fills(context, items, position - 1, lookup.suggestible_songs(state), 3, usual_effort)
-  var pool = model.on_offer(state, own)
-  for songs in found.sets {
-    set = songs.map(song => Entry.track(song.id))
-    length = set.sum(entry => model.length_of(state, entry))
-    expect model.is_harmless_set(state, own, position, set)
-    expect set.all(entry => pool.has(entry) and set.count(other => other == entry) == 1)
-    expect not model.can_beat(state, own, position, pool, 3, [], length)
-    expect not model.can_beat(state, own, position, pool, set.size - 1, [], length - 1)
-    pool.retain(entry => not set.has(entry))
-  }
-
-  expect found.sets.size == 3 or not model.can_beat(state, own, position, pool, 3, [], 0)
+  replies.check_fills(
+    state,
+    own,
+    position,
+    3,
+    json.encode(fills_view(state, own, position, 3, none)),
+  )
 }
 
 test "each set does no harm in its place, and no harmless one ends closer to the news" (seed: u64) {
