@@ -1,11 +1,12 @@
 // What the stored data says is on the air, for the claims of src/lookup and of what's built on it.
 import tzdata
 import ./context { Context }
+import ./names { name_key }
 import ./policy { Limit, Policy }
 import ./repeats { applies_to, ends_run }
 import ./plays { Item, Play, Song, Subject, is_song_of }
 import ./state { Entry, State }
-import ./tracks { Track, TrackId, name_key }
+import ./tracks { Track, TrackId }
 
 pub spec fn is_local_key(state: State, key: Str) -> Bool {
   any row_key: Text {

@@ -6,8 +6,9 @@ import server/http { Request, Response, SignedIn, Staff, WithSlashes }
 import server/store
 import server/verbs { Verbs }
 import ./crate_contents { CrateChoice, tracks_in }
+import ./names { Name, VisibleName, name_key }
 import ./state { database, State }
-import ./tracks { Album, Credits, Name, Seconds, Tags, Track, TrackId, VisibleName, name_key }
+import ./tracks { Album, Credits, Seconds, Tags, Track, TrackId }
 
 pub fn add_routes(edit router: http.Router<Text>) {
   router.with(http.Options { cpu: 10s }, group => group.read("GET /tracks", list_tracks))

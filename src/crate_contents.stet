@@ -1,8 +1,8 @@
 // Which tracks are in a crate. That isn't stored, since it goes by the catalog as it is now.
 import error
 import server/http
+import ./names { Name, name_key }
 import ./state { State }
-import ./tracks { Name, name_key }
 
 // The `crate` in a query. An empty one names no crate, and mustn't mean the whole catalog.
 pub data CrateChoice { crate: Text? }

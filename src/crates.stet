@@ -4,8 +4,9 @@ import json { Json }
 import server/http { Created, Reply, Request, Response, SignedIn }
 import server/saved_state { Tx }
 import server/verbs { Verbs }
+import ./names { Name, VisibleName }
 import ./state { Crate, database, director_role, max_crates, Names, State }
-import ./tracks { Name, Seconds, TrackId, VisibleName }
+import ./tracks { Seconds, TrackId }
 
 pub fn add_routes(edit router: http.Router<Text>) {
   router.read("GET /crates", list_crates)

@@ -6,10 +6,11 @@ import ./broadcast {
   is_stored_context, is_stored_order, is_stored_play, is_stored_song,
 }
 import ./context { Context }
+import ./names { name_key }
 import ./plays { Item, Play, Song, lay_out, song_of }
 import ./policy { Policy }
 import ./state { Entry, Show, State }
-import ./tracks { Track, TrackId, name_key }
+import ./tracks { Track, TrackId }
 
 pub fn policy_of(state: State) -> Policy {
   state.policy else fail error.conflict("the director hasn't set the rules yet", code: "no_rules")

@@ -1,6 +1,7 @@
 // A running order as the checks see it, and when each of its items is on the air.
+import ./names { name_key }
 import ./slots { Instant, Slot }
-import ./tracks { Album, Seconds, Track, TrackId, name_key }
+import ./tracks { Album, Seconds, Track, TrackId }
 
 // What a repetition limit counts. The texts are keys from `name_key`.
 pub type Subject = artist(Text) | album(title: Text, artist: Text)

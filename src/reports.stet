@@ -5,6 +5,7 @@ import ./catalog { Listing, listing_of }
 import ./context { Context }
 import ./flags { flags_breaches, flags_share, flags_timing, is_about, is_flagged }
 import ./lookup
+import ./names { name_key }
 import ./offenders { Offender, offenders }
 import ./plays { Item, Play, Song, Subject, runs_past_news, seconds_left, start_of }
 import ./policy { Limit, Percent }
@@ -12,7 +13,6 @@ import ./quota { Share, share_of }
 import ./schedule { ShowView, view_of }
 import ./slots { Slot }
 import ./state { State }
-import ./tracks { name_key }
 
 pub data Report {
   show: ShowView,

@@ -1,10 +1,11 @@
 // Helpers that the tests of several modules share.
 import zone
 import ./context { Context }
+import ./names { Name }
 import ./plays { Item, Song, lay_out, song_of }
 import ./policy { ClockTime, ExplicitHours, Hours, Limits, Policy }
 import ./slots { Slot }
-import ./tracks { Album, Name, Seconds, Track, TrackId }
+import ./tracks { Album, Seconds, Track, TrackId }
 
 // Makes a track from an id such as "ab1". Each lower-case letter credits an artist, and "h" is the
 // local one. An "X" makes it explicit, and a "V" puts it on a compilation.

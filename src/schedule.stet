@@ -5,9 +5,9 @@ import server/http { Created, Reply, Request, Response, SignedIn, Staff }
 import server/saved_state { Tx }
 import server/verbs { Verbs }
 import ./catalog { PageSize }
+import ./names { VisibleName }
 import ./slots { Instant, Slot }
 import ./state { database, Show, State }
-import ./tracks { VisibleName }
 
 pub fn add_routes(edit router: http.Router<Text>) {
   router.read("GET /shows", list_shows)

@@ -3,9 +3,10 @@
 import json { Json }
 import server/saved_state { Tx }
 import server/store
+import ./names { Name, name_key }
 import ./policy { Policy }
 import ./slots { Slot, longest_show }
-import ./tracks { Name, Seconds, Track, TrackId, name_key }
+import ./tracks { Seconds, Track, TrackId }
 
 // Presenters have role 0.
 pub const director_role = 1

@@ -1,12 +1,13 @@
 // Small, crowded stations, on which the code is compared with model.tests.
 import random { Rng }
 import ./model
+import ./names { Name }
 import ./policy { ClockTime, Hours, Limit, Policy }
 import ./slots { Slot }
 import ./state { Entry, Order, Show, State }
-import ./tracks { Album, Name, Track }
+import ./tracks { Album, Track }
 
-const names: List<Name> = ["Ash", "ASH", "Birch", "Cedar", "Elm", "Fir", "Home", "Oak"]
+const artist_names: List<Name> = ["Ash", "ASH", "Birch", "Cedar", "Elm", "Fir", "Home", "Oak"]
 const tags: List<Name> = ["jazz", "JAZZ", "folk", "metal", "Oak"]
 pub const own = "show2"
 
@@ -38,9 +39,9 @@ fn up_to(edit rng: Rng, most: Int, choices: [Name]) -> List<Name> {
 }
 
 fn some_track(edit rng: Rng) -> Track {
-  var artists: List<Name> = [pick(edit rng, names)]
-  if rng.below(4) == 0 { artists.push(pick(edit rng, names)) }
-  album = Album { title: "Hits", artist: pick(edit rng, names[..3]) }
+  var artists: List<Name> = [pick(edit rng, artist_names)]
+  if rng.below(4) == 0 { artists.push(pick(edit rng, artist_names)) }
+  album = Album { title: "Hits", artist: pick(edit rng, artist_names[..3]) }
   Track {
     title: "Song",
     artists,
@@ -129,9 +130,9 @@ pub fn some_crate(seed: u64) -> model.Crate {
   model.Crate {
     name: "Crate",
     tracks,
-    artists: up_to(edit rng, 3, names),
+    artists: up_to(edit rng, 3, artist_names),
     tags: up_to(edit rng, 3, tags),
-    except_artists: up_to(edit rng, 2, names),
+    except_artists: up_to(edit rng, 2, artist_names),
     min_seconds: pick(edit rng, [1, 1, min(one_length, other_length)]),
     max_seconds: pick(edit rng, [7_200, 7_200, max(one_length, other_length)]),
   }

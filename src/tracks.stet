@@ -1,6 +1,6 @@
 // What the catalog says about a track.
 import json { Json }
-import unicode
+import ./names { Name }
 
 const id_characters = ascii_set_where(c => c is 'a'..='z' | 'A'..='Z' | '0'..='9' | '-' | '_')
 
@@ -8,15 +8,6 @@ const id_characters = ascii_set_where(c => c is 'a'..='z' | 'A'..='Z' | '0'..='9
 pub type TrackId = Text
   where 1 <= it.size <= 64 and it.bytes.all(c => id_characters.has(c)),
     "must be 1 to 64 letters, digits, hyphens or underscores"
-
-// A name as it's stored or looked up. Older data may have one that nobody can see, so a route that
-// saves a name takes a `VisibleName`.
-pub type Name = Text
-  where it.size <= 300 and not unicode.trim(it).is_empty(), "can't be blank or over 300 bytes"
-
-pub type VisibleName = Name
-  where it.chars.any(c => not c.is_space() and not is_ignored(c)),
-    "can't be blank or over 300 bytes"
 
 pub type Credits = List<Name> where 1 <= it.size <= 20, "must name 1 to 20 artists"
 pub type Tags = List<Name> where it.size <= 10, "can't have more than 10 tags"
@@ -36,44 +27,3 @@ pub data Track {
   explicit: Bool,
   tags: Tags = [],
 }
-
-// Whether a character is invisible, and isn't a space.
-fn is_ignored(c: Char) -> Bool {
-  match c {
-    '\u{0}'..='\u{1f}' | '\u{7f}'..='\u{9f}' => not c.is_space()  // the control characters
-    else => unicode.is_default_ignorable(c)
-  }
-}
-
-// Two names are the same if their keys are. A stray space, a curly apostrophe or a typeset hyphen
-// would otherwise make a second artist, with a limit of their own.
-pub fn name_key(name: Str) -> Text {
-  // This comes first, since an accent only combines with a plain letter that's right before it.
-  var plain = ""
-  for c in name.chars {
-    match c {
-      '\u{ff01}'..='\u{ff5e}' => plain.push(u8(Int(c) - 0xff01) + '!')  // the full-width forms
-      else => if not is_ignored(c) { plain.push_char(c) }
-    }
-  }
-
-  var key = ""
-  for c in unicode.name_key(plain).chars {
-    match c {
-      '‘' | '’' | '‛' | 'ʼ' | 'ʻ' | 'ʹ' | '′' | '`' | '´' => key.add("'")
-      '\u{2010}'..='\u{2015}' | '\u{2212}' | '\u{fe58}' | '\u{fe63}' => key.add("-")
-
-      // Turkish pairs ı with I, and i with İ, which by now is an i and a dot.
-      'ı' => key.add("i")
-      '\u{307}' if key.ends_with("i") => {}
-      else => key.push_char(c)
-    }
-  }
-
-  unicode.words(key).join(" ")
-}
-
-expect name_key("  Guns  N’\u{a0}ROSES ") == name_key("Guns N' Roses")
-expect name_key("Bjo\u{308}rk") == name_key("BJÖRK")
-expect name_key("Low Tide") != name_key("Lowtide")
-expect name_key("ﾐｽﾁﾙ") != name_key("ミスチル")
