@@ -6,9 +6,9 @@ import server/http { Request, Response, SignedIn, Staff, WithSlashes }
 import server/store
 import server/verbs { Verbs }
 import ./crate_contents { CrateChoice, tracks_in }
-import ./names { Name, VisibleName, name_key }
+import ./names { Album, Credits, Name, Tags, VisibleName, name_key }
 import ./state { database, State }
-import ./tracks { Album, Credits, Seconds, Tags, Track, TrackId }
+import ./tracks { Seconds, Track, TrackId }
 
 pub fn add_routes(edit router: http.Router<Text>) {
   router.with(http.Options { cpu: 10s }, group => group.read("GET /tracks", list_tracks))
@@ -29,11 +29,11 @@ pub fn add_routes(edit router: http.Router<Text>) {
 pub data Listing {
   id: TrackId,
   title: Name,
-  artists: Credits,
-  album: Album?,
+  artists: Credits<Name>,
+  album: Album<Name>?,
   seconds: Seconds,
   explicit: Bool,
-  tags: Tags = [],
+  tags: Tags<Name> = [],
 }
 
 pub Listing is Json { omits_defaults = true }
@@ -43,24 +43,20 @@ pub fn listing_of(id: TrackId, track: Track) -> Listing {
   Listing { id, title, artists, album, seconds, explicit, tags }
 }
 
-type NewCredits = List<VisibleName> where 1 <= it.size <= 20, "must name 1 to 20 artists"
-type NewTags = List<VisibleName> where it.size <= 10, "can't have more than 10 tags"
-data NewAlbum { title: VisibleName, artist: VisibleName }
-
 // `explicit` has no default, so that leaving it out can't put a track on the air at the wrong hour.
 data NewTrack {
   id: TrackId,
   title: VisibleName,
-  artists: NewCredits,
-  album: NewAlbum?,
+  artists: Credits<VisibleName>,
+  album: Album<VisibleName>?,
   seconds: Seconds,
   explicit: Bool,
-  tags: NewTags = [],
+  tags: Tags<VisibleName> = [],
 }
 
-fn NewTrack.track(self) -> Track {
+fn NewTrack.to_stored(self) -> Track {
   NewTrack { title, artists, seconds, explicit, tags, .. } = self
-  album = @album.map(new => Album { title: new.title, artist: new.artist })
+  album = @album.map(new => Album<Name> { title: new.title, artist: new.artist })
   Track { title, artists, album, seconds, explicit, tags }
 }
 
@@ -69,12 +65,12 @@ data NewTracks is Json { tracks: Batch }
 data SavedTracks is Json { added: Int, replaced: Int }
 
 fn save_tracks(caller: Staff<Text>, request: Request, new: NewTracks) -> Response {
-  ids = Set.of(new.tracks.map(listing => listing.id))
+  ids = Set.of(new.tracks.map(track => track.id))
   error.check(ids.size == new.tracks.size, "two tracks have the same id", code: "repeated_id")
 
   database.write(request, caller, (state, _) => {
-    replaced = new.tracks.count(listing => state.tracks.has(listing.id))
-    for listing in new.tracks { state.tracks.put(listing.id, listing.track()) }
+    replaced = new.tracks.count(track => state.tracks.has(track.id))
+    for track in new.tracks { state.tracks.put(track.id, track.to_stored()) }
     http.json_of(200, SavedTracks { added: new.tracks.size - replaced, replaced })
   })
 }

@@ -4,8 +4,8 @@ import json { Json }
 import server/http { Created, Reply, Request, Response, SignedIn }
 import server/saved_state { Tx }
 import server/verbs { Verbs }
-import ./names { Name, VisibleName }
-import ./state { Crate, database, director_role, max_crates, Names, State }
+import ./names { CrateNames, Name, VisibleName }
+import ./state { Crate, database, director_role, max_crates, State }
 import ./tracks { Seconds, TrackId }
 
 pub fn add_routes(edit router: http.Router<Text>) {
@@ -21,14 +21,13 @@ pub fn add_routes(edit router: http.Router<Text>) {
 }
 
 type TrackIds = List<TrackId> where it.size <= 2_000, "can't have more than 2,000 tracks"
-type NewNames = List<VisibleName> where it.size <= 200, "can't have more than 200 names"
 
 data NewCrate {
   name: VisibleName,
   tracks: TrackIds = [],
-  artists: NewNames = [],
-  tags: NewNames = [],
-  except_artists: NewNames = [],
+  artists: CrateNames<VisibleName> = [],
+  tags: CrateNames<VisibleName> = [],
+  except_artists: CrateNames<VisibleName> = [],
   min_seconds: Seconds = 1,
   max_seconds: Seconds = 7_200,
 } where min_seconds <= max_seconds, "min_seconds can't be above max_seconds"
@@ -40,9 +39,9 @@ data CrateView {
   owner_id: Text,
   name: Name,
   tracks: List<Text>,
-  artists: Names,
-  tags: Names,
-  except_artists: Names,
+  artists: CrateNames<Name>,
+  tags: CrateNames<Name>,
+  except_artists: CrateNames<Name>,
   min_seconds: Seconds,
   max_seconds: Seconds,
 }

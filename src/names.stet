@@ -1,14 +1,28 @@
 // The names of artists, albums, tags, crates and shows, and which spellings are the same name.
+import json { Json }
 import unicode
 
-// A name as it's stored or looked up. Older data may have one that nobody can see, so a route that
-// saves a name takes a `VisibleName`.
+// A name as it's stored or looked up. Older data may have one that nobody can see, and still has to
+// open, so this can't be any stricter.
 pub type Name = Text
   where it.size <= 300 and not unicode.trim(it).is_empty(), "can't be blank or over 300 bytes"
 
+// A name as it's sent to be saved.
 pub type VisibleName = Name
   where it.chars.any(c => not c.is_space() and not is_ignored(c)),
     "can't be blank or over 300 bytes"
+
+// Each of these holds either kind of name. N is `Name` in what's stored or shown, and `VisibleName`
+// in what's sent to be saved.
+pub type Credits<N> = List<N> where 1 <= it.size <= 20, "must name 1 to 20 artists"
+pub type Tags<N> = List<N> where it.size <= 10, "can't have more than 10 tags"
+pub type CrateNames<N> = List<N> where it.size <= 200, "can't have more than 200 names"
+
+// `artist` is who the whole album is filed under, such as "Various Artists". It tells one
+// "Greatest Hits" from another, and keeps a compilation together.
+pub data Album<N> { title: N, artist: N }
+
+pub Album<N: Json> is Json
 
 // Whether a character is invisible, and isn't a space.
 fn is_ignored(c: Char) -> Bool {

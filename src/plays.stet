@@ -1,14 +1,14 @@
 // A running order as the checks see it, and when each of its items is on the air.
-import ./names { name_key }
+import ./names { Album, Name, name_key }
 import ./slots { Instant, Slot }
-import ./tracks { Album, Seconds, Track, TrackId }
+import ./tracks { Seconds, Track, TrackId }
 
 // What a repetition limit counts. The texts are keys from `name_key`.
 pub type Subject = artist(Text) | album(title: Text, artist: Text)
 
 pub fn artist_subject(name: Str) -> Subject { :artist(name_key(name)) }
 
-pub fn album_subject(album: Album) -> Subject {
+pub fn album_subject(album: Album<Name>) -> Subject {
   :album(name_key(album.title), name_key(album.artist))
 }
 

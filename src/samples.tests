@@ -1,17 +1,17 @@
 // Helpers that the tests of several modules share.
 import zone
 import ./context { Context }
-import ./names { Name }
+import ./names { Album, Name }
 import ./plays { Item, Song, lay_out, song_of }
 import ./policy { ClockTime, ExplicitHours, Hours, Limits, Policy }
 import ./slots { Slot }
-import ./tracks { Album, Seconds, Track, TrackId }
+import ./tracks { Seconds, Track, TrackId }
 
 // Makes a track from an id such as "ab1". Each lower-case letter credits an artist, and "h" is the
 // local one. An "X" makes it explicit, and a "V" puts it on a compilation.
 pub fn song(id: TrackId, seconds: Seconds = 60) -> Song {
   artists: List<Name> = id.char_list().filter(c => c is 'a'..='z').map(c => "{c}")
-  album = if id.has('V') { some(Album { title: "Hits", artist: "Various" }) } else { none }
+  album = if id.has('V') { some(Album<Name> { title: "Hits", artist: "Various" }) } else { none }
   song_of(id, Track { title: id, artists, album, seconds, explicit: id.has('X') }, Set.of(["h"]))
 }
 

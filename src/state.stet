@@ -3,7 +3,7 @@
 import json { Json }
 import server/saved_state { Tx }
 import server/store
-import ./names { Name, name_key }
+import ./names { CrateNames, Name, name_key }
 import ./policy { Policy }
 import ./slots { Slot, longest_show }
 import ./tracks { Seconds, Track, TrackId }
@@ -61,14 +61,13 @@ pub OrderIndexes is store.Indexes<Text, Order> {
 }
 
 pub const max_crates = 20  // for each account
-pub type Names = List<Name> where it.size <= 200, "can't have more than 200 names"
 
 pub data Crate {
   owner_id: Text,
   name: Name,
-  artists: Names,
-  tags: Names,
-  except_artists: Names,
+  artists: CrateNames<Name>,
+  tags: CrateNames<Name>,
+  except_artists: CrateNames<Name>,
   min_seconds: Seconds,
   max_seconds: Seconds,
 }

@@ -1,11 +1,11 @@
 // Small, crowded stations, on which the code is compared with model.tests.
 import random { Rng }
 import ./model
-import ./names { Name }
+import ./names { Album, Name }
 import ./policy { ClockTime, Hours, Limit, Policy }
 import ./slots { Slot }
 import ./state { Entry, Order, Show, State }
-import ./tracks { Album, Track }
+import ./tracks { Track }
 
 const artist_names: List<Name> = ["Ash", "ASH", "Birch", "Cedar", "Elm", "Fir", "Home", "Oak"]
 const tags: List<Name> = ["jazz", "JAZZ", "folk", "metal", "Oak"]
@@ -41,7 +41,7 @@ fn up_to(edit rng: Rng, most: Int, choices: [Name]) -> List<Name> {
 fn some_track(edit rng: Rng) -> Track {
   var artists: List<Name> = [pick(edit rng, artist_names)]
   if rng.below(4) == 0 { artists.push(pick(edit rng, artist_names)) }
-  album = Album { title: "Hits", artist: pick(edit rng, artist_names[..3]) }
+  album = Album<Name> { title: "Hits", artist: pick(edit rng, artist_names[..3]) }
   Track {
     title: "Song",
     artists,

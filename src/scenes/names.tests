@@ -7,11 +7,11 @@ import server/saved_state
 import server/scenarios { Reply, TestClient, start }
 import server/verbs { Verbs }
 import ../main { serve_with, with_server }
-import ../names { Name }
+import ../names { Album, Name }
 import ../replies
 import ../slots { Slot }
 import ../state { Crate, Show, database }
-import ../tracks { Album, Track }
+import ../tracks { Track }
 import ./requests {
   Rules, add_crate, add_tracks, book_utc, browse, id_of, jazz_crate, log_in, sets_in, show,
   statuses_of, submit, track, violations_in,
