@@ -3,6 +3,7 @@ import error
 import server/http
 import ./names { Name, name_key }
 import ./state { State }
+import ./tracks { Track }
 
 // The `crate` in a query. An empty one names no crate, and mustn't mean the whole catalog.
 pub data CrateChoice { crate: Text? }
@@ -32,14 +33,14 @@ pub fn tracks_in(state: State, crate_id: Str) -> Set<Text> {
 
   crate = error.found(state.crates.get(crate_id))
   var ids = listed_in(state, crate_id)
-  ids.add_all(credited_to(state, crate.artists))
-  ids.add_all(tagged_with(state, crate.tags))
+  ids.add_all(with_any_name(state, :artists, crate.artists))
+  ids.add_all(with_any_name(state, :tags, crate.tags))
 
   prove every id: Text {
     if is_in_crate(state, crate_id, id) { ids.has(id) }
   }
 
-  excepted = credited_to(state, crate.except_artists)
+  excepted = with_any_name(state, :artists, crate.except_artists)
   ids.retain(id => {
     not excepted.has(id)
       and state.tracks.get(id) is some(track)
@@ -57,38 +58,35 @@ fn listed_in(state: State, crate_id: Str) -> Set<Text> {
   Set.of(state.listed_tracks.all().under(crate_id).keys().map(((_, id)) => copy id))
 }
 
-fn credited_to(state: State, artists: [Name]) -> Set<Text> {
+// The two lists of names that a track has. Each has an index.
+type NameList = artists | tags
+
+spec fn names_in(track: Track, list: NameList) -> [Name] {
+  match list {
+    :artists => track.artists
+    :tags => track.tags
+  }
+}
+
+// The ids of the tracks that have any of these names in that list.
+fn with_any_name(state: State, list: NameList, wanted: [Name]) -> Set<Text> {
   claim every id: Text {
-    result.has(id) == (state.tracks.row(id) is some(track) and share_a_name(track.artists, artists))
+    result.has(id)
+      == (state.tracks.row(id) is some(track) and share_a_name(names_in(track, list), wanted))
   }
 
-  keys = keys_of(artists)
+  keys = keys_of(wanted)
   var ids = Set<Text>()
   for done, key in keys {
     invariant every id: Text {
       ids.has(id)
-        == (state.tracks.row(id) is some(track) and has_key_in(track.artists, keys[..done]))
+        == (state.tracks.row(id) is some(track) and has_key_in(names_in(track, list), keys[..done]))
     }
 
-    ids.extend(state.tracks.all_with_key(it => it.artist, key).keys())
-  }
-
-  ids
-}
-
-fn tagged_with(state: State, tags: [Name]) -> Set<Text> {
-  claim every id: Text {
-    result.has(id) == (state.tracks.row(id) is some(track) and share_a_name(track.tags, tags))
-  }
-
-  keys = keys_of(tags)
-  var ids = Set<Text>()
-  for done, key in keys {
-    invariant every id: Text {
-      ids.has(id) == (state.tracks.row(id) is some(track) and has_key_in(track.tags, keys[..done]))
+    match list {
+      :artists => ids.extend(state.tracks.all_with_key(it => it.artist, key).keys())
+      :tags => ids.extend(state.tracks.all_with_key(it => it.tag, key).keys())
     }
-
-    ids.extend(state.tracks.all_with_key(it => it.tag, key).keys())
   }
 
   ids
