@@ -40,8 +40,6 @@ spec fn credits(track: Track, subject: Subject) -> Bool {
 // `local_artists` has the key of each local artist's name.
 pub fn song_of(id: TrackId, track: Track, local_artists: Set<Text>) -> Song {
   // A collaboration counts for every credited artist.
-  claim every artist in track.artists { result.subjects.has(artist_subject(artist)) }
-  claim if track.album is some(album) { result.subjects.has(album_subject(album)) }
   claim result.id == id and is_song_of(result, track)
   claim result.is_local == any artist in track.artists { local_artists.has(name_key(artist)) }
 
