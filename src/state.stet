@@ -1,5 +1,7 @@
 // The stored data, and the rules that it follows. Rows are kept in memory, and each change is
 // synced to a log on disk before its response is sent.
+part state_rules
+
 import json { Json }
 import server/saved_state { Tx }
 import server/store
@@ -149,140 +151,86 @@ pub fn State.has_room_for(self, id: Str, slot: Slot) -> Bool {
 
 pub proof fn new_state_has_no_overlap() { claim has_no_overlap(State {}) }
 
-// Whether the list of withdrawn tracks has this id, though the catalog doesn't.
-fn State.is_stray(self, id: Str) -> Bool { @withdrawn_tracks.has(id) and not @tracks.has(id) }
-
-// This doesn't copy the crate, since a rule asks it for each of the crate's tracks.
-fn State.owner_of(self, crate_id: Str) -> Text? {
-  @crates.read(crate_id, crate => copy crate.owner_id)
-}
-
 pub State is saved_state.Stored {
   keeps_members = true
 
   // This runs after every change, whichever route made it. If a rule is broken, nothing is saved.
-  // Those with a `proved require` are also proved never to be broken by any route.
+  // Those with a `proved require` are also proved never to be broken by any route. That only works
+  // for a line in this function, so it lists every rule, and state_rules.stet says what each means.
   fn rules(before: State, after: State, edit tx: Tx) {
-    // A new table won't compile until it's listed here.
+    // A new table won't compile until it's listed here, as a reminder to give it rules.
     State {
-      policy,
-      tracks,
-      withdrawn_tracks,
-      local_artists,
-      shows,
-      orders,
-      crates,
-      listed_tracks,
-      former_directors,
+      policy: _,
+      tracks: _,
+      withdrawn_tracks: _,
+      local_artists: _,
+      shows: _,
+      orders: _,
+      crates: _,
+      listed_tracks: _,
+      former_directors: _,
     } = after
 
-    is_director = tx.role >= director_role
+    // Who may change what.
+    tx.guard_rule("only a director changes a role, and stays one", may_change_roles(tx))
 
-    // Whoever changes a role is still a director afterward, so the station always has one.
-    leaves_director = tx.members.new_roles().all(new => {
-      is_director and (new.id != tx.user_id or new.role >= director_role)
-    })
-
-    tx.guard_rule("only a director changes a role, and stays one", leaves_director)
-
-    same_former = former_directors.all_changes(before.former_directors, (_, _, _) => false)
-    kept_former =
-      tx.keeps_rule("only the director changes the former directors", is_director or same_former)
+    kept_former = tx.keeps_rule(
+      "only the director changes the former directors",
+      may_change_former_directors(before, after, tx),
+    )
     proved require kept_former
 
     kept_policy =
-      tx.keeps_rule("only the director changes the rules", is_director or policy == before.policy)
+      tx.keeps_rule("only the director changes the rules", may_change_policy(before, after, tx))
     proved require kept_policy
 
-    same_catalog = tracks.all_changes(before.tracks, (_, _, _) => false)
-      and withdrawn_tracks.all_changes(before.withdrawn_tracks, (_, _, _) => false)
-      and local_artists.all_changes(before.local_artists, (_, _, _) => false)
     kept_catalog =
-      tx.keeps_rule("only the director changes the catalog", is_director or same_catalog)
+      tx.keeps_rule("only the director changes the catalog", may_change_catalog(before, after, tx))
     proved require kept_catalog
 
-    withdrawn_exist = withdrawn_tracks.all_changes(
-      before.withdrawn_tracks,
-      (id, _, _) => not after.is_stray(id),
-    ) and tracks.all_changes(before.tracks, (id, _, _) => not after.is_stray(id))
-    kept_withdrawn_exist = tx.keeps_rule("a withdrawn track is in the catalog", withdrawn_exist)
-    proved require kept_withdrawn_exist
-
-    same_schedule = shows.all_changes(before.shows, (_, _, _) => false)
     kept_schedule =
-      tx.keeps_rule("only the director changes the schedule", is_director or same_schedule)
+      tx.keeps_rule("only the director changes the schedule", may_change_shows(before, after, tx))
     proved require kept_schedule
 
-    is_alone = shows.all_new_values(
-      before.shows,
-      show => show.slot,
-      slot => after.shows_during(slot.start, slot.news).size == 1,
+    kept_own_order = tx.keeps_rule(
+      "a presenter changes only their own order",
+      may_change_orders(before, after, tx),
     )
-    tx.guard_rule("shows don't overlap", is_alone)
-    proved require if has_no_overlap(before) { has_no_overlap(after) }
-
-    only_own_order = orders.all_changes(before.orders, (show_id, _, _) => {
-      before.shows.get(show_id) is some(show) and show.presenter_id == tx.user_id
-    })
-
-    kept_own_order =
-      tx.keeps_rule("a presenter changes only their own order", is_director or only_own_order)
     proved require kept_own_order
 
-    tracks_exist = orders.all_new_values(
-      before.orders,
-      order => order.entries,
-      entries => entries.all(entry => entry is not :track(id) or tracks.has(id)),
+    kept_own_crates = tx.keeps_rule(
+      "a presenter changes only their own crates",
+      may_change_crates(before, after, tx),
     )
-    kept_tracks_exist = tx.keeps_rule("an order's tracks are in the catalog", tracks_exist)
-    proved require kept_tracks_exist
+    proved require kept_own_crates
 
-    tracks_stay = tracks.all_changes(before.tracks, (id, _, _) => {
-      tracks.has(id) or orders.count_by(it => it.track, id) == 0
-    })
+    // What has to be true of the rows, whoever changes them.
+    kept_withdrawn_exist =
+      tx.keeps_rule("a withdrawn track is in the catalog", withdrawn_tracks_exist(before, after))
+    proved require kept_withdrawn_exist
+
+    tx.guard_rule("shows don't overlap", new_slots_are_free(before, after))
+    proved require if has_no_overlap(before) { has_no_overlap(after) }
+
+    kept_tracks_exist =
+      tx.keeps_rule("an order's tracks are in the catalog", ordered_tracks_exist(before, after))
+    proved require kept_tracks_exist
 
     tx.guard_rule(
       "a track in an order stays in the catalog",
-      tracks_stay,
+      ordered_tracks_stay(before, after),
       message: "A running order has that track.",
     )
 
-    only_own_crates = crates.all_changes(before.crates, (id, _, _) => {
-      (before.owner_of(id) else after.owner_of(id)) == tx.user_id
-    })
-      and listed_tracks.all_changes(before.listed_tracks, ((id, _), _, _) => {
-        (before.owner_of(id) else after.owner_of(id)) == tx.user_id
-      })
-
-    kept_own_crates =
-      tx.keeps_rule("a presenter changes only their own crates", is_director or only_own_crates)
-    proved require kept_own_crates
-
-    same_owners = crates.all_changes(before.crates, (_, old_crate, new_crate) => {
-      old_crate is none or new_crate is none or old_crate?.owner_id == new_crate?.owner_id
-    })
-
-    kept_owners = tx.keeps_rule("a crate keeps its owner", same_owners)
+    kept_owners = tx.keeps_rule("a crate keeps its owner", crates_keep_owners(before, after))
     proved require kept_owners
 
-    has_few_crates = crates.all_new_values(
-      before.crates,
-      crate => crate.owner_id,
-      owner_id => crates.count_by(it => it.owner, owner_id) <= max_crates,
+    kept_few_crates = tx.keeps_rule("an account has up to 20 crates", crates_are_few(before, after))
+    proved require kept_few_crates
+
+    tx.guard_rule(
+      "a listed track is in the catalog, and its crate exists",
+      listed_tracks_exist(before, after),
     )
-    kept_has_few_crates = tx.keeps_rule("an account has up to 20 crates", has_few_crates)
-    proved require kept_has_few_crates
-
-    listed_exist = listed_tracks.all_changes(before.listed_tracks, ((crate_id, id), _, place) => {
-      place is none or (crates.has(crate_id) and tracks.has(id))
-    })
-      and tracks.all_changes(before.tracks, (id, _, _) => {
-        tracks.has(id) or listed_tracks.count_by(it => it.track, id) == 0
-      })
-      and crates.all_changes(before.crates, (id, _, _) => {
-        crates.has(id) or listed_tracks.count_under(id) == 0
-      })
-
-    tx.guard_rule("a listed track is in the catalog, and its crate exists", listed_exist)
   }
 }
