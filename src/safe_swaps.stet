@@ -1,10 +1,10 @@
 // Decides whether one track may be suggested in place of another. Unless they're the same length,
 // that moves everything after them, so the rest of the show has to be checked again too.
 import ./context { Context }
-import ./plays { Item, Play, Song, Subject, Timeline, runs_past_news, seconds_left, subjects_in }
+import ./plays { Item, Play, Song, Subject, runs_past_news, seconds_left, subjects_in }
 import ./policy { Limit }
 import ./quota { share_is_no_worse }
-import ./repeats { applies_to, breaches, is_breach, share_a_period }
+import ./repeats { applies_to }
 import ./safety {
   brings_plays_together, is_clear, is_in_breach, keeps_local_share, same_breaches, still_air,
   were_close,

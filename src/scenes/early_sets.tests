@@ -106,7 +106,7 @@ test "an explicit track is offered for a place that's in its hours" {
   })
 }
 
-test "a set doesn't put more of an explicit track outside its hours" {
+test "a set doesn't put more of an explicit track out of hours" {
   with_server(() => {
     tracks = [track("x", ["X"], seconds: 100, explicit: true), track("f", ["F"], seconds: 99)]
     dee = set_up_station(Rules {}, tracks)

@@ -88,7 +88,7 @@ test "only a track in the order can be replaced, and a full order gets no sets" 
   })
 }
 
-test "a replacement doesn't put more of an explicit track outside its hours" {
+test "a replacement doesn't put more of an explicit track out of hours" {
   with_server(() => {
     dee = set_up_station(Rules {}, [
       track("x", ["X"], seconds: 100, explicit: true),
