@@ -113,6 +113,7 @@ pub fn HoursTable.new(all_hours: [Hours], station: Zone, slot: Slot) -> HoursTab
   }
 
   var so_far: List<Size> = [0], count: Size = 0
+  so_far.reserve(slot.news - slot.start)
   var (is_in_hours, until) = stretch_from(all_hours, station, slot.start)
   for second in slot.start..slot.news {
     invariant so_far.size == second - slot.start + 1
@@ -138,6 +139,16 @@ pub fn HoursTable.new(all_hours: [Hours], station: Zone, slot: Slot) -> HoursTab
 // Both times have to be within the slot.
 pub fn HoursTable.seconds_out_of_hours(self, start: Int, end: Int) -> Int {
   @so_far[end - @start] - @so_far[start - @start]
+}
+
+// Keeps just the delays that put no more of the seconds from `start` up to `end` out of hours.
+pub fn HoursTable.keep_harmless(self, edit delays: List<Int>, start: Int, end: Int) {
+  // A long order has tens of millions to try. With two slices of one size, each takes just one test
+  // of its bounds.
+  ends = @so_far[end - @start..]
+  starts = @so_far[start - @start..][..ends.size]
+  undelayed = @seconds_out_of_hours(start, end)
+  delays.retain(delay => ends[delay] - starts[delay] <= undelayed)
 }
 
 // Whether the song could begin at `start`, with no explicit lyrics out of hours.

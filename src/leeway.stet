@@ -44,16 +44,16 @@ fn keeping_to_the_hours(context: Context, items: [Item], index: Size, longest: S
   require index <= items.size
 
   var lengths = List.filled_by(longest, i => i + 1)
-  if longest == 0 { return lengths }  // The order may overrun, and the table ends at the news.
+  rest = items[index..]
+  if longest == 0 or not rest.any(item => item is :song(song) and song.is_explicit) {
+    return lengths
+  }
 
   hours = context.hours_table()
   var start = start_of(context.slot, items, index)
-  for item in items[index..] {
+  for item in rest {
     end = start + item.seconds()
-    if item is :song(song) and song.is_explicit {
-      unpushed = hours.seconds_out_of_hours(start, end)
-      lengths.retain(length => hours.seconds_out_of_hours(start + length, end + length) <= unpushed)
-    }
+    if item is :song(song) and song.is_explicit { hours.keep_harmless(edit lengths, start, end) }
 
     start = end
   }
