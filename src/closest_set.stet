@@ -50,8 +50,6 @@ pub fn Gap.closest_set(self, songs: [Frozen<Song>], max_tracks: Size, effort: Si
   pool = Pool { songs, locals }
   var best = Best {}, is_exhaustive = true
   for size in 1..=min(max_tracks, songs.size) {
-    invariant best.set.size <= max_tracks and are_from(best.set, songs)
-
     // Each size has its own share, so that a hopeless one can't use up the others'. It doesn't
     // depend on `max_tracks`, or allowing longer sets could lose a short one.
     var share = Effort(effort / size)

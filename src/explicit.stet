@@ -220,6 +220,7 @@ pub proof fn table_has_the_same_counts(
   claim HoursTable(all_hours, station, slot).seconds_out_of_hours(start, end)
     == count_out_of_hours(all_hours, station, start, end)
 
+  // The table has the counts from the slot's start, so this one is the difference of two of those.
   counts_add_up(all_hours, station, slot.start, start, end)
 }
 
